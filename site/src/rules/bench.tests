@@ -1,0 +1,14 @@
+// A level floor on which tests try out a few parts.
+import ./plumbing { Plumbing }
+import ./sketch
+import ./staircase { Stock }
+
+// `wall` is a sketch of rows 1 to 4. The overflow comes down column 2, and the first bowl is in
+// column 3, so soup that meets no part lands on bare floor.
+pub fn bench(wall: [Str], stock: Stock = Stock { cups: 99, ladles: 99, leaky: 99 }) -> Plumbing {
+  var lines: List<Text> = ["@ @ ~"]
+  for row in 0..4 { lines.push(wall.get(row) else ".") }
+  lines.push(". . . b1 g b2 g b3 g b4 g b5 g b6 g b7 g b8 g b9 g")
+  lines.push("# ".repeat(21))
+  sketch.read(lines.join("\n"), 4, stock)
+}
