@@ -1,5 +1,5 @@
 // The parts that have been fitted to a staircase.
-import ./grid { Cell }
+import ./grid { Cell, Side }
 import ./parts { Kind, Part }
 import ./staircase { Staircase }
 
@@ -14,6 +14,8 @@ pub type Plumbing { pub readonly staircase: Staircase, pub readonly parts: Map<C
 pub fn Plumbing.new(take staircase: Staircase) -> Plumbing { Plumbing { staircase, parts: Map() } }
 
 pub fn Plumbing.part_at(self, cell: Cell) -> Part? { @parts.get(cell) }
+
+pub fn Plumbing.slope_at(self, cell: Cell) -> Side? { (try @parts.get(cell)).slope() }
 
 // How many are still in the box, or none if there's no end of them.
 pub fn Plumbing.spare(self, kind: Kind) -> Int? {

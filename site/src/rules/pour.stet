@@ -1,0 +1,167 @@
+// One moment of a pour, and the step to the next. Each spoonful is followed from the cauldron to
+// wherever it ends up, so the brief's rules can be claimed about every one of them.
+import ./bowl { Bowl }
+import ./cup { Cup }
+import ./grid { Cell }
+import ./ladle { Ladle }
+import ./plumbing { Plumbing }
+import ./spoonful { Spoonful }
+import ./staircase { guest_count }
+import ./timing { gong, ticks_per_cell, ticks_per_spoonful }
+import ./vessel { Vessel }
+
+pub type Pour {
+  pub readonly now: Int = 0,
+  pub readonly is_boiling: Bool = true,
+  // All that the cauldron has lost, in the order that it left.
+  pub readonly spoonfuls: List<Spoonful> = [],
+  // The nine bowls in serving order, and then the cups and ladles in reading order.
+  pub readonly vessels: List<Vessel> = [],
+  pub readonly vessel_cells: List<Cell> = [],
+  // The leaky gutters that dripped their last spoonful, and so will carry their next.
+  dripped: Set<Cell> = Set(),
+}
+  // A vessel's level is exactly the number of spoonfuls that are in it.
+  claim every index in 0..@vessels.size {
+    @vessels[index].level() == @spoonfuls.count(spoonful => spoonful.is_in(index))
+  }
+  // Every spoonful is in a vessel, on its way or spilled.
+  claim @spoonfuls.size
+    == @vessels.sum(vessel => vessel.level())
+      + @spoonfuls.count(spoonful => spoonful.is_moving())
+      + @spoonfuls.count(spoonful => spoonful.is_spilled())
+
+pub fn Pour.new(plumbing: Plumbing) -> Pour {
+  var vessels = List.filled(guest_count, Vessel.bowl(Bowl()))
+  var vessel_cells = plumbing.staircase.seats.map(seat => seat.bowl)
+  for (cell, part) in plumbing.in_order() {
+    invariant every vessel in vessels { vessel.level() == 0 }
+
+    match part {
+      :cup(bend) => vessels.push(:cup(Cup(bend)))
+      :ladle(weight, _) => vessels.push(:ladle(Ladle(weight)))
+      else => continue
+    }
+
+    vessel_cells.push(cell)
+  }
+
+  Pour { vessels, vessel_cells }
+}
+
+pub fn Pour.step(edit self, plumbing: Plumbing) {
+  // No soup vanishes, and the only new soup is one spoonful from a boiling cauldron.
+  spec before = old @spoonfuls.size
+  claim @spoonfuls.size == before or (@spoonfuls.size == before + 1 and @is_boiling)
+  claim never_rose(old @spoonfuls, @spoonfuls)
+  claim if @spoonfuls.size > before { @spoonfuls[before].cell.row > plumbing.staircase.spout.row }
+  claim @vessels.size == old @vessels.size
+  claim every index in 0..@vessels.size { obeyed_siphon(old @vessels[index], @vessels[index]) }
+
+  @now += 1
+  @drain_vessels(plumbing)
+  @move_soup(plumbing)
+  if @now >= gong or @bowls().all(bowl => bowl.level > 0) { @is_boiling = false }
+  if @is_boiling and @now % ticks_per_spoonful == 1 { @boil_over(plumbing.staircase.spout) }
+}
+
+spec fn never_rose(before: [Spoonful], after: [Spoonful]) -> Bool {
+  before.size <= after.size
+    and every index in 0..before.size { after[index].cell.row >= before[index].cell.row }
+}
+
+// An idle siphon loses nothing, and starts just when soup reaches its bend. A running one stops
+// only by giving up its last spoonful.
+spec fn obeyed_siphon(before: Vessel, after: Vessel) -> Bool {
+  :cup(was) = before else return true
+  :cup(cup) = after else return false
+  cup.bend == was.bend
+    and if was.is_running {
+      cup.is_running or was.level == 1
+    } else {
+      cup.level >= was.level and cup.is_running == (cup.level >= cup.bend)
+    }
+}
+
+spec fn drained_one(before: Vessel, after: Vessel) -> Bool {
+  :cup(was) = before else return true
+  after.level() == was.level - (if was.is_running { 1 } else { 0 })
+}
+
+fn Pour.drain_vessels(edit self, plumbing: Plumbing) {
+  // No running siphon is passed over.
+  claim @vessels.size == old @vessels.size
+  claim every index in 0..@vessels.size { drained_one(old @vessels[index], @vessels[index]) }
+
+  for index in 0..@vessels.size { @drain(index, plumbing) }
+}
+
+fn Pour.drain(edit self, vessel: Int, plumbing: Plumbing) {
+  if not @vessels[vessel].tick() { return }
+  oldest = @spoonfuls.find_where(spoonful => spoonful.is_in(vessel)) else never
+  @spoonfuls[oldest].leave_vessel(vessel, plumbing, @now)
+}
+
+fn Pour.move_soup(edit self, plumbing: Plumbing) {
+  for index in 0..@spoonfuls.size {
+    :moving(_, since) = @spoonfuls[index].whereabouts else continue
+    if @now - since >= ticks_per_cell { @arrive(index, plumbing) }
+  }
+}
+
+fn Pour.arrive(edit self, index: Int, plumbing: Plumbing) {
+  proved require 0 <= index < @spoonfuls.size and @spoonfuls[index].is_moving()
+
+  cell = @spoonfuls[index].cell
+  if @vessel_cells.find(cell) is some(vessel) and @vessels[vessel].receive(@now) {
+    @spoonfuls[index].whereabouts = :held(vessel)
+  } else if plumbing.part_at(cell) is some(:leaky(_)) and not @dripped.has(cell) {
+    @dripped.add(cell)
+    @spoonfuls[index].fall(plumbing, @now)
+  } else {
+    @dripped.swap_remove(cell)
+    @spoonfuls[index].flow(plumbing, @now)
+  }
+}
+
+fn Pour.boil_over(edit self, spout: Cell) {
+  @spoonfuls.push(Spoonful { cell: spout.below(), whereabouts: :moving(spout, @now) })
+}
+
+// The bowls, in serving order.
+pub fn Pour.bowls(self) -> List<Bowl> {
+  @vessels.filter_map(vessel => if vessel is :bowl(bowl) { some(bowl) } else { none })
+}
+
+pub fn Pour.is_over(self) -> Bool {
+  not @is_boiling
+    and not @spoonfuls.any(spoonful => spoonful.is_moving())
+    and @vessels.all(vessel => vessel.is_still())
+}
+
+// The totals that the page shows.
+pub data Ledger { boiled_over: Int, in_vessels: Int, on_its_way: Int, spilled: Int }
+
+pub fn Pour.ledger(self) -> Ledger {
+  claim result.boiled_over == result.in_vessels + result.on_its_way + result.spilled
+
+  Ledger {
+    boiled_over: @spoonfuls.size,
+    in_vessels: @vessels.sum(vessel => vessel.level()),
+    on_its_way: @spoonfuls.count(spoonful => spoonful.is_moving()),
+    spilled: @spoonfuls.count(spoonful => spoonful.is_spilled()),
+  }
+}
+
+// Every moment of a pour, from the dry stairs until the last drop has settled. A moment's position
+// in the list is its tick.
+pub fn record(plumbing: Plumbing) -> List<Pour> {
+  var pour = Pour(plumbing)
+  var moments: List<Pour> = [pour]
+  while not pour.is_over() {
+    pour.step(plumbing)
+    moments.push(pour)
+  }
+
+  moments
+}

@@ -1,0 +1,81 @@
+import ./bench { bench }
+import ./parts { Part }
+
+fn ending(wall: [Str]) -> Pour {
+  record(bench(wall)).last() else panic("nothing was recorded")
+}
+
+fn puddle(pour: Pour, column: Int) -> Int {
+  pour.spoonfuls.count(spoonful => spoonful.is_spilled() and spoonful.cell.column == column)
+}
+
+test "with no plumbing, all 120 spoonfuls land under the spout" {
+  pour = ending([])
+  expect puddle(pour, 2) == 120
+  expect pour.ledger() == Ledger { boiled_over: 120, in_vessels: 0, on_its_way: 0, spilled: 120 }
+}
+
+test "a gutter carries soup to a bowl, which overflows" {
+  pour = ending([". . >"])
+  expect pour.bowls()[0].level == 10 and puddle(pour, 3) == 110
+
+  // The first spoonful leaves on tick 1, and crosses six cells at three ticks each.
+  expect pour.bowls()[0].arrival == 19
+}
+
+test "a cup under the overflow surges with its bend and whatever comes while it drains" {
+  expect ending([". . U4", ". . >"]).bowls()[0].level == 4
+  expect ending([". . U5", ". . >"]).bowls()[0].level == 6
+  expect ending([". . U7", ". . >"]).bowls()[0].level == 8
+}
+
+test "a ladle takes one scoop from a steady stream" {
+  pour = ending([". . 3>"])
+  expect pour.bowls()[0].level == 3 and puddle(pour, 3) == 0 and puddle(pour, 2) == 117
+}
+
+test "a ladle takes a scoop from each surge" {
+  // 120 spoonfuls make ten surges of 12.
+  pour = ending([". . U10", ". . <2"])
+  expect puddle(pour, 1) == 20 and puddle(pour, 2) == 100
+}
+
+test "a ladle that faces the wall pours straight down" {
+  expect puddle(ending([".", "<2 < <"]), 0) == 120
+}
+
+test "each leaky gutter drips half of what reaches it" {
+  pour = ending([".", ". <: <:"])
+  expect (puddle(pour, 0), puddle(pour, 1), puddle(pour, 2)) == (30, 30, 60)
+}
+
+test "soup slops over a gutter that meets the cauldron, or one that slopes back" {
+  expect puddle(ending([". . <"]), 2) == 120
+  expect puddle(ending([". . > <"]), 2) == 120
+}
+
+type Column = Int where 1 <= it <= 3
+type Row = Int where 1 <= it <= 5
+
+test "any plumbing settles, and its soup stays out of the stone" (
+  parts: List<(Column, Row, Part)>,
+) {
+  var plumbing = bench([])
+  for (column, row, part) in parts {
+    if plumbing.is_free(Cell(column, row)) { plumbing.fit(Cell(column, row), part) }
+  }
+
+  var pour = Pour(plumbing)
+  while not pour.is_over() {
+    pour.step(plumbing)
+    expect pour.now < 2 * gong
+  }
+
+  for spoonful in pour.spoonfuls {
+    expect not plumbing.staircase.is_solid(spoonful.cell)
+    match spoonful.whereabouts {
+      :held(vessel) => expect pour.vessel_cells[vessel] == spoonful.cell
+      else => expect plumbing.staircase.is_solid(spoonful.cell.below())
+    }
+  }
+}
