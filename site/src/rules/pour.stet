@@ -61,7 +61,7 @@ pub fn Pour.step(edit self, plumbing: Plumbing) {
   @now += 1
   @drain_vessels(plumbing)
   @move_soup(plumbing)
-  if @now >= gong or @bowls().all(bowl => bowl.level > 0) { @is_boiling = false }
+  if @now >= gong or not @has_empty_bowl() { @is_boiling = false }
   if @is_boiling and @now % ticks_per_spoonful == 1 { @boil_over(plumbing.staircase.spout) }
 }
 
@@ -128,9 +128,13 @@ fn Pour.boil_over(edit self, spout: Cell) {
   @spoonfuls.push(Spoonful { cell: spout.below(), whereabouts: :moving(spout, @now) })
 }
 
-// The bowls, in serving order.
-pub fn Pour.bowls(self) -> List<Bowl> {
-  @vessels.filter_map(vessel => if vessel is :bowl(bowl) { some(bowl) } else { none })
+pub fn Pour.bowl(self, guest: Int) -> Bowl {
+  :bowl(bowl) = @vessels[guest] else panic("the first nine vessels are the bowls")
+  bowl
+}
+
+fn Pour.has_empty_bowl(self) -> Bool {
+  @vessels.any(vessel => vessel is :bowl(bowl) and bowl.level == 0)
 }
 
 pub fn Pour.is_over(self) -> Bool {

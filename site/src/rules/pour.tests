@@ -17,21 +17,21 @@ test "with no plumbing, all 120 spoonfuls land under the spout" {
 
 test "a gutter carries soup to a bowl, which overflows" {
   pour = ending([". . >"])
-  expect pour.bowls()[0].level == 10 and puddle(pour, 3) == 110
+  expect pour.bowl(0).level == 10 and puddle(pour, 3) == 110
 
   // The first spoonful leaves on tick 1, and crosses six cells at three ticks each.
-  expect pour.bowls()[0].arrival == 19
+  expect pour.bowl(0).arrival == 19
 }
 
 test "a cup under the overflow surges with its bend and whatever comes while it drains" {
-  expect ending([". . U4", ". . >"]).bowls()[0].level == 4
-  expect ending([". . U5", ". . >"]).bowls()[0].level == 6
-  expect ending([". . U7", ". . >"]).bowls()[0].level == 8
+  expect ending([". . U4", ". . >"]).bowl(0).level == 4
+  expect ending([". . U5", ". . >"]).bowl(0).level == 6
+  expect ending([". . U7", ". . >"]).bowl(0).level == 8
 }
 
 test "a ladle takes one scoop from a steady stream" {
   pour = ending([". . 3>"])
-  expect pour.bowls()[0].level == 3 and puddle(pour, 3) == 0 and puddle(pour, 2) == 117
+  expect pour.bowl(0).level == 3 and puddle(pour, 3) == 0 and puddle(pour, 2) == 117
 }
 
 test "a ladle takes a scoop from each surge" {

@@ -1,0 +1,103 @@
+// How the supper has gone, for each guest and as a whole.
+import ./bowl { Bowl }
+import ./pour { Pour }
+import ./spoonful { Spoonful }
+import ./staircase { Seat, Staircase, guest_count }
+
+pub type Portion = waiting | filling | too_little | too_much | just_right
+
+pub data Service {
+  amount: Int,
+  portion: Portion,
+  // Whether the soup came no later than the previous guest's did.
+  is_out_of_turn: Bool,
+  on_slippers: Int,
+}
+
+pub fn Service.is_perfect(self) -> Bool { @portion == :just_right and not @is_spoiled() }
+
+// Whether something has gone wrong that no more soup could put right.
+pub fn Service.is_spoiled(self) -> Bool {
+  @portion == :too_little or @portion == :too_much or @is_out_of_turn or @on_slippers > 0
+}
+
+pub fn service(pour: Pour, staircase: Staircase, guest: Int) -> Service {
+  bowl = pour.bowl(guest)
+  Service {
+    amount: bowl.level,
+    portion: portion(bowl, staircase.serving),
+    is_out_of_turn: guest > 0 and came_no_later(bowl, pour.bowl(guest - 1)),
+    on_slippers: on_slippers(pour, staircase.seats[guest]),
+  }
+}
+
+pub fn on_slippers(pour: Pour, seat: Seat) -> Int {
+  pour.spoonfuls.count(spoonful => floods(spoonful, seat))
+}
+
+fn floods(spoonful: Spoonful, seat: Seat) -> Bool {
+  spoonful.is_spilled() and seat.covers(spoonful.cell)
+}
+
+fn portion(bowl: Bowl, serving: Int) -> Portion {
+  if bowl.level == 0 { return :waiting }
+  if bowl.level > serving { return :too_much }
+  if not bowl.is_lifted { return :filling }
+  if bowl.level < serving { :too_little } else { :just_right }
+}
+
+fn came_no_later(bowl: Bowl, other: Bowl) -> Bool {
+  bowl.arrival is some(tick) and other.arrival is some(other_tick) and tick <= other_tick
+}
+
+pub fn is_served(pour: Pour, staircase: Staircase) -> Bool {
+  claim result == (are_equal(pour, staircase) and are_in_order(pour) and are_dry(pour, staircase))
+
+  for guest in 0..guest_count {
+    if not service(pour, staircase, guest).is_perfect() { return false }
+  }
+
+  true
+}
+
+spec fn are_equal(pour: Pour, staircase: Staircase) -> Bool {
+  every guest in 0..9 {
+    bowl = pour.bowl(guest)
+    bowl.level > 0 and bowl.level == staircase.serving and bowl.is_lifted
+  }
+}
+
+spec fn are_in_order(pour: Pour) -> Bool {
+  every guest in 1..9 {
+    (pour.bowl(guest - 1).arrival else 0) < (pour.bowl(guest).arrival else 0)
+  }
+}
+
+spec fn are_dry(pour: Pour, staircase: Staircase) -> Bool {
+  every seat in staircase.seats {
+    every spoonful in pour.spoonfuls {
+      if spoonful.is_spilled() { spoonful.cell != seat.bowl and spoonful.cell != seat.guest }
+    }
+  }
+}
+
+// The vessel that sent a guest their first spoonful.
+pub fn served_by(pour: Pour, guest: Int) -> Int? {
+  (try pour.spoonfuls.first_where(spoonful => spoonful.is_in(guest))).source
+}
+
+// The vessel that sent the oldest of the soup on a guest's slippers.
+pub fn flooded_by(pour: Pour, seat: Seat) -> Int? {
+  (try pour.spoonfuls.first_where(spoonful => floods(spoonful, seat))).source
+}
+
+// A vessel emptied early if it served someone too little, or out of turn. Returns that guest.
+pub fn emptied_early_for(pour: Pour, staircase: Staircase, vessel: Int) -> Int? {
+  for guest in 0..guest_count {
+    if served_by(pour, guest) != vessel { continue }
+    served = service(pour, staircase, guest)
+    if served.portion == :too_little or served.is_out_of_turn { return guest }
+  }
+
+  none
+}

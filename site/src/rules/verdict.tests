@@ -1,0 +1,49 @@
+import ./bench { bench }
+import ./pour { record }
+
+const stairs = bench([]).staircase
+
+fn ending(wall: [Str]) -> Pour {
+  record(bench(wall)).last() else panic("nothing was recorded")
+}
+
+fn first_guest(wall: [Str]) -> Service { service(ending(wall), stairs, 0) }
+
+test "a portion is judged against the staircase's serving, which here is 4" {
+  expect first_guest([]).portion == :waiting
+  expect first_guest([". . 3>"]).portion == :too_little
+  expect first_guest([". . 4>"]).is_perfect()
+  expect first_guest([". . 5>"]).portion == :too_much
+}
+
+test "one happy guest isn't a supper" { expect not is_served(ending([". . 4>"]), stairs) }
+
+test "second helpings land on the slippers, and are traced to their cup" {
+  pour = ending([". . U4", ". . >"])
+  served = service(pour, stairs, 0)
+  expect served.portion == :just_right and served.on_slippers == 116 and not served.is_perfect()
+  expect flooded_by(pour, stairs.seats[0]) == 9
+}
+
+test "soup on a guest's head ends up on their slippers" {
+  expect first_guest([". . > >"]).on_slippers == 120
+}
+
+test "a guest who is served before the previous one is out of turn" {
+  pour = ending([". . 4>", ". . . > >", ". . 4>"])
+  expect service(pour, stairs, 0).is_perfect()
+  expect service(pour, stairs, 1).is_out_of_turn
+  expect emptied_early_for(pour, stairs, 9) == 1
+  expect emptied_early_for(pour, stairs, 10) is none
+}
+
+test "a cup that serves too little emptied early, and one that serves too much didn't" {
+  expect emptied_early_for(ending([". . U3", ". . >"]), stairs, 9) == 0
+  expect emptied_early_for(ending([". . U5", ". . >"]), stairs, 9) is none
+}
+
+test "a tie is out of turn" {
+  var first = Bowl(), second = Bowl()
+  expect first.receive(7) and second.receive(7)
+  expect came_no_later(second, first)
+}
