@@ -1,0 +1,32 @@
+import ./pour { Pour, record }
+import ./verdict
+
+expect suppers.size == supper_count
+
+fn ending(plumbing: Plumbing) -> Pour { record(plumbing).last() else panic("nothing was recorded") }
+
+fn is_served(plumbing: Plumbing) -> Bool { verdict.is_served(ending(plumbing), plumbing.staircase) }
+
+test "every supper can be served from its box of parts, but not as it's found" {
+  supper = suppers[each(0..supper_count)]
+  expect is_served(supper.solution)
+  expect not is_served(supper.as_found())
+}
+
+fn faults(supper: Supper) -> Int {
+  found = supper.as_found()
+  supper.solution.parts.count((cell, part) => found.part_at(cell) != part)
+}
+
+test "the stories count the faults correctly" {
+  expect faults(suppers[0]) == 3 and suppers[0].as_found().spare(:cup) == 3
+  expect suppers[1].as_found().spare(:ladle) == 3
+  expect faults(suppers[2]) == 4
+}
+
+test "the lid goes on as the last bowl gets its first spoonful" {
+  moments = record(suppers[0].solution)
+  lid = moments.first_where(moment => not moment.is_boiling) else panic("the lid never went on")
+  expect lid.bowl(8).arrival == lid.now
+  expect moments.last()?.spoonfuls.size == lid.spoonfuls.size
+}
