@@ -1,0 +1,5 @@
+// Which supper is being plumbed.
+import ../rules/castle { SupperIndex, suppers }
+
+pub var supper_index: SupperIndex = 0
+pub live supper = suppers[@supper_index]
