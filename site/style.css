@@ -10,7 +10,7 @@
   --panel: #1f1a26;
 }
 
-body { background: #141019 }
+html, body { background: #141019 }
 
 /* The picture is as large as will fit beside the panel, and between the bars above and below. */
 .castle {

@@ -1,14 +1,10 @@
-import test_tabs { css, open_tab, wait }
+import test_tabs { open_tab }
+import ./player { color_at }
 
 with test_tabs
 
-test "the stairs are carpeted" {
+test "the Queen stands on a carpet, in dry slippers" {
   tab = open_tab("/")
-  wait(50ms)
-  backdrop = css("canvas[aria-hidden]")
-  scale = tab.bounding_box(backdrop).width / 1050.0
-
-  // The first landing's floor is at the top of row 6.
-  carpet = tab.color_at(backdrop, 50.0 * scale, 333.0 * scale)
-  expect (carpet.r, carpet.g, carpet.b) == (0x97, 0x28, 0x3c)
+  expect color_at(tab, 50, 333, layer: "canvas[aria-hidden]") == "#97283c"
+  expect color_at(tab, 130, 327) == "#f4b6d2"
 }

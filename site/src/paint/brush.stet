@@ -39,6 +39,24 @@ pub fn disc(pen: Pen, color: Str, x: F64, y: F64, radius: F64) {
   oval(pen, color, x, y, radius, radius)
 }
 
+// Writes bold text, centered on the point.
+pub fn write(pen: Pen, color: Str, size: Int, text: Str, x: F64, y: F64) {
+  pen.font = "bold {size}px Helvetica, Arial, sans-serif"
+  pen.text_align = :center
+  pen.text_baseline = :middle
+  pen.fill_style = color
+  pen.fill_text(text, x, y)
+}
+
+// Three wisps, `spacing` apart, that rise and fade.
+pub fn steam(pen: Pen, base: Point, spacing: F64, seconds: F64) {
+  for wisp in [-1.0, 0.0, 1.0] {
+    age = (seconds * 0.6 + wisp * 0.37).floor_mod(1.0)
+    curl = "M{base.x + wisp * spacing} {base.y - 12.0 * age} q4 -4 0 -8 t0 -8"
+    stroke(pen, "rgb(255 245 230 / {age * (1.0 - age) * 1.3})", 2.5, curl)
+  }
+}
+
 // A pool of light. `rgb` is three numbers, such as "255 160 60".
 pub fn glow(pen: Pen, rgb: Str, strength: F64, center: Point, radius: F64) {
   light = pen.create_radial_gradient(center.x, center.y, 0, center.x, center.y, radius)

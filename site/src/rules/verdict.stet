@@ -9,6 +9,7 @@ pub type Portion = waiting | filling | too_little | too_much | just_right
 pub data Service {
   amount: Int,
   portion: Portion,
+  is_lifted: Bool,
   // Whether the soup came no later than the previous guest's did.
   is_out_of_turn: Bool,
   on_slippers: Int,
@@ -26,6 +27,7 @@ pub fn service(pour: Pour, staircase: Staircase, guest: Int) -> Service {
   Service {
     amount: bowl.level,
     portion: portion(bowl, staircase.serving),
+    is_lifted: bowl.is_lifted,
     is_out_of_turn: guest > 0 and came_no_later(bowl, pour.bowl(guest - 1)),
     on_slippers: on_slippers(pour, staircase.seats[guest]),
   }

@@ -2,6 +2,8 @@
 import browser
 import ../paint/backdrop
 import ../paint/brush
+import ../paint/scene
+import ../rules/pour { Pour }
 import ../state/workshop
 
 // The backdrop has a canvas to itself, since it's slow to draw and seldom changes.
@@ -18,10 +20,31 @@ fn paint_backdrop(canvas: HTMLCanvasElement) {
   }
 }
 
+fn paint_scene(canvas: HTMLCanvasElement) {
+  pen = canvas.get_context("2d") else return
+  is_calm = Window.matches_media("(prefers-reduced-motion: reduce)")
+  loop {
+    now = await Window.next_frame()
+    _ = brush.fit_to_screen(pen)
+    scene.draw(
+      pen,
+      workshop.plumbing,
+      Pour(workshop.plumbing),
+      if is_calm { 0.0 } else { now / 1000.0 },
+    )
+  }
+}
+
 pub view Stage() {
   <div class="stage">
     <div class="layers">
       <canvas aria-hidden="true" on.mount={await paint_backdrop(element)}></canvas>
+      <canvas
+        id="wall"
+        role="img"
+        aria-label="The stairs"
+        on.mount={await paint_scene(element)}
+      ></canvas>
     </div>
   </div>
 }

@@ -1,0 +1,15 @@
+// The guests, in the order that they're served.
+
+pub table Guest | title: Str {
+  queen         | "Queen"
+  king          | "King"
+  bishop        | "Bishop"
+  wizard        | "Wizard"
+  duchess       | "Duchess"
+  knight        | "Knight"
+  minstrel      | "Minstrel"
+  jester        | "Jester"
+  nanny         | "Nanny"
+}
+
+pub fn title(guest: Int) -> Str { Guest.all[guest].title }
