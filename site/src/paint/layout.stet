@@ -1,5 +1,6 @@
 // Where things are in the picture, whose units don't depend on the size of the canvas.
-import ../rules/grid { Cell, columns, rows }
+import ../rules/grid { Cell, Side, columns, rows }
+import ../rules/plumbing { Plumbing }
 
 pub const cell_size = 50.0
 
@@ -20,4 +21,22 @@ pub fn top_of_row(row: Int) -> F64 { headroom + F64(row) * cell_size }
 // The middle of a cell's top edge, from which its contents are drawn.
 pub fn origin(cell: Cell) -> Point {
   Point((F64(cell.column) + 0.5) * cell_size, top_of_row(cell.row))
+}
+
+// A run of gutters of any length slopes down by this much, to the depth at which all else is fed.
+const gutter_fall = 8.0
+const usual_depth = 10.0
+
+// How far below a cell's top edge the soup enters it.
+pub fn inlet_depth(plumbing: Plumbing, cell: Cell) -> F64 {
+  slope = plumbing.slope_at(cell) else return usual_depth
+  ahead = 1 + gutters_beside(plumbing, cell, slope)
+  behind = gutters_beside(plumbing, cell, slope.opposite())
+  usual_depth - gutter_fall * F64(ahead) / F64(ahead + behind)
+}
+
+fn gutters_beside(plumbing: Plumbing, cell: Cell, side: Side) -> Int {
+  next = cell.beside(side)
+  if plumbing.slope_at(next) != plumbing.slope_at(cell) { return 0 }
+  1 + gutters_beside(plumbing, next, side)
 }

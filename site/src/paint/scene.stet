@@ -4,9 +4,10 @@ import ../rules/guests { Guest }
 import ../rules/plumbing { Plumbing }
 import ../rules/pour { Pour }
 import ../rules/verdict
-import ./brush { Pen }
+import ./brush { Pen, at }
 import ./cauldron { Heat }
 import ./diners
+import ./fittings
 import ./layout
 
 pub fn draw(pen: Pen, plumbing: Plumbing, pour: Pour, seconds: F64) {
@@ -16,6 +17,41 @@ pub fn draw(pen: Pen, plumbing: Plumbing, pour: Pour, seconds: F64) {
   for index, seat in staircase.seats {
     service = verdict.service(pour, staircase, index)
     diners.draw(pen, Guest.all[index], seat, service, staircase.serving, seconds)
+  }
+
+  draw_gutters(pen, plumbing)
+  draw_vessels(pen, plumbing, pour)
+  draw_tags(pen, plumbing)
+}
+
+fn draw_gutters(pen: Pen, plumbing: Plumbing) {
+  for cell, part in plumbing.parts {
+    side = part.slope() else continue
+    at(pen, layout.origin(cell), () => fittings.draw_gutter(pen, plumbing, cell, side))
+  }
+}
+
+fn draw_vessels(pen: Pen, plumbing: Plumbing, pour: Pour) {
+  for index, cell in pour.vessel_cells {
+    at(pen, layout.origin(cell), () => {
+      match (pour.vessels[index], plumbing.part_at(cell)) {
+        (:cup(cup), _) => fittings.draw_cup(pen, cup)
+        (:ladle(ladle), some(:ladle(_, side))) => fittings.draw_ladle(pen, ladle, side, 0)
+        else => return
+      }
+    })
+  }
+}
+
+fn draw_tags(pen: Pen, plumbing: Plumbing) {
+  for cell, letter in plumbing.letters() {
+    at(pen, layout.origin(cell), () => {
+      match plumbing.part_at(cell) {
+        some(:cup(bend)) => fittings.draw_tag(pen, letter, bend, :left)
+        some(:ladle(weight, side)) => fittings.draw_tag(pen, letter, weight, side.opposite())
+        else => return
+      }
+    })
   }
 }
 

@@ -44,3 +44,15 @@ pub fn Plumbing.remove(edit self, cell: Cell) { _ = @parts.swap_remove(cell) }
 pub fn Plumbing.in_order(self) -> List<(Cell, Part)> {
   @parts.map((cell, part) => (cell, part)).sorted_by(((cell, _)) => (cell.row, cell.column))
 }
+
+// Cups are lettered from A in reading order, and the ladles go on from there.
+pub fn Plumbing.letters(self) -> Map<Cell, Text> {
+  var letters = Map<Cell, Text>()
+  for kind in [Kind.cup, Kind.ladle] {
+    for (cell, part) in @in_order() {
+      if part.kind() == kind { letters[cell] = "{Char('A' + u8(letters.size))}" }
+    }
+  }
+
+  letters
+}

@@ -35,3 +35,9 @@ test "a part that's taken down goes back in the box" {
   plumbing.fit(Cell(5, 2), :cup(4))
   expect plumbing.spare(:cup) == 0 and plumbing.spare(:gutter) is none
 }
+
+test "cups are lettered before ladles, and gutters not at all" {
+  letters = bench([". . <2 >", ". U6 . U4"]).letters()
+  expect letters.keys() == [Cell(1, 2), Cell(3, 2), Cell(2, 1)]
+  expect letters.values() == ["A", "B", "C"]
+}
