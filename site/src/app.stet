@@ -1,9 +1,10 @@
 // Soup Down Nine Staircases: a puzzle about plumbing a cauldron's overflow into nine bowls.
+import ./views/controls { Controls, Ledger }
 import ./views/stage { Stage }
 
 view Page() {
   <div class="castle dark">
     <header><h1>"Soup Down " <em>"Nine"</em> " Staircases"</h1></header>
-    <main><Stage/></main>
+    <main><Stage/><Controls/><Ledger/></main>
   </div>
 }

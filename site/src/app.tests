@@ -1,10 +1,53 @@
-import test_tabs { open_tab }
-import ./player { color_at }
+import test_tabs { css, wait }
+import ./player { color_at, open_game, pour_to_end }
 
 with test_tabs
 
+const soup = "#ff8f1f"
+const slipper_pink = "#f4b6d2"
+
 test "the Queen stands on a carpet, in dry slippers" {
-  tab = open_tab("/")
+  tab = open_game()
   expect color_at(tab, 50, 333, layer: "canvas[aria-hidden]") == "#97283c"
-  expect color_at(tab, 130, 327) == "#f4b6d2"
+  expect color_at(tab, 130, 327) == slipper_pink
+}
+
+test "the ledger and the top cup show the moment that the pour is wound to" {
+  tab = open_game()
+  tab.click("Pour")
+
+  // Spoonfuls leave on ticks 1, 5, 9 and so on, and each is in the cup three ticks later.
+  tab.type("Time", "30")
+  expect tab.texts(css(".clock")) == ["2.0 s"]
+  expect tab.texts(css(".ledger")) == ["8 boiled over = 7 in vessels + 1 on the way + 0 spilled"]
+  expect color_at(tab, 134, 118) == soup and color_at(tab, 134, 108) != soup
+  tab.type("Time", "54")
+  expect color_at(tab, 134, 108) == soup
+}
+
+test "a pour can be paused, hurried and mopped up" {
+  tab = open_game()
+  expect tab.is_disabled("Mop up") and tab.is_disabled("Skip to end")
+  tab.click("Pour")
+  wait(1s)
+  tab.click("Pause")
+  paused_at = tab.value("Time")
+  wait(1s)
+  expect paused_at != "0" and tab.value("Time") == paused_at
+
+  // This pour takes 25 seconds at the usual speed.
+  tab.click("3×")
+  tab.click("Go on")
+  wait(9s)
+  expect tab.is_visible("Pour again")
+  tab.click("Mop up")
+  expect tab.texts(css(".ledger")) == ["0 boiled over = 0 in vessels + 0 on the way + 0 spilled"]
+}
+
+test "the Bishop, who has no cup, has soup on his slippers until it's mopped up" {
+  tab = open_game()
+  pour_to_end(tab)
+  expect color_at(tab, 330, 427) == soup and color_at(tab, 130, 327) == slipper_pink
+  tab.click("Mop up")
+  expect color_at(tab, 330, 427) == slipper_pink
 }

@@ -3,24 +3,32 @@ import browser
 import ../rules/guests { Guest }
 import ../rules/plumbing { Plumbing }
 import ../rules/pour { Pour }
+import ../rules/replay { Replay }
 import ../rules/verdict
 import ./brush { Pen, at }
 import ./cauldron { Heat }
 import ./diners
 import ./fittings
+import ./flow
 import ./layout
+import ./motion
 
-pub fn draw(pen: Pen, plumbing: Plumbing, pour: Pour, seconds: F64) {
+// `time` is how far the pour has got, and `seconds` moves the fire, the steam and the guests.
+pub fn draw(pen: Pen, replay: Replay, time: F64, seconds: F64) {
+  plumbing = replay.plumbing
+  pour = replay.at(motion.tick_at(time))
   staircase = plumbing.staircase
   pen.clear_rect(0, 0, layout.width, layout.height)
   cauldron.draw(pen, staircase, heat(pour), seconds)
+  flow.draw_puddles(pen, pour)
   for index, seat in staircase.seats {
     service = verdict.service(pour, staircase, index)
     diners.draw(pen, Guest.all[index], seat, service, staircase.serving, seconds)
   }
 
   draw_gutters(pen, plumbing)
-  draw_vessels(pen, plumbing, pour)
+  flow.draw_streams(pen, replay, time)
+  draw_vessels(pen, replay, time)
   draw_tags(pen, plumbing)
 }
 
@@ -31,12 +39,14 @@ fn draw_gutters(pen: Pen, plumbing: Plumbing) {
   }
 }
 
-fn draw_vessels(pen: Pen, plumbing: Plumbing, pour: Pour) {
+fn draw_vessels(pen: Pen, replay: Replay, time: F64) {
+  pour = replay.at(motion.tick_at(time))
   for index, cell in pour.vessel_cells {
+    tilt = motion.tilt(replay, index, time)
     at(pen, layout.origin(cell), () => {
-      match (pour.vessels[index], plumbing.part_at(cell)) {
+      match (pour.vessels[index], replay.plumbing.part_at(cell)) {
         (:cup(cup), _) => fittings.draw_cup(pen, cup)
-        (:ladle(ladle), some(:ladle(_, side))) => fittings.draw_ladle(pen, ladle, side, 0)
+        (:ladle(ladle), some(:ladle(_, side))) => fittings.draw_ladle(pen, ladle, side, tilt)
         else => return
       }
     })

@@ -144,7 +144,7 @@ pub fn Pour.is_over(self) -> Bool {
 }
 
 // The totals that the page shows.
-pub data Ledger { boiled_over: Int, in_vessels: Int, on_its_way: Int, spilled: Int }
+pub data Ledger { boiled_over: Int = 0, in_vessels: Int = 0, on_its_way: Int = 0, spilled: Int = 0 }
 
 pub fn Pour.ledger(self) -> Ledger {
   claim result.boiled_over == result.in_vessels + result.on_its_way + result.spilled

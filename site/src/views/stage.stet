@@ -3,8 +3,11 @@ import browser
 import ../paint/backdrop
 import ../paint/brush
 import ../paint/scene
-import ../rules/pour { Pour }
+import ../rules/replay { Replay }
+import ../state/playback
 import ../state/workshop
+
+live dry_stairs = Replay.dry(workshop.plumbing)
 
 // The backdrop has a canvas to itself, since it's slow to draw and seldom changes.
 fn paint_backdrop(canvas: HTMLCanvasElement) {
@@ -26,12 +29,15 @@ fn paint_scene(canvas: HTMLCanvasElement) {
   loop {
     now = await Window.next_frame()
     _ = brush.fit_to_screen(pen)
-    scene.draw(
-      pen,
-      workshop.plumbing,
-      Pour(workshop.plumbing),
-      if is_calm { 0.0 } else { now / 1000.0 },
-    )
+    paint_frame(pen, if is_calm { 0.0 } else { now / 1000.0 })
+  }
+}
+
+fn paint_frame(pen: brush.Pen, seconds: F64) {
+  if playback.phase != :dry and playback.replay is some(replay) {
+    scene.draw(pen, replay, playback.time, seconds)
+  } else {
+    scene.draw(pen, @dry_stairs, 0, seconds)
   }
 }
 

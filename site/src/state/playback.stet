@@ -1,0 +1,71 @@
+// The pour that's being watched. Once it has begun, the plumbing can't be changed.
+import ../paint/motion
+import ../rules/plumbing { Plumbing }
+import ../rules/pour { Ledger }
+import ../rules/replay { Replay }
+import ../rules/timing { ticks_per_second }
+
+pub table Speed | label: Str | factor: F64 {
+  slow          | "½×"       | 0.5
+  normal        | "1×"       | 1.0
+  fast          | "3×"       | 3.0
+}
+
+pub type Phase = dry | pouring | paused | over
+
+pub var phase = Phase.dry
+pub var speed = Speed.normal
+
+// The latest pour. It's kept after the stairs are mopped, for its charts.
+pub var replay: Replay? = none
+
+// How far it has been played, in ticks.
+pub var time = 0.0
+
+pub live tick = motion.tick_at(@time)
+pub live last_tick = @replay?.last_tick() else 0
+pub live shown_tick = if @phase == :dry { 0 } else { @tick }
+pub live ledger = if @replay is some(replay) { replay.at(@shown_tick).ledger() } else { Ledger {} }
+
+pub fn start(plumbing: Plumbing) {
+  @replay = Replay(plumbing)
+  @time = 0
+  @phase = :pouring
+}
+
+pub fn pause() {
+  if @phase == :pouring { @phase = :paused }
+}
+
+pub fn resume() {
+  if @phase == :paused { @phase = :pouring }
+}
+
+pub fn mop_up() { @phase = :dry }
+
+pub fn set_speed(chosen: Speed) { @speed = chosen }
+
+pub fn wind_to(goal: Int) {
+  if @phase == :dry { return }
+  @phase = :paused
+  move_to(F64(goal))
+}
+
+fn move_to(goal: F64) {
+  @time = goal.clamp(0, F64(@last_tick))
+  if @tick == @last_tick { @phase = :over }
+}
+
+task play {
+  run while @phase == :pouring
+
+  var last_frame = await Window.next_frame()
+  loop {
+    now = await Window.next_frame()
+
+    // A hidden tab gets no frames, so a long gap counts as a short one.
+    seconds = min(now - last_frame, 250.0) / 1000.0
+    last_frame = now
+    move_to(@time + seconds * @speed.factor * F64(ticks_per_second))
+  }
+}

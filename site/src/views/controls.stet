@@ -1,0 +1,65 @@
+// The bar under the picture, which starts a pour, winds it, and accounts for the soup.
+import icons { Icon }
+import ../rules/timing { ticks_per_second }
+import ../state/playback { Speed }
+import ../state/workshop
+
+pub view Controls() {
+  live is_dry = playback.phase == :dry
+  live seconds = (F64(playback.shown_tick) / F64(ticks_per_second)).to_fixed(1)
+
+  <div class="controls">
+    <button class="primary" on.click={workshop.pour_or_pause()}>
+      match playback.phase {
+        :dry => { <Icon name={icons.flame}/> "Pour" }
+        :pouring => { <Icon name={icons.pause}/> "Pause" }
+        :paused => { <Icon name={icons.play}/> "Go on" }
+        :over => { <Icon name={icons.flame}/> "Pour again" }
+      }
+    </button>
+    <button disabled={@is_dry} on.click={playback.mop_up()}>
+      <Icon name={icons.brush_cleaning}/>"Mop up"
+    </button>
+    <div class="timeline">
+      <input
+        type="range"
+        aria-label="Time"
+        aria-valuetext="{@seconds} seconds"
+        min="0"
+        max={playback.last_tick}
+        disabled={@is_dry}
+        value={playback.shown_tick}
+        on.input={playback.wind_to(value)}
+      />
+      <span class="clock">"{@seconds} s"</span>
+    </div>
+    <button
+      class="ghost"
+      disabled={@is_dry or playback.phase == :over}
+      on.click={playback.wind_to(playback.last_tick)}
+    >
+      <Icon name={icons.skip_forward}/>"Skip to end"
+    </button>
+    <div class="segmented" role="group" aria-label="Speed">
+      for speed in Speed.all {
+        <button aria-pressed={speed == playback.speed} on.click={playback.set_speed(speed)}>
+          {speed.label}
+        </button>
+      }
+    </div>
+  </div>
+}
+
+pub view Ledger() {
+  live ledger = playback.ledger
+
+  <p class="ledger">
+    <span><b>"{@ledger.boiled_over}"</b> " boiled over"</span>
+    " = "
+    <span><b>"{@ledger.in_vessels}"</b> " in vessels"</span>
+    " + "
+    <span><b>"{@ledger.on_its_way}"</b> " on the way"</span>
+    " + "
+    <span><b>"{@ledger.spilled}"</b> " spilled"</span>
+  </p>
+}
