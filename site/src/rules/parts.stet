@@ -36,3 +36,37 @@ pub fn Part.slope(self) -> Side? {
     else => none
   }
 }
+
+pub fn Part.side(self) -> Side? {
+  if self is :ladle(_, side) { side } else { @slope() }
+}
+
+pub fn Part.flipped(self) -> Part {
+  match self {
+    :cup(_) => self
+    :ladle(weight, side) => :ladle(weight, side.opposite())
+    :gutter(side) => :gutter(side.opposite())
+    :leaky(side) => :leaky(side.opposite())
+  }
+}
+
+// A cup's bend or a ladle's counterweight.
+pub fn Part.setting(self) -> Int? {
+  match self {
+    :cup(bend) => bend
+    :ladle(weight, _) => weight
+    else => none
+  }
+}
+
+// A setting that the part can't take leaves it as it is.
+pub fn Part.set_to(self, setting: Int) -> Part {
+  match self {
+    :cup(bend) => :cup(Bend.of(setting) else bend)
+    :ladle(weight, side) => :ladle(Weight.of(setting) else weight, side)
+    else => self
+  }
+}
+
+expect Part.cup(6).set_to(18) == :cup(18) and Part.cup(6).set_to(19) == :cup(6)
+expect Part.ladle(2, :left).set_to(5).flipped() == :ladle(5, :right)
