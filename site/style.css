@@ -8,6 +8,7 @@
   --soup: #ff8f1f;
   --gold: #f0c35a;
   --panel: #1f1a26;
+  --well: #2b2536;
 }
 
 html, body { background: #141019 }

@@ -8,7 +8,7 @@ const slipper_pink = "#f4b6d2"
 
 test "the Queen stands on a carpet, in dry slippers" {
   tab = open_game()
-  expect color_at(tab, 50, 333, layer: "canvas[aria-hidden]") == "#97283c"
+  expect color_at(tab, 50, 333, layer: "#backdrop") == "#97283c"
   expect color_at(tab, 130, 327) == slipper_pink
 }
 

@@ -20,3 +20,31 @@ pub fn color_at(tab: BrowserTab, x: F64, y: F64, layer: Str = "#wall") -> Text {
   color = tab.color_at(css(layer), x * scale, y * scale)
   "#{color.r.hex(2)}{color.g.hex(2)}{color.b.hex(2)}"
 }
+
+// The middle of a cell, in the screen's pixels.
+pub fn middle(tab: BrowserTab, column: Int, row: Int) -> (F64, F64) {
+  scale = tab.bounding_box(css("#wall")).width / 1050.0
+  (F64(50 * column + 25) * scale, F64(50 * row + 55) * scale)
+}
+
+pub fn point_at(tab: BrowserTab, column: Int, row: Int) {
+  (x, y) = middle(tab, column, row)
+  tab.point_at(css("#wall"), x, y)
+}
+
+pub fn drag(tab: BrowserTab, from: (Int, Int), to: (Int, Int)) {
+  point_at(tab, from.0, from.1)
+  tab.pointer_down()
+  if to != from { point_at(tab, to.0, to.1) }
+  tab.pointer_up()
+}
+
+pub fn click_cell(tab: BrowserTab, column: Int, row: Int) {
+  drag(tab, (column, row), (column, row))
+}
+
+pub fn spare_cups(tab: BrowserTab) -> Text { tab.texts(css("#spare-cup")).join("") }
+
+pub fn mend_kitchen(tab: BrowserTab) {
+  for (column, row) in [(5, 5), (11, 8), (15, 10)] { click_cell(tab, column, row) }
+}

@@ -20,6 +20,7 @@ pub fn draw(pen: Pen, finished: Plumbing) {
   }
 
   draw_bunting(pen)
+  draw_pegs(pen, finished.staircase)
   glow(pen, "255 140 50", 0.2, origin(finished.staircase.spout.below()), 430)
   draw_stairs(pen, finished.staircase)
 }
@@ -69,6 +70,16 @@ fn draw_bunting(pen: Pen) {
       stroke(pen, "#57506b", 1.5, "M-16 0 H16")
       fill(pen, pennant_colors[pennant % 3], "M-9 0 H9 L0 20 Z")
     })
+  }
+}
+
+fn draw_pegs(pen: Pen, staircase: Staircase) {
+  for column in 0..columns {
+    for row in 0..rows {
+      if not staircase.has_room_at(Cell(column, row)) { continue }
+      top = origin(Cell(column, row))
+      disc(pen, "rgb(220 210 255 / 0.16)", top.x, top.y + cell_size / 2.0, 1.8)
+    }
   }
 }
 

@@ -3,6 +3,7 @@ import browser
 import ../rules/cup { Cup }
 import ../rules/grid { Cell, Side }
 import ../rules/ladle { Ladle }
+import ../rules/parts { Part }
 import ../rules/plumbing { Plumbing }
 import ./brush { Pen, at, block, disc, fill, ink, parchment, soup, soup_shine, stroke, write }
 import ./layout { Point, inlet_depth }
@@ -51,7 +52,7 @@ pub fn draw_ladle(pen: Pen, vessel: Ladle, side: Side, tilt: F64) {
   })
 }
 
-pub fn draw_gutter(pen: Pen, plumbing: Plumbing, cell: Cell, side: Side) {
+fn draw_gutter(pen: Pen, plumbing: Plumbing, cell: Cell, side: Side, is_leaky: Bool) {
   is_first = plumbing.slope_at(cell.beside(side.opposite())) != side
   is_last = plumbing.slope_at(cell.beside(side)) != side
   (from, to) = (if is_first { -13 } else { -25 }, if is_last { 39 } else { 25 })
@@ -63,11 +64,19 @@ pub fn draw_gutter(pen: Pen, plumbing: Plumbing, cell: Cell, side: Side) {
     fill(pen, "#479a8e", "M{from} 3 H{to} V10 H{from} Z")
     if is_first { block(pen, "#479a8e", -16, -5, 5, 15, radius: 2) }
     stroke(pen, "#c6f2e6", 1.4, "M14 4.2 l3 2.3 l-3 2.3 M19 4.2 l3 2.3 l-3 2.3")
-    if plumbing.part_at(cell) is some(:leaky(_)) {
+    if is_leaky {
       fill(pen, "#e59a86", "M-10 3 H10 L6 18 H-6 Z")
       block(pen, ink, -3, 2.5, 6, 16)
     }
   })
+}
+
+pub fn draw_empty(pen: Pen, plumbing: Plumbing, cell: Cell, part: Part) {
+  match part {
+    :cup(bend) => draw_cup(pen, Cup(bend))
+    :ladle(weight, side) => draw_ladle(pen, Ladle(weight), side, 0)
+    :gutter(side) | :leaky(side) => draw_gutter(pen, plumbing, cell, side, part.kind() == :leaky)
+  }
 }
 
 // The tag gives a vessel's letter, and its bend or its weight.

@@ -23,6 +23,13 @@ pub fn origin(cell: Cell) -> Point {
   Point((F64(cell.column) + 0.5) * cell_size, top_of_row(cell.row))
 }
 
+// A point that's outside the picture gives a cell that's off the wall.
+pub fn cell_at(point: Point) -> Cell {
+  column = (point.x / cell_size).floor().to_int_clamped(-1, columns)
+  row = ((point.y - headroom) / cell_size).floor().to_int_clamped(-1, rows)
+  Cell(column, row)
+}
+
 // A run of gutters of any length slopes down by this much, to the depth at which all else is fed.
 const gutter_fall = 8.0
 const usual_depth = 10.0

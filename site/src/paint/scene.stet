@@ -34,8 +34,8 @@ pub fn draw(pen: Pen, replay: Replay, time: F64, seconds: F64) {
 
 fn draw_gutters(pen: Pen, plumbing: Plumbing) {
   for cell, part in plumbing.parts {
-    side = part.slope() else continue
-    at(pen, layout.origin(cell), () => fittings.draw_gutter(pen, plumbing, cell, side))
+    if part.slope() is none { continue }
+    at(pen, layout.origin(cell), () => fittings.draw_empty(pen, plumbing, cell, part))
   }
 }
 
@@ -53,15 +53,14 @@ fn draw_vessels(pen: Pen, replay: Replay, time: F64) {
   }
 }
 
+// A tag hangs behind a ladle's lip, and on a cup's downhill side, unless that's out of the picture.
 fn draw_tags(pen: Pen, plumbing: Plumbing) {
   for cell, letter in plumbing.letters() {
-    at(pen, layout.origin(cell), () => {
-      match plumbing.part_at(cell) {
-        some(:cup(bend)) => fittings.draw_tag(pen, letter, bend, :left)
-        some(:ladle(weight, side)) => fittings.draw_tag(pen, letter, weight, side.opposite())
-        else => return
-      }
-    })
+    part = plumbing.part_at(cell) else continue
+    setting = part.setting() else continue
+    front = part.side() else plumbing.staircase.cauldron_side
+    side = if cell.beside(front.opposite()).is_on_wall() { front.opposite() } else { front }
+    at(pen, layout.origin(cell), () => fittings.draw_tag(pen, letter, setting, side))
   }
 }
 

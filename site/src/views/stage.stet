@@ -2,12 +2,16 @@
 import browser
 import ../paint/backdrop
 import ../paint/brush
+import ../paint/layout { Point }
+import ../paint/marks
 import ../paint/scene
+import ../rules/grid { Cell }
 import ../rules/replay { Replay }
+import ../state/hand
 import ../state/playback
 import ../state/workshop
 
-live dry_stairs = Replay.dry(workshop.plumbing)
+live dry_stairs = Replay.dry(hand.preview)
 
 // The backdrop has a canvas to itself, since it's slow to draw and seldom changes.
 fn paint_backdrop(canvas: HTMLCanvasElement) {
@@ -39,17 +43,52 @@ fn paint_frame(pen: brush.Pen, seconds: F64) {
   } else {
     scene.draw(pen, @dry_stairs, 0, seconds)
   }
+
+  paint_hand(pen)
+}
+
+fn paint_hand(pen: brush.Pen) {
+  if hand.selected is some(cell) and hand.preview.parts.has(cell) {
+    marks.draw_frame(pen, "#f0c35a", cell, cell)
+  }
+
+  cursor = hand.cursor else return
+  if workshop.is_locked { return }
+  match hand.tool {
+    :eraser => marks.draw_frame(pen, "#ff7a6b", hand.drag?.from else cursor, cursor)
+    :part(kind) => {
+      marks.draw_frame(pen, "rgb(255 255 255 / 0.35)", cursor, cursor)
+      if hand.drag is none and hand.preview.is_free(cursor) and hand.preview.spare(kind) != 0 {
+        marks.draw_ghost(pen, hand.preview, cursor, hand.new_part(kind))
+      }
+    }
+  }
+}
+
+fn cell_under(event: PointerEvent) -> Cell {
+  layout.cell_at(Point(event.x, event.y) * (layout.width / event.width))
+}
+
+// A second finger means a pinch, so it calls off what the first had begun.
+fn press(event: PointerEvent) {
+  if event.button != 0 { return }
+  if hand.drag is none { hand.press(cell_under(event)) } else { hand.cancel_drag() }
 }
 
 pub view Stage() {
   <div class="stage">
     <div class="layers">
-      <canvas aria-hidden="true" on.mount={await paint_backdrop(element)}></canvas>
+      <canvas id="backdrop" aria-hidden="true" on.mount={await paint_backdrop(element)}></canvas>
       <canvas
         id="wall"
         role="img"
         aria-label="The stairs"
         on.mount={await paint_scene(element)}
+        on.pointerdown={press(event)}
+        on.pointermove={hand.point_at(cell_under(event))}
+        on.pointerup={hand.release()}
+        on.pointercancel={hand.cancel_drag()}
+        on.pointerleave={hand.point_at(none)}
       ></canvas>
     </div>
   </div>

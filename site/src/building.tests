@@ -1,0 +1,73 @@
+// Fitting, moving and removing parts.
+import test_tabs { BrowserTab, css }
+import ./player {
+  click_cell, color_at, drag, middle, mend_kitchen, open_game, pour_to_end, spare_cups,
+}
+
+with test_tabs
+
+// This looks for the wall of the cup's siphon, where it comes out underneath.
+fn has_cup(tab: BrowserTab, column: Int, row: Int) -> Bool {
+  color_at(tab, F64(50 * column + 25), F64(50 * row + 74)) != "#000000"
+}
+
+test "cups come out of the box until there are none left" {
+  tab = open_game()
+  expect spare_cups(tab) == "3 left" and not has_cup(tab, 5, 5)
+  mend_kitchen(tab)
+  expect spare_cups(tab) == "0 left" and has_cup(tab, 5, 5)
+  click_cell(tab, 12, 2)
+  expect tab.is_visible("There are no siphon cups left in the box.") and not has_cup(tab, 12, 2)
+}
+
+test "a part can be dragged, but stays put if it's dropped in the stone" {
+  tab = open_game()
+  drag(tab, (1, 3), (12, 2))
+  drag(tab, (12, 2), (2, 10))
+  expect tab.is_visible("Parts hang on open wall, below the cauldron's rim.")
+  expect has_cup(tab, 12, 2) and not has_cup(tab, 1, 3)
+}
+
+test "erasing and starting over can be undone" {
+  tab = open_game()
+  expect tab.is_disabled("Undo")
+  tab.click("Erase")
+  drag(tab, (0, 3), (3, 4))
+  expect spare_cups(tab) == "5 left"
+  tab.click("Start over")
+  expect spare_cups(tab) == "3 left"
+  tab.click("Undo")
+  expect spare_cups(tab) == "5 left"
+  tab.click("Undo")
+  expect spare_cups(tab) == "3 left" and tab.is_disabled("Undo")
+  tab.click("Redo")
+  expect spare_cups(tab) == "5 left"
+}
+
+test "a touch that's interrupted fits nothing" {
+  tab = open_game()
+  (x, y) = middle(tab, 5, 5)
+  tab.finger_down(css("#wall"), x, y)
+  tab.cancel_touch()
+  expect spare_cups(tab) == "3 left" and not has_cup(tab, 5, 5)
+  tab.finger_down(css("#wall"), x, y)
+  tab.finger_up()
+  expect spare_cups(tab) == "2 left"
+}
+
+test "the plumbing is locked while the soup is on its way" {
+  tab = open_game()
+  tab.click("Pour")
+  tab.click("Pause")
+  click_cell(tab, 5, 5)
+  expect tab.is_visible("The soup's on its way! Mop up before you change the plumbing.")
+  tab.click("Mop up")
+  expect spare_cups(tab) == "3 left"
+}
+
+test "a change after the pour mops it up" {
+  tab = open_game()
+  pour_to_end(tab)
+  click_cell(tab, 5, 5)
+  expect spare_cups(tab) == "2 left" and tab.is_disabled("Mop up")
+}

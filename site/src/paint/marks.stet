@@ -1,0 +1,27 @@
+// Marks that help with the plumbing, and aren't part of the castle.
+import browser
+import ../rules/grid { Cell }
+import ../rules/parts { Part }
+import ../rules/plumbing { Plumbing }
+import ./brush { Pen, at }
+import ./fittings
+import ./layout { cell_size, origin }
+
+// Outlines the block of cells that has these two at its corners.
+pub fn draw_frame(pen: Pen, color: Str, corner: Cell, opposite: Cell) {
+  (a, b) = (origin(corner), origin(opposite))
+  (width, height) = ((a.x - b.x).abs() + cell_size, (a.y - b.y).abs() + cell_size)
+  pen.stroke_style = color
+  pen.line_width = 2
+  pen.begin_path()
+  pen.round_rect(min(a.x, b.x) - cell_size / 2.0, min(a.y, b.y), width, height + 3.0, [7])
+  pen.stroke()
+}
+
+// A faint picture of a part that isn't there yet.
+pub fn draw_ghost(pen: Pen, plumbing: Plumbing, cell: Cell, part: Part) {
+  at(pen, origin(cell), () => {
+    pen.global_alpha = 0.45
+    fittings.draw_empty(pen, plumbing, cell, part)
+  })
+}
