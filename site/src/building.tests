@@ -71,3 +71,31 @@ test "a change after the pour mops it up" {
   click_cell(tab, 5, 5)
   expect spare_cups(tab) == "2 left" and tab.is_disabled("Mop up")
 }
+
+test "a picked ladle can be weighted, flipped and removed" {
+  tab = open_game()
+  click_cell(tab, 4, 3)
+  expect tab.texts(css("h3")) == ["Ladle I"] and tab.is_disabled("Undo")
+  tab.type("Counterweight", "5")
+  tab.click("Flip")
+  expect tab.has_text(css(".inspector"), "Tips the first 5 of a stream down to the right.")
+  tab.click("Remove")
+  expect tab.texts(css("#spare-ladle")) == ["1 left"] and tab.texts(css("h3")) == []
+}
+
+test "a new cup has the bend of the last one, and adjustments are undone one at a time" {
+  tab = open_game()
+  click_cell(tab, 5, 5)
+  expect tab.value("Bend") == "6"
+  tab.type("Bend", "9")
+  click_cell(tab, 11, 8)
+  expect tab.value("Bend") == "9"
+  tab.type("Bend", "18")
+  tab.click("Undo")
+  expect tab.value("Bend") == "9"
+
+  // A ladle's slider stops at 6, which mustn't carry over to a cup's.
+  click_cell(tab, 2, 2)
+  click_cell(tab, 2, 1)
+  expect tab.value("Bend") == "14"
+}

@@ -56,3 +56,10 @@ pub fn Plumbing.letters(self) -> Map<Cell, Text> {
 
   letters
 }
+
+// What the cup or the ladle in this cell is called, such as "Cup B".
+pub fn Plumbing.name_at(self, cell: Cell) -> Text? {
+  letters = @letters()
+  letter = try letters.get(cell)
+  if @part_at(cell) is some(:cup(_)) { "Cup {letter}" } else { "Ladle {letter}" }
+}

@@ -12,6 +12,7 @@ pub var tool = Tool.part(:cup)
 pub var cursor: Cell? = none
 pub var selected: Cell? = none
 pub var drag: Stroke? = none
+var is_sliding = false
 
 // A new part is a copy of the last one of its kind that was picked or adjusted.
 var patterns = Map<Kind, Part>()
@@ -46,6 +47,7 @@ pub fn take_tool(chosen: Tool) { @tool = chosen }
 
 pub fn select(cell: Cell?) {
   @selected = cell
+  @is_sliding = false
   if @selected_part is some(part) { @patterns[part.kind()] = part }
 }
 
@@ -78,11 +80,16 @@ pub fn cancel_drag() { @drag = none }
 
 pub fn flip_selected() { replace_selected(@selected_part?.flipped()) }
 
-pub fn set_selected(setting: Int) { replace_selected(@selected_part?.set_to(setting)) }
+pub fn slide_to(setting: Int) {
+  replace_selected(@selected_part?.set_to(setting), is_continued: @is_sliding)
+  @is_sliding = true
+}
+
+pub fn end_slide() { @is_sliding = false }
 
 pub fn remove_selected() { replace_selected(none) }
 
-fn replace_selected(replacement: Part?) {
+fn replace_selected(replacement: Part?, is_continued: Bool = false) {
   cell = @selected else return
   var changed = workshop.plumbing
   changed.remove(cell)
@@ -90,6 +97,6 @@ fn replace_selected(replacement: Part?) {
     changed.fit(cell, part) catch _ { panic("a part fits where one of its kind has just been") }
   }
 
-  workshop.change_to(changed)
+  workshop.change_to(changed, is_continued: is_continued)
   select(cell)
 }

@@ -25,9 +25,10 @@ fn prepare_for_change() -> Bool {
   true
 }
 
-pub fn change_to(take changed: Plumbing) {
+// With `is_continued`, the change joins the previous one as a single step to undo.
+pub fn change_to(take changed: Plumbing, is_continued: Bool = false) {
   if changed == @plumbing or not prepare_for_change() { return }
-  @history.record(@plumbing)
+  if not is_continued or @history.can_redo() { @history.record(@plumbing) }
   @plumbing = changed
 }
 

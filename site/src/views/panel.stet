@@ -1,5 +1,6 @@
 // The panel beside the picture.
 import ../state/workshop
+import ./inspector { Inspector }
 import ./toolbox { Toolbox }
 
 pub view Panel() {
@@ -12,6 +13,7 @@ pub view Panel() {
     <div class="sheet">
       <p>{workshop.supper.story}</p>
       <Toolbox/>
+      <Inspector/>
     </div>
   </aside>
 }
