@@ -3,14 +3,23 @@ import ./plumbing { Plumbing }
 import ./pour { Pour }
 import ./verdict
 
-pub type Replay { pub readonly plumbing: Plumbing, pub readonly moments: List<Pour> }
-
-pub fn Replay.new(plumbing: Plumbing) -> Replay {
-  Replay { plumbing, moments: pour.record(plumbing) }
+pub type Replay {
+  pub readonly plumbing: Plumbing,
+  pub readonly moments: List<Pour>,
+  // For each guest, how much soup was on their slippers at each tick.
+  pub readonly on_slippers: List<List<Int>>,
 }
 
+pub fn Replay.new(plumbing: Plumbing) -> Replay { replay_of(plumbing, pour.record(plumbing)) }
+
 // The stairs before any soup has come.
-pub fn Replay.dry(plumbing: Plumbing) -> Replay { Replay { plumbing, moments: [Pour(plumbing)] } }
+pub fn Replay.dry(plumbing: Plumbing) -> Replay { replay_of(plumbing, [Pour(plumbing)]) }
+
+fn replay_of(plumbing: Plumbing, take moments: List<Pour>) -> Replay {
+  seats = plumbing.staircase.seats
+  on_slippers = seats.map(seat => moments.map(moment => verdict.on_slippers(moment, seat)))
+  Replay { plumbing, moments, on_slippers }
+}
 
 pub fn Replay.last_tick(self) -> Int { @moments.size - 1 }
 

@@ -13,3 +13,5 @@ pub const lull = 10
 
 // If anyone is still waiting when the gong sounds, the cook gives up and puts the lid on.
 pub const gong = 32 * ticks_per_second
+
+pub fn in_seconds(ticks: Int) -> Text { "{(F64(ticks) / F64(ticks_per_second)).to_fixed(1)} s" }

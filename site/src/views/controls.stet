@@ -1,12 +1,12 @@
 // The bar under the picture, which starts a pour, winds it, and accounts for the soup.
 import icons { Icon }
-import ../rules/timing { ticks_per_second }
+import ../rules/timing { in_seconds }
 import ../state/playback { Speed }
 import ../state/workshop
 
 pub view Controls() {
   live is_dry = playback.phase == :dry
-  live seconds = (F64(playback.shown_tick) / F64(ticks_per_second)).to_fixed(1)
+  live clock = in_seconds(playback.shown_tick)
 
   <div class="controls">
     <button class="primary" on.click={workshop.pour_or_pause()}>
@@ -24,14 +24,14 @@ pub view Controls() {
       <input
         type="range"
         aria-label="Time"
-        aria-valuetext="{@seconds} seconds"
+        aria-valuetext={@clock}
         min="0"
         max={playback.last_tick}
         disabled={@is_dry}
         value={playback.shown_tick}
         on.input={playback.wind_to(value)}
       />
-      <span class="clock">"{@seconds} s"</span>
+      <span class="clock">{@clock}</span>
     </div>
     <button
       class="ghost"

@@ -1,0 +1,166 @@
+// The level charts, and what they have to say. Nothing here looks beyond the tick that's given.
+import ./grid { Cell }
+import ./guests
+import ./plumbing { Plumbing }
+import ./pour { Pour }
+import ./replay { Replay }
+import ./staircase { guest_count }
+import ./timing { in_seconds }
+import ./verdict { Service }
+
+pub type Tone = plain | good | bad
+
+pub data Chart {
+  key cell: Cell,
+  name: Text,
+  note: Text,
+  tone: Tone,
+  // The level at each tick so far, and the one at which the vessel empties or the guest is content.
+  levels: List<Int>,
+  mark: Int,
+  // For a guest, how much was on their slippers at each tick.
+  spills: List<Int> = [],
+}
+
+// The plumbing may have been changed since the pour. Parts go by their names in `current`, so that
+// the charts match the tags on the wall.
+pub data Report { replay: read Replay, tick: Int, current: read Plumbing }
+
+fn Report.pour(self) -> read Pour { @replay.at(@tick) }
+
+fn Report.service(self, guest: Int) -> Service {
+  verdict.service(@pour(), @replay.plumbing.staircase, guest)
+}
+
+fn Report.name(self, vessel: Int) -> Text {
+  cell = @pour().vessel_cells[vessel]
+  is_same_kind = @current.part_at(cell)?.kind() == @replay.plumbing.part_at(cell)?.kind()
+  if is_same_kind and @current.name_at(cell) is some(name) { name } else { "Old part" }
+}
+
+fn Report.levels(self, vessel: Int) -> List<Int> {
+  List.filled_by(@tick + 1, tick => @replay.at(tick).vessels[vessel].level())
+}
+
+pub fn Report.guest_charts(self) -> List<Chart> {
+  List.filled_by(guest_count, guest => @guest_chart(guest))
+}
+
+fn Report.guest_chart(self, guest: Int) -> Chart {
+  service = @service(guest)
+  Chart {
+    cell: @pour().vessel_cells[guest],
+    name: "{guest + 1} {guests.title(guest)}",
+    note: @guest_note(guest),
+    tone: if service.is_perfect() { :good } else if @has_complaint(guest) { :bad } else { :plain },
+    levels: @levels(guest),
+    mark: @replay.plumbing.staircase.serving,
+    spills: @replay.on_slippers[guest][..@tick + 1],
+  }
+}
+
+fn Report.has_complaint(self, guest: Int) -> Bool {
+  service = @service(guest)
+  service.is_spoiled() or (service.portion == :waiting and @pour().is_over())
+}
+
+fn Report.guest_note(self, guest: Int) -> Text {
+  service = @service(guest)
+  staircase = @replay.plumbing.staircase
+  var note: Text = match @pour().bowl(guest).arrival {
+    some(tick) => "{service.amount} of {staircase.serving} at {in_seconds(tick)}"
+    none => if @pour().is_over() { "No soup" } else { "Waiting" }
+  }
+
+  if service.is_out_of_turn { note.add(", out of turn") }
+  if service.on_slippers > 0 { note.add(", {service.on_slippers} on slippers") }
+  if verdict.flooded_by(@pour(), staircase.seats[guest]) is some(vessel) {
+    note.add(" from {@name(vessel)}")
+  }
+
+  note
+}
+
+// The cups' charts and then the ladles', in the order of their letters.
+pub fn Report.part_charts(self) -> List<Chart> {
+  count = @pour().vessels.size - guest_count
+  List
+    .filled_by(count, index => @part_chart(guest_count + index))
+    .sorted_by(chart => chart.name[..])
+}
+
+fn Report.part_chart(self, vessel: Int) -> Chart {
+  cell = @pour().vessel_cells[vessel]
+  victim = verdict.emptied_early_for(@pour(), @replay.plumbing.staircase, vessel)
+  history = describe(@emptyings(vessel), @pour().vessels[vessel].level())
+  Chart {
+    cell,
+    name: @name(vessel),
+    note: if victim is some(guest) {
+      "Emptied early for the {guests.title(guest)}. {history}"
+    } else {
+      history
+    },
+    tone: if victim is none { :plain } else { :bad },
+    levels: @levels(vessel),
+    mark: @replay.plumbing.part_at(cell)?.setting() else panic("a vessel has no setting"),
+  }
+}
+
+// How much left each time that the vessel emptied, counting a surge that's still going.
+fn Report.emptyings(self, vessel: Int) -> List<Int> {
+  var amounts = List<Int>(), amount = 0
+  for tick in 0..@tick {
+    state = @replay.at(tick).vessels[vessel]
+    if state.is_still() or state.level() == 0 { continue }
+    amount += 1
+    if state.level() == 1 { amounts.push(replace(edit amount, 0)) }
+  }
+
+  if amount > 0 { amounts.push(amount) }
+  amounts
+}
+
+// Repeats are shortened, as in "Sent 3 × 18 + 5, holds 2".
+fn describe(emptyings: [Int], level: Int) -> Text {
+  if emptyings.is_empty() {
+    return if level == 0 { "Dry" } else { "Holds {level}, and hasn't emptied" }
+  }
+
+  var terms = List<Text>(), repeats = 0
+  for index, amount in emptyings {
+    repeats += 1
+    if emptyings.get(index + 1) == amount { continue }
+    terms.push(if repeats == 1 { "{amount}" } else { "{repeats} × {amount}" })
+    repeats = 0
+  }
+
+  "Sent {terms.join(" + ")}" + (if level > 0 { ", holds {level}" } else { "" })
+}
+
+// One sentence on the first guest in line who has a complaint.
+pub fn Report.first_complaint(self) -> Text? {
+  for guest in 0..guest_count {
+    if @has_complaint(guest) { return @complaint(guest) }
+  }
+
+  none
+}
+
+fn Report.complaint(self, guest: Int) -> Text {
+  service = @service(guest)
+  who = guests.title(guest)
+  from = verdict.served_by(@pour(), guest).map(vessel => " from {@name(vessel)}") else ""
+  match service.portion {
+    :waiting => "The {who} got no soup."
+    :too_little => "The {who} got too little{from}."
+    :too_much => "The {who} got too much{from}."
+    _ if service.is_out_of_turn =>
+      "The {who}'s soup{from} should come after the {guests.title(guest - 1)}'s."
+    else => "The {who}'s slippers are flooded."
+  }
+}
+
+pub fn Report.happy_guests(self) -> Int {
+  List.filled_by(guest_count, guest => @service(guest)).count(service => service.is_perfect())
+}

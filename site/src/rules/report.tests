@@ -1,0 +1,63 @@
+import ./bench { bench }
+import ./castle { suppers }
+
+fn final(replay: Replay) -> Report {
+  Report { replay, tick: replay.last_tick(), current: replay.plumbing }
+}
+
+fn lines(charts: [Chart]) -> List<Text> { charts.map(chart => "{chart.name}: {chart.note}") }
+
+expect describe([], 0) == "Dry"
+expect describe([18, 18, 18, 5, 18], 2) == "Sent 3 × 18 + 5 + 18, holds 2"
+
+test "a cup's chart climbs to its bend and falls to nothing" {
+  // Spoonfuls reach the cup on ticks 4, 8 and 12.
+  replay = Replay(bench([". . U2"]))
+  charts = Report { replay, tick: 12, current: replay.plumbing }.part_charts()
+  expect charts[0].levels == [0, 0, 0, 0, 1, 1, 1, 1, 2, 1, 0, 0, 1] and charts[0].mark == 2
+  expect lines(charts) == ["Cup A: Sent 2, holds 1"]
+}
+
+test "the charts name the cup that emptied early, and whose slippers it flooded" {
+  // The cup starts on tick 12, and lets out its first spoonful on 13, five cells from the bowl.
+  replay = Replay(bench([". . U3", ". . >"]))
+  report = final(replay)
+  expect lines(report.part_charts()) == ["Cup A: Emptied early for the Queen. Sent 40 × 3"]
+  expect lines(report.guest_charts()[..2])
+    == ["1 Queen: 3 of 4 at 1.9 s, 117 on slippers from Cup A", "2 King: No soup"]
+  expect report.guest_charts()[0].spills.last() == 117
+  expect report.first_complaint() == "The Queen got too little from Cup A."
+}
+
+test "nobody complains of hunger until the pour is over" {
+  replay = Replay(bench([". . 4>"]))
+  expect Report { replay, tick: 100, current: replay.plumbing }.first_complaint() is none
+  expect final(replay).first_complaint() == "The King got no soup."
+  expect final(replay).happy_guests() == 1
+}
+
+test "each other complaint has its own words" {
+  (wall, complaint) = each(
+    (". . 5>", "The Queen got too much from Ladle A."),
+    (". . U4\n. . >", "The Queen's slippers are flooded."),
+    (". . 4>\n. . . > >\n. . 4>", "The King's soup from Ladle A should come after the Queen's."),
+  )
+  replay = Replay(bench(wall.lines()))
+  expect final(replay).first_complaint() == complaint
+}
+
+test "old charts follow the letters that are on the wall now" {
+  replay = Replay(bench([".", ". . U2", ". . U1"]))
+  current = bench([". . . U9", ". . U2", ". . <1"])
+  charts = Report { replay, tick: 0, current }.part_charts()
+  expect charts.map(chart => chart.name) == ["Cup B", "Old part"]
+}
+
+test "the surges are as large as the tips say" {
+  library = Replay(suppers[2].solution)
+  grand = Replay(suppers[8].solution)
+
+  // Four surges fill the cups, and a fifth sets off before the fourth has reached the last bowl.
+  expect final(library).emptyings(9) == [18, 18, 18, 18, 18]
+  expect final(grand).emptyings(9).all(amount => amount == 10)
+}
