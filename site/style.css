@@ -8,6 +8,8 @@
   --soup: #ff8f1f;
   --gold: #f0c35a;
   --panel: #1f1a26;
+  --good: #b4e6a0;
+  --bad: #ffab9e;
   --well: #2b2536;
 }
 

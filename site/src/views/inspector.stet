@@ -6,6 +6,7 @@ import ../rules/ladle { heaviest_weight }
 import ../rules/parts { Part }
 import ../state/hand { Tool }
 import ../state/workshop
+import ./charts { PickedChart }
 
 table instructions(tool: Tool) -> Str {
   :part(:cup)    => "Click the wall to hang a cup. Click any part to adjust it, or drag it to move it."
@@ -67,4 +68,5 @@ view Picked(cell: Cell, part: Part) {
     </div>
   }
   <p>{behavior(part)}</p>
+  <PickedChart/>
 }

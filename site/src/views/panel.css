@@ -7,7 +7,8 @@ aside {
   background: var(--panel);
 }
 
-h2 { margin: 0; font-size: 22px; color: #f6e9cf }
+aside > :global([role="tablist"]) { flex: none }
+h2 { margin: 0; font: 700 24px var(--font-heading); color: #f6e9cf }
 p { margin: 0 }
 .order b { color: var(--gold) }
 .sheet { display: grid; grid-template-columns: minmax(0, 1fr); gap: 10px; align-content: start; margin: 0; padding: 6px 0 0 }
@@ -17,3 +18,8 @@ p { margin: 0 }
   aside { contain: size }
   .sheet { overflow-y: auto; scrollbar-width: thin; margin: 0 -14px; padding: 6px 14px 4px }
 }
+
+.outcome { display: grid; gap: 2px; margin-top: 4px; padding: 8px 12px; border-radius: 8px; background: #47202a }
+.outcome strong { font: 700 18px var(--font-heading); color: var(--bad) }
+.outcome.served { background: #203d2a }
+.outcome.served strong { color: var(--good) }

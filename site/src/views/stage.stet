@@ -9,6 +9,7 @@ import ../rules/grid { Cell }
 import ../rules/replay { Replay }
 import ../state/hand
 import ../state/playback
+import ../state/review
 import ../state/workshop
 
 live dry_stairs = Replay.dry(hand.preview)
@@ -75,6 +76,13 @@ fn press(event: PointerEvent) {
   if hand.drag is none { hand.press(cell_under(event)) } else { hand.cancel_drag() }
 }
 
+// Working on the wall brings the tools back, in place of the charts.
+fn release() {
+  if hand.drag is none { return }
+  hand.release()
+  review.open(:plumb)
+}
+
 pub view Stage() {
   <div class="stage">
     <div class="layers">
@@ -86,7 +94,7 @@ pub view Stage() {
         on.mount={await paint_scene(element)}
         on.pointerdown={press(event)}
         on.pointermove={hand.point_at(cell_under(event))}
-        on.pointerup={hand.release()}
+        on.pointerup={release()}
         on.pointercancel={hand.cancel_drag()}
         on.pointerleave={hand.point_at(none)}
       ></canvas>

@@ -1,0 +1,65 @@
+// The outcome of a pour, and its charts.
+import test_tabs { css }
+import ./player { click_cell, mend_kitchen, open_game, pour_to_end }
+
+with test_tabs
+
+test "there are no charts before the first pour" {
+  tab = open_game()
+  tab.click("Cup charts")
+  expect tab.is_visible("Pour the soup, and the levels will be charted here.")
+}
+
+test "three cups serve the first supper" {
+  tab = open_game()
+  mend_kitchen(tab)
+  tab.click("Pour")
+  expect not tab.is_visible("Supper is served!")
+  tab.click("Skip to end")
+  expect tab.is_visible("Supper is served!")
+  expect tab.texts(css(".chart small"))[..2] == ["Sent 4 × 18, holds 4", "Sent 6, holds 2"]
+
+  // The lid goes on after 76 spoonfuls, and none of them is lost.
+  expect tab.texts(css(".ledger")) == ["76 boiled over = 76 in vessels + 0 on the way + 0 spilled"]
+}
+
+test "the bowls' charts show whose slippers were flooded" {
+  tab = open_game()
+  pour_to_end(tab)
+  expect tab.texts(css(".outcome > *"))
+    == ["6 of 9 guests happy", "The Bishop got too little from Ladle J."]
+  tab.click("Bowl charts")
+  expect tab.texts(css(".bad-tone b")) == ["3 Bishop", "6 Knight", "8 Jester"]
+
+  // He keeps the first of four scoops. It leaves Ladle J on tick 84, and has three cells to go.
+  expect tab.texts(css(".bad-tone small"))[0]
+    == "2 of 6 at 6.2 s, out of turn, 6 on slippers from Ladle J"
+
+  // The chart spans 376 ticks in 240 units, and 6 spoonfuls in 20.
+  bishop = "li:nth-child(3)"
+  expect tab.attribute(css("{bishop} .level"), "d") == "M0 24 H59.4 V20.7 H60 V17.3 H240 V24 Z"
+  expect (tab.attribute(css("{bishop} .spill"), "d") else "").ends_with("V4 H240 V24 Z")
+}
+
+test "the cup that emptied early is named, and its chart leads to its bend" {
+  tab = open_game()
+  mend_kitchen(tab)
+  click_cell(tab, 5, 5)
+  tab.type("Bend", "4")
+  pour_to_end(tab)
+  expect tab.texts(css(".bad-tone b")) == ["Cup D"]
+  expect tab.texts(css(".bad-tone small")) == ["Emptied early for the Bishop. Sent 2 × 4"]
+  tab.click(css(".bad-tone"))
+  tab.type("Bend", "6")
+  expect tab.is_visible("Last pour")
+  pour_to_end(tab)
+  expect tab.is_visible("Supper is served!")
+}
+
+test "winding back takes the charts back too" {
+  tab = open_game()
+  pour_to_end(tab)
+  tab.type("Time", "30")
+  expect tab.texts(css(".chart small"))[..2] == ["Holds 7, and hasn't emptied", "Dry"]
+  expect tab.count(css(".outcome")) == 0
+}

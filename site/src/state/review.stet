@@ -1,0 +1,55 @@
+// What the panel says about the latest pour.
+import ../rules/grid { Cell }
+import ../rules/report { Chart, Report }
+import ./hand
+import ./playback
+import ./workshop
+
+pub table Sheet | title: Str {
+  plumb         | "Plumb"
+  parts         | "Cup charts"
+  bowls         | "Bowl charts"
+}
+
+pub var sheet = Sheet.plumb
+
+data Findings {
+  guest_charts: List<Chart> = [],
+  part_charts: List<Chart> = [],
+  complaint: Text? = none,
+  happy_guests: Int = 0,
+}
+
+live findings = if playback.replay is some(replay) {
+  find(Report { replay, tick: playback.tick, current: workshop.plumbing })
+} else {
+  Findings {}
+}
+
+pub live guest_charts = @findings.guest_charts
+pub live part_charts = @findings.part_charts
+pub live complaint = @findings.complaint
+pub live happy_guests = @findings.happy_guests
+
+fn find(report: Report) -> Findings {
+  Findings {
+    guest_charts: report.guest_charts(),
+    part_charts: report.part_charts(),
+    complaint: report.first_complaint(),
+    happy_guests: report.happy_guests(),
+  }
+}
+
+pub fn open(chosen: Sheet) { @sheet = chosen }
+
+pub fn inspect(cell: Cell) {
+  hand.select(cell)
+  @sheet = :plumb
+}
+
+// The charts come up when the soup starts, and the tools when it's mopped up.
+task follow_pour {
+  restart on playback.phase == :dry
+
+  @sheet = if playback.phase == :dry { :plumb } else { :parts }
+}

@@ -1,0 +1,32 @@
+p { margin: 0 }
+ul { display: grid; gap: 8px; margin: 0; padding: 0; list-style: none }
+li { margin: 0 }
+
+.chart {
+  display: grid;
+  grid-template-columns: 74px minmax(0, 1fr);
+  align-items: center;
+  gap: 2px 4px;
+  width: 100%;
+  height: auto;
+  padding: 0;
+  font-size: 13px;
+  line-height: 1.25;
+  text-align: left;
+  white-space: normal;
+}
+
+button.chart:hover b { text-decoration: underline }
+small { grid-column: 2; font-size: 12px; color: var(--muted-foreground) }
+.good-tone :is(b, small) { color: var(--good) }
+.bad-tone :is(b, small) { color: var(--bad) }
+
+svg { width: 100%; height: 26px; border-radius: 3px; background: #141019 }
+.level { fill: var(--soup) }
+.spill { fill: #e8386f; opacity: 0.75 }
+.mark { stroke: #f6e9cf; stroke-width: 0.7; stroke-dasharray: 3 3 }
+
+.key { display: flex; justify-content: end; gap: 12px; font-size: 12px; color: var(--muted-foreground) }
+.key-level::before { content: "■ "; color: var(--soup) }
+.key-mark::before { content: "- - "; color: #f6e9cf }
+.key-spill::before { content: "■ "; color: #e8386f }

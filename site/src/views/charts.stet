@@ -1,0 +1,97 @@
+// The level charts of the latest pour.
+import ../rules/report { Chart }
+import ../state/hand
+import ../state/playback
+import ../state/review
+
+const chart_width = 240.0
+const chart_height = 24.0
+
+pub view BowlCharts() {
+  <ChartList>
+    for chart in review.guest_charts {
+      <li class="chart {chart.tone.name}-tone"><Row chart={chart}/></li>
+    }
+  </ChartList>
+}
+
+pub view PartCharts() {
+  <ChartList>
+    if review.part_charts.is_empty() { <li class="muted">"No cups or ladles were fitted."</li> }
+    for chart in review.part_charts {
+      <li>
+        <button
+          class="plain chart {chart.tone.name}-tone"
+          on.click={review.inspect(chart.cell)}
+          on.pointerenter={hand.point_at(chart.cell)}
+          on.pointerleave={hand.point_at(none)}
+        >
+          <Row chart={chart}/>
+        </button>
+      </li>
+    }
+  </ChartList>
+}
+
+view ChartList(children: view()) {
+  if playback.replay is none {
+    <p class="muted">"Pour the soup, and the levels will be charted here."</p>
+  } else {
+    <p class="key">
+      if playback.phase == :dry { <span>"Last pour:"</span> }
+      <span class="key-level">"level"</span>
+      if review.sheet == :bowls {
+        <span class="key-mark">"a serving"</span>
+        <span class="key-spill">"on slippers"</span>
+      } else {
+        <span class="key-mark">"bend or counterweight"</span>
+      }
+    </p>
+    <ul>children()</ul>
+  }
+}
+
+// The picked part's chart, to look at while adjusting it.
+pub view PickedChart() {
+  if review.part_charts.first_where(chart => chart.cell == hand.selected) is some(picked) {
+    <div class="chart {picked.tone.name}-tone">
+      <Row chart={Chart { ..picked, name: "Last pour" }}/>
+    </div>
+  }
+}
+
+view Row(chart: Chart) {
+  live top = max(chart.mark, max(chart.levels.max() else 0, chart.spills.last() else 0))
+
+  <b>{chart.name}</b>
+  <svg viewBox="0 0 {chart_width} {chart_height}" preserveAspectRatio="none" aria-hidden="true">
+    <path class="level" d={area(chart.levels, @top, playback.last_tick)}/>
+    <path class="spill" d={area(chart.spills, @top, playback.last_tick)}/>
+    <path class="mark" d="M0 {depth(chart.mark, @top)} H{chart_width}"/>
+  </svg>
+  <small>{chart.note}</small>
+}
+
+// The outline of the area under a line that steps from level to level.
+fn area(levels: [Int], top: Int, last_tick: Int) -> Text {
+  var outline = "M0 {chart_height}", previous = 0
+  for tick, level in levels {
+    if level != previous {
+      outline.add(" H{across(tick, last_tick)} V{depth(level, top)}")
+    }
+
+    previous = level
+  }
+
+  outline + " H{across(levels.size, last_tick)} V{chart_height} Z"
+}
+
+fn across(tick: Int, last_tick: Int) -> F64 {
+  (chart_width * F64(tick) / F64(last_tick + 1)).round_to(1)
+}
+
+fn depth(level: Int, top: Int) -> F64 {
+  (chart_height - (chart_height - 4.0) * F64(level) / F64(top)).round_to(1)
+}
+
+expect area([0, 1, 2, 2, 0], 2, 11) == "M0 24 H20 V14 H40 V4 H80 V24 H100 V24 Z"
