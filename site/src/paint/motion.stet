@@ -42,6 +42,7 @@ fn outlet(plumbing: Plumbing, cell: Cell) -> Point {
 // How far over a ladle has swung, from 0 to 1. It takes two ticks each way.
 pub fn tilt(replay: Replay, vessel: Int, time: F64) -> F64 {
   tick = tick_at(time)
+  if tick == replay.last_tick() { return 0 }
   share = time - F64(tick)
   before = (1.0 - share) * tipped(replay, vessel, tick - 1)
   (before + tipped(replay, vessel, tick) + share * tipped(replay, vessel, tick + 1)) / 2.0

@@ -28,3 +28,9 @@ test "a ladle swings over as it fills" {
   replay = Replay(bench([". . 1>"]))
   expect [3.0, 4.0, 5.0].map(time => tilt(replay, 9, time)) == [0.0, 0.5, 1.0]
 }
+
+test "the last ladle to swing back isn't left halfway" {
+  replay = Replay(suppers[0].solution)
+  last_ladle = replay.at(0).vessels.size - 1
+  expect tilt(replay, last_ladle, F64(replay.last_tick())) == 0.0
+}
