@@ -1,14 +1,20 @@
 // Soup Down Nine Staircases: a puzzle about plumbing a cauldron's overflow into nine bowls.
 import widgets/toasts
+import widgets/tooltips
 import ./views/controls { Controls, Ledger }
+import ./views/landings { Landings }
 import ./views/panel { Panel }
 import ./views/stage { Stage }
 
 view Page() {
   <div class="castle dark">
-    <header><h1>"Soup Down " <em>"Nine"</em> " Staircases"</h1></header>
+    <header>
+      <h1>"Soup Down " <em>"Nine"</em> " Staircases"</h1>
+      <Landings/>
+    </header>
     <main><Stage/><Controls/><Ledger/></main>
     <Panel/>
     <toasts.ToastList/>
+    <tooltips.Tooltips/>
   </div>
 }

@@ -43,6 +43,14 @@ pub fn new_part(kind: Kind) -> Part {
   }
 }
 
+// Starts afresh, for another staircase.
+pub fn empty() {
+  @tool = :part(if workshop.plumbing.staircase.stock.cups > 0 { :cup } else { :ladle })
+  @patterns = Map()
+  @selected = none
+  @drag = none
+}
+
 pub fn take_tool(chosen: Tool) { @tool = chosen }
 
 pub fn select(cell: Cell?) {

@@ -44,6 +44,11 @@ pub fn resume() {
 
 pub fn mop_up() { @phase = :dry }
 
+pub fn forget() {
+  mop_up()
+  @replay = none
+}
+
 pub fn set_speed(chosen: Speed) { @speed = chosen }
 
 pub fn wind_to(goal: Int) {

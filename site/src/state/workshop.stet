@@ -1,18 +1,44 @@
 // The supper that's being plumbed, and every change to its plumbing.
+import storage
 import extra/undo
 import widgets/toasts
 import ../rules/castle { SupperIndex, suppers }
+import ../rules/logbook { Logbook }
 import ../rules/plumbing { Plumbing }
 import ./playback
 
-pub var supper_index: SupperIndex = 0
+live logbook = storage.slot("logbook", Logbook(), on.outside_change: follow_other_tab())
+pub live standings = suppers.map(supper => @logbook.value.standing(supper))
+
+pub var supper_index: SupperIndex = @logbook.value.last_opened
 pub live supper = suppers[@supper_index]
 
-pub var plumbing = suppers[0].as_found()
+pub var plumbing = @logbook.value.plumbing(@supper)
 pub var history = undo.History<Plumbing>.new()
 
 // Once the soup is on its way, it's too late to change anything.
 pub live is_locked = playback.phase == :pouring or playback.phase == :paused
+
+pub fn open(index: SupperIndex) {
+  @supper_index = index
+  @logbook.change(it => it.last_opened = index)
+  load()
+}
+
+fn load() {
+  @plumbing = @logbook.value.plumbing(@supper)
+  @history.clear()
+  playback.forget()
+}
+
+fn follow_other_tab() {
+  if @logbook.value.plumbing(@supper) != @plumbing { load() }
+}
+
+fn save() {
+  (index, latest) = (@supper_index, @plumbing)
+  @logbook.change(it => it.keep(suppers[index], latest))
+}
 
 // Returns false, and says why, if the plumbing is locked. A finished pour is mopped up.
 fn prepare_for_change() -> Bool {
@@ -30,22 +56,47 @@ pub fn change_to(take changed: Plumbing, is_continued: Bool = false) {
   if changed == @plumbing or not prepare_for_change() { return }
   if not is_continued or @history.can_redo() { @history.record(@plumbing) }
   @plumbing = changed
+  save()
 }
 
 pub fn undo_change() {
-  if @history.can_undo() and prepare_for_change() { @history.undo(edit @plumbing) }
+  if @history.can_undo() and prepare_for_change() {
+    @history.undo(edit @plumbing)
+    save()
+  }
 }
 
 pub fn redo_change() {
-  if @history.can_redo() and prepare_for_change() { @history.redo(edit @plumbing) }
+  if @history.can_redo() and prepare_for_change() {
+    @history.redo(edit @plumbing)
+    save()
+  }
 }
 
 pub fn start_over() { change_to(@supper.as_found()) }
 
 pub fn pour_or_pause() {
   match playback.phase {
-    :dry | :over => playback.start(@plumbing)
+    :dry | :over => pour()
     :pouring => playback.pause()
     :paused => playback.resume()
   }
+}
+
+// A doomed pour counts at once, so mopping it up early doesn't win back the first chance.
+fn pour() {
+  playback.start(@plumbing)
+  if playback.replay?.is_served() == false { note_pour(false) }
+}
+
+// A good one isn't given away until it has been seen to the end.
+task award {
+  run while playback.is_served
+
+  note_pour(true)
+}
+
+fn note_pour(was_served: Bool) {
+  index = @supper_index
+  @logbook.change(it => it.note_pour(suppers[index], was_served))
 }

@@ -23,3 +23,4 @@ p { margin: 0 }
 .outcome strong { font: 700 18px var(--font-heading); color: var(--bad) }
 .outcome.served { background: #203d2a }
 .outcome.served strong { color: var(--good) }
+.outcome button { margin: 6px 0 4px; background: var(--good); color: #14261a; font-weight: 700 }

@@ -1,10 +1,12 @@
 // The panel beside the picture.
 import widgets/tabs
+import ../rules/castle { SupperIndex, suppers }
 import ../state/playback
 import ../state/review { Sheet }
 import ../state/workshop
 import ./charts { BowlCharts, PartCharts }
 import ./inspector { Inspector }
+import ./landings
 import ./toolbox { Toolbox }
 
 pub view Panel() {
@@ -42,14 +44,28 @@ pub view Panel() {
 
 view Outcome() {
   if playback.is_served {
-    <div class="outcome served">
-      <strong>"Supper is served!"</strong>
-      <p>"Nine equal servings, in order, and not a damp slipper."</p>
-    </div>
+    <Congratulations/>
   } else {
     <div class="outcome">
       <strong>"{review.happy_guests} of 9 guests happy"</strong>
       <p>{review.complaint else ""}</p>
     </div>
   }
+}
+
+view Congratulations() {
+  live is_starred = workshop.standings[workshop.supper_index] == :served_first_time
+  live hungry = workshop.standings.find_where(standing => not standing.is_served())
+
+  <div class="outcome served">
+    <strong>"Supper is served!"</strong>
+    <p>"Nine equal servings, in order, and not a damp slipper."</p>
+    if @is_starred { <p>"★ Your first pour here was perfect."</p> }
+    if @hungry is some(first_hungry) {
+      next = SupperIndex.of(workshop.supper_index + 1) else SupperIndex(first_hungry)
+      <button on.click={landings.go_to(next)}>"On to the {suppers[next].name} Stairs"</button>
+    } else {
+      <p>"That's all nine staircases. Arise, Royal Plumber of Soup!"</p>
+    }
+  </div>
 }

@@ -1,0 +1,90 @@
+// Going between staircases, and what's remembered.
+import json
+import test_tabs { css }
+import ./player { click_cell, drag, mend_kitchen, open_game, pour_to_end, spare_cups }
+import ./rules/castle { suppers }
+import ./rules/logbook { Logbook }
+
+with test_tabs
+
+test "a perfect first pour earns a star, which outlasts a reload and a later mess" {
+  tab = open_game()
+  mend_kitchen(tab)
+  pour_to_end(tab)
+  tab.reload()
+  expect spare_cups(tab) == "0 left"
+  tab.click("Start over")
+  pour_to_end(tab)
+  expect tab.is_visible("1. Kitchen Stairs, served on the first pour")
+}
+
+test "mopping up a bad pour early doesn't save the star" {
+  tab = open_game()
+  tab.click("Pour")
+  tab.click("Mop up")
+  mend_kitchen(tab)
+  pour_to_end(tab)
+  expect tab.is_visible("1. Kitchen Stairs, served")
+}
+
+test "another staircase has none of this one's pour, charts or undo" {
+  tab = open_game()
+  click_cell(tab, 5, 5)
+  tab.click("Pour")
+  tab.click("7. Gallery Stairs")
+  expect spare_cups(tab) == "4 left" and tab.is_disabled("Undo") and tab.is_disabled("Mop up")
+  tab.click("Cup charts")
+  expect tab.is_visible("Pour the soup, and the levels will be charted here.")
+  tab.reload()
+  expect tab.texts(css("h2")) == ["The Gallery Stairs"]
+  tab.click("1. Kitchen Stairs")
+  expect spare_cups(tab) == "2 left"
+}
+
+test "two tabs share their plumbing, and neither can undo the other's work" {
+  first = open_game()
+  second = open_game()
+  click_cell(first, 5, 5)
+  click_cell(second, 11, 8)
+  expect spare_cups(first) == "1 left" and first.is_disabled("Undo")
+}
+
+test "the game can be played when nothing can be saved" {
+  tab = open_game()
+  tab.set_storage_full(true)
+  mend_kitchen(tab)
+  pour_to_end(tab)
+  expect tab.is_visible("Supper is served!")
+}
+
+test "the Scullery can be finished by hand" {
+  tab = open_game()
+  tab.click("2. Scullery Stairs")
+  click_cell(tab, 6, 8)
+  tab.type("Counterweight", "5")
+  click_cell(tab, 4, 9)
+  click_cell(tab, 2, 10)
+  tab.click("Gutter")
+  drag(tab, (6, 9), (5, 9))
+  drag(tab, (4, 10), (3, 10))
+  pour_to_end(tab)
+  expect tab.is_visible("The Nanny's slippers are flooded.")
+  click_cell(tab, 2, 11)
+  pour_to_end(tab)
+  expect tab.is_visible("On to the Library Stairs")
+}
+
+test "the whole castle can be fed" {
+  set_time_limit(120s)
+  var logbook = Logbook()
+  for supper in suppers { logbook.keep(supper, supper.solution) }
+  tab = open_game()
+  tab.store(:local, "logbook", json.encode(logbook))
+  for next in suppers[1..] {
+    pour_to_end(tab)
+    tab.click("On to the {next.name} Stairs")
+  }
+
+  pour_to_end(tab)
+  expect tab.is_visible("That's all nine staircases. Arise, Royal Plumber of Soup!")
+}
