@@ -6,9 +6,9 @@ import ./player {
 
 with test_tabs
 
-// This looks for the wall of the cup's siphon, where it comes out underneath.
+// This looks for the bore of a dry siphon. A chalked cup's is fainter.
 fn has_cup(tab: BrowserTab, column: Int, row: Int) -> Bool {
-  color_at(tab, F64(50 * column + 25), F64(50 * row + 74)) != "#000000"
+  color_at(tab, F64(50 * column + 25), F64(50 * row + 74)) == "#3a4460"
 }
 
 test "cups come out of the box until there are none left" {

@@ -25,3 +25,13 @@ pub fn draw_ghost(pen: Pen, plumbing: Plumbing, cell: Cell, part: Part) {
     fittings.draw_empty(pen, plumbing, cell, part)
   })
 }
+
+pub fn draw_chalk(pen: Pen, plumbing: Plumbing, cell: Cell, part: Part) {
+  if plumbing.is_free(cell) { draw_ghost(pen, plumbing, cell, part) }
+  at(pen, origin(cell), () => {
+    square = "M-22 3 H22 V{if part.slope() is none { 51 } else { 26 }} H-22 Z"
+    pen.set_line_dash([3, 5])
+    brush.fill(pen, "rgb(255 255 255 / 0.08)", square)
+    brush.stroke(pen, "rgb(255 255 255 / 0.8)", 1.5, square)
+  })
+}

@@ -75,6 +75,12 @@ pub fn redo_change() {
 
 pub fn start_over() { change_to(@supper.as_found()) }
 
+// Being given the answer uses up the first chance, as a bad pour does.
+pub fn call_plumber() {
+  change_to(@supper.solution)
+  note_pour(false)
+}
+
 pub fn pour_or_pause() {
   match playback.phase {
     :dry | :over => pour()

@@ -5,6 +5,7 @@ import ../state/playback
 import ../state/review { Sheet }
 import ../state/workshop
 import ./charts { BowlCharts, PartCharts }
+import ./hints { Hints }
 import ./inspector { Inspector }
 import ./landings
 import ./toolbox { Toolbox }
@@ -34,6 +35,7 @@ pub view Panel() {
           <p>{workshop.supper.story}</p>
           <Toolbox/>
           <Inspector/>
+          <Hints/>
         }
         :parts => <PartCharts/>
         :bowls => <BowlCharts/>

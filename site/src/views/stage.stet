@@ -7,6 +7,7 @@ import ../paint/marks
 import ../paint/scene
 import ../rules/grid { Cell }
 import ../rules/replay { Replay }
+import ../state/advice
 import ../state/hand
 import ../state/playback
 import ../state/review
@@ -43,6 +44,7 @@ fn paint_frame(pen: brush.Pen, seconds: F64) {
     scene.draw(pen, replay, playback.time, seconds)
   } else {
     scene.draw(pen, @dry_stairs, 0, seconds)
+    for (cell, part) in advice.chalk_marks { marks.draw_chalk(pen, hand.preview, cell, part) }
   }
 
   paint_hand(pen)

@@ -1,0 +1,25 @@
+// Help that's given a step at a time: a tip, then chalk marks, and then the whole answer.
+import icons { Icon }
+import ../state/advice
+import ../state/workshop
+
+pub view Hints() {
+  <section class="hints" aria-label="Hints" tabindex="-1">
+    if advice.help != :nothing { <p><b>"The cook says: "</b> {workshop.supper.tip}</p> }
+    match advice.help {
+      :nothing => <button class="ghost small" on.click={advice.ask_for(:tip)}>
+        <Icon name={icons.chef_hat}/>"Ask the cook"
+      </button>
+      :tip => <button class="ghost small" on.click={advice.ask_for(:chalk)}>
+        <Icon name={icons.pencil}/>"Chalk a plan on the wall"
+      </button>
+      :chalk => <button
+        class="ghost small"
+        disabled={workshop.is_locked or advice.chalk_marks.is_empty()}
+        on.click={workshop.call_plumber()}
+      >
+        <Icon name={icons.wrench}/>"Have it built for me (no star)"
+      </button>
+    }
+  </section>
+}
