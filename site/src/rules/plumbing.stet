@@ -1,5 +1,6 @@
 // The parts that have been fitted to a staircase.
 import ./grid { Cell, Side }
+import ./guests
 import ./parts { Kind, Part }
 import ./staircase { Staircase }
 
@@ -62,4 +63,15 @@ pub fn Plumbing.name_at(self, cell: Cell) -> Text? {
   letters = @letters()
   letter = try letters.get(cell)
   if @part_at(cell) is some(:cup(_)) { "Cup {letter}" } else { "Ladle {letter}" }
+}
+
+// What's in a cell, for someone who can't see the picture.
+pub fn Plumbing.describe(self, cell: Cell) -> Text {
+  if @part_at(cell) is some(part) { return @name_at(cell) else part.kind().title }
+  for guest, seat in @staircase.seats {
+    if cell == seat.bowl { return "bowl {guest + 1}" }
+    if cell == seat.guest { return "the {guests.title(guest)}" }
+  }
+
+  if @is_free(cell) { "open wall" } else { "no room" }
 }

@@ -88,6 +88,12 @@ pub fn cancel_drag() { @drag = none }
 
 pub fn flip_selected() { replace_selected(@selected_part?.flipped()) }
 
+pub fn adjust_selected(step: Int) {
+  part = @selected_part else return
+  setting = part.setting() else return
+  replace_selected(part.set_to(setting + step))
+}
+
 pub fn slide_to(setting: Int) {
   replace_selected(@selected_part?.set_to(setting), is_continued: @is_sliding)
   @is_sliding = true

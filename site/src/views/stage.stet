@@ -9,6 +9,7 @@ import ../rules/grid { Cell }
 import ../rules/replay { Replay }
 import ../state/advice
 import ../state/hand
+import ../state/keys
 import ../state/playback
 import ../state/review
 import ../state/workshop
@@ -91,15 +92,24 @@ pub view Stage() {
       <canvas id="backdrop" aria-hidden="true" on.mount={await paint_backdrop(element)}></canvas>
       <canvas
         id="wall"
-        role="img"
-        aria-label="The stairs"
+        role="application"
+        tabindex="0"
+        aria-label="The stairs. The arrow keys move, and Enter hangs or picks a part."
         on.mount={await paint_scene(element)}
         on.pointerdown={press(event)}
         on.pointermove={hand.point_at(cell_under(event))}
         on.pointerup={release()}
         on.pointercancel={hand.cancel_drag()}
         on.pointerleave={hand.point_at(none)}
+        on.keydown={keys.press_on_wall(event)}
+        on.keyup={if event.key == "Enter" { release() }}
+        on.blur={hand.cancel_drag()}
       ></canvas>
+      <p id="cursor" class="sr-only" aria-live="polite">
+        if hand.cursor is some(cell) and cell.is_on_wall() {
+          "Column {cell.column + 1}, row {cell.row + 1}: {workshop.plumbing.describe(cell)}"
+        }
+      </p>
     </div>
   </div>
 }

@@ -1,0 +1,50 @@
+import test_tabs { BrowserTab, css, role }
+import ./player { open_game, spare_cups }
+
+with test_tabs
+
+fn press_all(tab: BrowserTab, keys: Str) {
+  for key in keys.words() { tab.press(key) }
+}
+
+fn under_cursor(tab: BrowserTab) -> Text { tab.texts(css("#cursor")).join("") }
+
+test "a part can be hung, adjusted and removed without a pointer" {
+  tab = open_game()
+  tab.focus(css("#wall"))
+  press_all(tab, "right enter ] ] [")
+  expect under_cursor(tab) == "Column 4, row 2: Cup B" and tab.value("Bend") == "7"
+  tab.press("x")
+  expect under_cursor(tab) == "Column 4, row 2: open wall"
+  tab.press("ctrl+z")
+  expect spare_cups(tab) == "2 left"
+}
+
+test "holding Enter drags, and Escape calls the drag off" {
+  tab = open_game()
+  tab.focus(css("#wall"))
+  press_all(tab, "3 right")
+  tab.key_down("enter")
+  press_all(tab, "right right escape")
+  tab.key_up("enter")
+  expect tab.is_disabled("Undo")
+  tab.key_down("enter")
+  press_all(tab, "left left")
+  tab.key_up("enter")
+  expect tab.is_visible("Carries soup to the left.")
+}
+
+test "no key changes the plumbing during a pour" {
+  tab = open_game()
+  tab.focus(css("#wall"))
+  press_all(tab, "right enter p ] x ctrl+z m")
+  expect spare_cups(tab) == "2 left" and tab.value("Bend") == "6"
+}
+
+test "the rules open and close, and keys don't reach the stairs behind them" {
+  tab = open_game()
+  tab.click("How to play")
+  expect tab.is_visible(role(:dialog))
+  press_all(tab, "p escape")
+  expect not tab.is_visible(role(:dialog)) and tab.is_disabled("Mop up")
+}

@@ -1,0 +1,68 @@
+// The keyboard's shortcuts.
+import widgets/shortcuts { Command }
+import ../rules/grid { Cell }
+import ./hand { Tool }
+import ./playback
+import ./review
+import ./workshop
+
+pub type Action = pour | mop_up | hold(Tool) | adjust(Int) | flip | remove | undo | redo | let_go
+
+pub live commands: List<Command<Action>> = [
+  Command { id: :pour, label: "Pour, or pause", keys: "p" },
+  Command { id: :mop_up, label: "Mop up", keys: "m" },
+  Command { id: :hold(:part(:cup)), label: "Siphon cup", keys: "1" },
+  Command { id: :hold(:part(:ladle)), label: "Ladle", keys: "2" },
+  Command { id: :hold(:part(:gutter)), label: "Gutter", keys: "3" },
+  Command { id: :hold(:part(:leaky)), label: "Leaky gutter", keys: "4" },
+  Command { id: :hold(:eraser), label: "Erase", keys: "5" },
+  Command { id: :adjust(1), label: "Raise the bend or weight", keys: "]" },
+  Command { id: :adjust(-1), label: "Lower the bend or weight", keys: "[" },
+  Command { id: :flip, label: "Flip the part", keys: "f" },
+  Command { id: :remove, label: "Remove the part", keys: "x" },
+  Command { id: :let_go, label: "Let go", keys: "escape" },
+  Command { id: :undo, label: "Undo", keys: "mod+z" },
+  Command { id: :redo, label: "Redo", keys: "mod+shift+z" },
+]
+
+var listener = shortcuts.Listener()
+
+pub fn press(event: KeyEvent) {
+  chosen = @listener.press(event, @commands) else return
+  hand.cancel_drag()
+  match chosen {
+    :pour => workshop.pour_or_pause()
+    :mop_up => playback.mop_up()
+    :hold(tool) => {
+      hand.take_tool(tool)
+      review.open(:plumb)
+    }
+    :adjust(step) => hand.adjust_selected(step)
+    :flip => hand.flip_selected()
+    :remove => hand.remove_selected()
+    :undo => workshop.undo_change()
+    :redo => workshop.redo_change()
+    :let_go => hand.select(none)
+  }
+}
+
+// On the wall, the arrows stand in for the pointer, and Enter for its button.
+pub fn press_on_wall(event: KeyEvent) {
+  under_spout = workshop.plumbing.staircase.spout.below()
+  cursor = if hand.cursor is some(cell) and cell.is_on_wall() { cell } else { under_spout }
+  match event.key {
+    "ArrowLeft" => move_to(cursor.beside(:left))
+    "ArrowRight" => move_to(cursor.beside(:right))
+    "ArrowUp" => move_to(Cell(cursor.column, cursor.row - 1))
+    "ArrowDown" => move_to(cursor.below())
+    "Enter" => if not event.repeat { hand.press(cursor) }
+    "Delete" | "Backspace" => hand.remove_selected()
+    else => return
+  }
+
+  event.prevent_default()
+}
+
+fn move_to(cell: Cell) {
+  if cell.is_on_wall() { hand.point_at(cell) }
+}

@@ -1,0 +1,60 @@
+// The rules of the game, and its keys.
+import icons { Icon }
+import widgets/dialog
+import widgets/shortcuts
+import ../rules/timing { gong, ticks_per_second }
+import ../state/keys
+
+pub view Help() {
+  var is_open = false
+
+  <button class="ghost" on.click={@is_open = true}>
+    <Icon name={icons.book_open}/>"How to play"
+  </button>
+  if @is_open {
+    <dialog.Dialog class="help" aria-label="How to play" on.close={@is_open = false}>
+      <div class="columns">
+        <section class="wide"><Rules/></section>
+        <section>
+          <h2>"Keys"</h2>
+          <p>"On the wall, the arrows move and Enter clicks. Hold Enter to drag."</p>
+          <shortcuts.Sheet commands={keys.commands}/>
+        </section>
+      </div>
+      <button class="primary" on.click={@is_open = false}>"Back to the stairs"</button>
+    </dialog.Dialog>
+  }
+}
+
+view Rules() {
+  <h2 tabindex="-1" autofocus>"Plumb the stairs, then pour"</h2>
+  <p>
+    "Nine guests want the same serving, in the order of their place cards, and none of it on their "
+    "slippers. Nothing can be changed while the soup is on its way. You can mop up and try again, "
+    "but only a perfect first pour earns a ★."
+  </p>
+  <p>
+    <b>"Siphon cups"</b>
+    " hold soup until it reaches the bend, and then drain completely. Whatever falls in meanwhile "
+    "goes out in the same surge."
+  </p>
+  <p>
+    <b>"Ladles"</b>
+    " tip one scoop from the front of a stream into the cell below and to the side. The rest falls "
+    "past. When the stream stops, the counterweight swings the ladle back."
+  </p>
+  <p>
+    <b>"Gutters"</b>
+    " carry soup sideways. A leaky one drips every other spoonful."
+  </p>
+  <p>
+    <b>"Guests"</b>
+    " take their bowls as soon as the soup pauses, so a serving has to come all at once. Anything "
+    "later lands on their slippers. Spilling on bare floor is fine."
+  </p>
+  <p>
+    <b>"The cauldron"</b>
+    " never runs out. The cook gets the lid on once every bowl has some soup, or gives up after "
+    "{gong / ticks_per_second} seconds. What's on its way by then still lands."
+  </p>
+}
