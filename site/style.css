@@ -27,6 +27,7 @@ html, body { background: #141019 }
 
 .castle > header { grid-column: 1 / -1; display: flex; flex-wrap: wrap; align-items: center; gap: 6px 24px }
 .castle > main { display: grid; grid-template-columns: minmax(0, 1fr); gap: 8px; align-content: start }
+.extras { display: flex; gap: 4px }
 
 h1 { margin: 0; font-size: 26px; color: #f6e9cf }
 h1 em { color: var(--soup) }

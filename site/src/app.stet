@@ -6,6 +6,7 @@ import ./views/controls { Controls, Ledger }
 import ./views/help { Help }
 import ./views/landings { Landings }
 import ./views/panel { Panel }
+import ./views/sound { SoundSwitch }
 import ./views/stage { Stage }
 
 view Page() {
@@ -13,7 +14,7 @@ view Page() {
     <header>
       <h1>"Soup Down " <em>"Nine"</em> " Staircases"</h1>
       <Landings/>
-      <Help/>
+      <div class="extras"><Help/><SoundSwitch/></div>
     </header>
     <main><Stage/><Controls/><Ledger/></main>
     <Panel/>

@@ -51,3 +51,11 @@ test "the Bishop, who has no cup, has soup on his slippers until it's mopped up"
   tab.click("Mop up")
   expect color_at(tab, 330, 427) == slipper_pink
 }
+
+test "the sound stays off once it's turned off" {
+  tab = open_game()
+  expect tab.attribute("Sound", "aria-pressed") == "true"
+  tab.click("Sound")
+  tab.reload()
+  expect tab.attribute("Sound", "aria-pressed") == "false"
+}
