@@ -99,3 +99,12 @@ test "a new cup has the bend of the last one, and adjustments are undone one at 
   click_cell(tab, 2, 1)
   expect tab.value("Bend") == "14"
 }
+
+test "dots show where the soup will fall, and follow a new gutter" {
+  tab = open_game()
+  tab.click("7. Gallery Stairs")
+  expect color_at(tab, 925, 240) == "#b06a28"
+  tab.click("Gutter")
+  drag(tab, (18, 2), (17, 2))
+  expect color_at(tab, 925, 240) == "#000000" and color_at(tab, 825, 240) == "#b06a28"
+}

@@ -5,7 +5,8 @@ import ../rules/parts { Part }
 import ../rules/plumbing { Plumbing }
 import ./brush { Pen, at }
 import ./fittings
-import ./layout { cell_size, origin }
+import ./layout { Point, cell_size, origin }
+import ./motion
 
 // Outlines the block of cells that has these two at its corners.
 pub fn draw_frame(pen: Pen, color: Str, corner: Cell, opposite: Cell) {
@@ -34,4 +35,21 @@ pub fn draw_chalk(pen: Pen, plumbing: Plumbing, cell: Cell, part: Part) {
     brush.fill(pen, "rgb(255 255 255 / 0.08)", square)
     brush.stroke(pen, "rgb(255 255 255 / 0.8)", 1.5, square)
   })
+}
+
+// Dots the way that the soup will go. Gutters show their own.
+pub fn draw_routes(pen: Pen, plumbing: Plumbing, hops: [(Cell, Cell)]) {
+  for (from, to) in hops {
+    if from.row == to.row { continue }
+    is_tipped = from.column != to.column
+    start = if is_tipped { motion.outlet(plumbing, from) } else { motion.inlet(plumbing, from) }
+    draw_dots(pen, start, motion.inlet(plumbing, to))
+  }
+}
+
+fn draw_dots(pen: Pen, start: Point, end: Point) {
+  for share in [0.25, 0.5, 0.75, 1.0] {
+    dot = start.toward(end, share)
+    brush.disc(pen, "#b06a28", dot.x, dot.y, 2)
+  }
 }

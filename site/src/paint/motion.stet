@@ -28,11 +28,11 @@ pub fn position(replay: Replay, index: Int, time: F64) -> Point? {
   goal + Point(0, if spoonful.is_spilled() { 38 } else { 16 }) * share
 }
 
-fn inlet(plumbing: Plumbing, cell: Cell) -> Point {
+pub fn inlet(plumbing: Plumbing, cell: Cell) -> Point {
   origin(cell) + Point(0, inlet_depth(plumbing, cell))
 }
 
-fn outlet(plumbing: Plumbing, cell: Cell) -> Point {
+pub fn outlet(plumbing: Plumbing, cell: Cell) -> Point {
   origin(cell) + match plumbing.part_at(cell) {
     some(:ladle(_, side)) => Point(10.0 * F64(side.step), 42)
     else => Point(0, 50)

@@ -18,7 +18,6 @@ pub fn draw(pen: Pen, replay: Replay, time: F64, seconds: F64) {
   plumbing = replay.plumbing
   pour = replay.at(motion.tick_at(time))
   staircase = plumbing.staircase
-  pen.clear_rect(0, 0, layout.width, layout.height)
   cauldron.draw(pen, staircase, heat(pour), seconds)
   flow.draw_puddles(pen, pour)
   for index, seat in staircase.seats {

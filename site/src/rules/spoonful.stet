@@ -25,12 +25,10 @@ pub fn Spoonful.leave_vessel(edit self, vessel: Int, plumbing: Plumbing, now: In
   claim @cell.row >= old @cell.row
 
   @source = vessel
-  if plumbing.part_at(@cell) is some(:ladle(_, side)) {
-    landing = @cell.beside(side).below()
-    if not plumbing.staircase.is_solid(landing) { return @move_to(landing, now) }
+  match ladle_outlet(plumbing, @cell) {
+    some(next) => @move_to(next, now)
+    none => @fall(plumbing, now)
   }
-
-  @fall(plumbing, now)
 }
 
 // Runs along a gutter if it's on one, and otherwise falls.
@@ -48,8 +46,10 @@ pub fn Spoonful.fall(edit self, plumbing: Plumbing, now: Int) {
   claim @is_moving() or @is_spilled()
   claim @cell.row >= old @cell.row
 
-  below = @cell.below()
-  if plumbing.staircase.is_solid(below) { @whereabouts = :spilled } else { @move_to(below, now) }
+  match fall_from(plumbing, @cell) {
+    some(next) => @move_to(next, now)
+    none => @whereabouts = :spilled
+  }
 }
 
 fn Spoonful.move_to(edit self, next: Cell, now: Int) {
@@ -57,9 +57,18 @@ fn Spoonful.move_to(edit self, next: Cell, now: Int) {
   @cell = next
 }
 
+pub fn fall_from(plumbing: Plumbing, cell: Cell) -> Cell? {
+  if plumbing.staircase.is_solid(cell.below()) { none } else { cell.below() }
+}
+
+pub fn ladle_outlet(plumbing: Plumbing, cell: Cell) -> Cell? {
+  some(:ladle(_, side)) = plumbing.part_at(cell) else return none
+  fall_from(plumbing, cell.beside(side))
+}
+
 // A gutter has no outlet if it runs into stone, or into a gutter that slopes back at it. Soup can't
 // climb that one, so it slops over instead.
-fn gutter_outlet(plumbing: Plumbing, cell: Cell) -> Cell? {
+pub fn gutter_outlet(plumbing: Plumbing, cell: Cell) -> Cell? {
   side = try plumbing.slope_at(cell)
   next = cell.beside(side)
   if plumbing.staircase.is_solid(next) or plumbing.slope_at(next) == side.opposite() { return none }

@@ -7,6 +7,7 @@ import ../paint/marks
 import ../paint/scene
 import ../rules/grid { Cell }
 import ../rules/replay { Replay }
+import ../rules/routes
 import ../state/advice
 import ../state/hand
 import ../state/keys
@@ -15,6 +16,7 @@ import ../state/review
 import ../state/workshop
 
 live dry_stairs = Replay.dry(hand.preview)
+live hops = routes.hops(hand.preview)
 
 // The backdrop has a canvas to itself, since it's slow to draw and seldom changes.
 fn paint_backdrop(canvas: HTMLCanvasElement) {
@@ -41,9 +43,11 @@ fn paint_scene(canvas: HTMLCanvasElement) {
 }
 
 fn paint_frame(pen: brush.Pen, seconds: F64) {
+  pen.clear_rect(0, 0, layout.width, layout.height)
   if playback.phase != :dry and playback.replay is some(replay) {
     scene.draw(pen, replay, playback.time, seconds)
   } else {
+    marks.draw_routes(pen, hand.preview, @hops)
     scene.draw(pen, @dry_stairs, 0, seconds)
     for (cell, part) in advice.chalk_marks { marks.draw_chalk(pen, hand.preview, cell, part) }
   }
