@@ -1,4 +1,5 @@
 // Soup Down Nine Staircases: a puzzle about plumbing a cauldron's overflow into nine bowls.
+import widgets/dialog
 import widgets/toasts
 import widgets/tooltips
 import ./state/keys
@@ -18,6 +19,7 @@ view Page() {
     </header>
     <main><Stage/><Controls/><Ledger/></main>
     <Panel/>
+    <dialog.ConfirmDialog/>
     <toasts.ToastList/>
     <tooltips.Tooltips/>
   </div>

@@ -3,6 +3,7 @@ import ./player { click_cell, color_at, open_game, pour_to_end }
 
 with test_tabs
 
+const one_chance = "One chance for a ★: get the first pour right."
 const nothing = "#000000"
 
 test "the first staircase is chalked, and a mark goes when its cup is hung" {
@@ -21,7 +22,12 @@ test "help comes a step at a time, and the whole answer earns no star" {
   expect color_at(tab, 915, 88) == nothing
   tab.click("Chalk a plan on the wall")
   expect color_at(tab, 915, 88) != nothing
-  tab.click("Have it built for me (no star)")
+  tab.click("Have it built for me")
+  tab.click("Cancel")
+  expect tab.is_disabled("Undo") and tab.is_visible(one_chance)
+  tab.click("Have it built for me")
+  tab.click("Build it")
+  expect not tab.is_visible(one_chance)
   pour_to_end(tab)
   expect tab.is_visible("7. Gallery Stairs, served")
   tab.click("8. Attic Stairs")

@@ -12,6 +12,7 @@ pub live standings = suppers.map(supper => @logbook.value.standing(supper))
 
 pub var supper_index: SupperIndex = @logbook.value.last_opened
 pub live supper = suppers[@supper_index]
+pub live standing = @standings[@supper_index]
 
 pub var plumbing = @logbook.value.plumbing(@supper)
 pub var history = undo.History<Plumbing>.new()

@@ -1,7 +1,16 @@
 // Help that's given a step at a time: a tip, then chalk marks, and then the whole answer.
 import icons { Icon }
+import widgets/dialog
 import ../state/advice
 import ../state/workshop
+
+// This button takes the place of the one before it, so a double click could reach it by mistake.
+fn offer_answer() {
+  detail = "This gives away the answer, and pouring it earns no star."
+  if await dialog.confirm("Send for the master plumber?", detail: detail, accept: "Build it") {
+    workshop.call_plumber()
+  }
+}
 
 pub view Hints() {
   <section class="hints" aria-label="Hints" tabindex="-1">
@@ -16,9 +25,9 @@ pub view Hints() {
       :chalk => <button
         class="ghost small"
         disabled={workshop.is_locked or advice.chalk_marks.is_empty()}
-        on.click={workshop.call_plumber()}
+        on.click={await offer_answer()}
       >
-        <Icon name={icons.wrench}/>"Have it built for me (no star)"
+        <Icon name={icons.wrench}/>"Have it built for me"
       </button>
     }
   </section>

@@ -36,6 +36,9 @@ pub view Panel() {
           <Toolbox/>
           <Inspector/>
           <Hints/>
+          if workshop.standing == :untried {
+            <p class="muted">"One chance for a ★: get the first pour right."</p>
+          }
         }
         :parts => <PartCharts/>
         :bowls => <BowlCharts/>
@@ -56,13 +59,12 @@ view Outcome() {
 }
 
 view Congratulations() {
-  live is_starred = workshop.standings[workshop.supper_index] == :served_first_time
   live hungry = workshop.standings.find_where(standing => not standing.is_served())
 
   <div class="outcome served">
     <strong>"Supper is served!"</strong>
     <p>"Nine equal servings, in order, and not a damp slipper."</p>
-    if @is_starred { <p>"★ Your first pour here was perfect."</p> }
+    if workshop.standing == :served_first_time { <p>"★ Your first pour here was perfect."</p> }
     if @hungry is some(first_hungry) {
       next = SupperIndex.of(workshop.supper_index + 1) else SupperIndex(first_hungry)
       <button on.click={landings.go_to(next)}>"On to the {suppers[next].name} Stairs"</button>
