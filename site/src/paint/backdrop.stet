@@ -7,16 +7,16 @@ import ./brush { Pen, at, block, disc, fill, glow, oval, scatter, stroke }
 import ./layout { Point, cell_size, height, origin, top_of_row, width }
 
 const window_outline = "M-42 200 V70 Q-42 22 0 0 Q42 22 42 70 V200 Z"
+const wall_hues = [252, 200, 160, 280, 228, 350, 185, 25, 315]
 const pennant_colors: List<Text> = ["#8c3346", "#a8843c", "#3c6a80"]
 
 // Windows go where the finished plumbing won't cover them.
-pub fn draw(pen: Pen, finished: Plumbing) {
-  block(pen, "#1b1828", 0, 0, width, height)
-  draw_bricks(pen, 252, 21, 15.0, 75.0)
-  for column in 2..columns by 4 {
-    if is_clear(finished, column) {
-      at(pen, origin(Cell(column, 1)), () => draw_window(pen, column))
-    }
+pub fn draw(pen: Pen, finished: Plumbing, supper_index: Int) {
+  hue = wall_hues[supper_index]
+  block(pen, "hsl({hue} 25% 12.5%)", 0, 0, width, height)
+  draw_bricks(pen, hue, 21, 15.0, 75.0)
+  for index, column in [2, 6, 10, 14, 18].filter(place => is_clear(finished, place)) {
+    at(pen, origin(Cell(column, 1)), () => draw_window(pen, column, index == 0))
   }
 
   draw_bunting(pen)
@@ -43,7 +43,7 @@ fn is_clear(plumbing: Plumbing, column: Int) -> Bool {
     and not plumbing.parts.any((cell, _) => (cell.column - column).abs() <= 1 and cell.row <= 4)
 }
 
-fn draw_window(pen: Pen, column: Int) {
+fn draw_window(pen: Pen, column: Int, has_moon: Bool) {
   glow(pen, "110 140 230", 0.13, Point(0, 120), 190)
   stroke(pen, "#38334d", 14, window_outline)
   fill(pen, "#18234d", window_outline)
@@ -52,7 +52,7 @@ fn draw_window(pen: Pen, column: Int) {
     disc(pen, "#aebbe8", 68.0 * scatter(seed) - 34.0, 45.0 + 110.0 * scatter(seed + 20), 1)
   }
 
-  if column == 2 or column == 18 {
+  if has_moon {
     disc(pen, "#e9e6c9", 18, 62, 12)
     disc(pen, "#18234d", 12, 58, 11)
   }

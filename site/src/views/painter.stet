@@ -1,0 +1,78 @@
+// Keeps the two canvases up to date with the page's state.
+import browser
+import ../paint/backdrop
+import ../paint/brush
+import ../paint/confetti
+import ../paint/layout
+import ../paint/marks
+import ../paint/scene
+import ../rules/replay { Replay }
+import ../rules/routes
+import ../state/advice
+import ../state/hand
+import ../state/playback
+import ../state/workshop
+
+live dry_stairs = Replay.dry(hand.preview)
+live hops = routes.hops(hand.preview)
+
+// The backdrop has a canvas to itself, since it's slow to draw and seldom changes.
+pub fn paint_backdrop(canvas: HTMLCanvasElement) {
+  pen = canvas.get_context("2d") else return
+  var painted: Int? = none
+  loop {
+    if brush.fit_to_screen(pen) or painted != workshop.supper_index {
+      backdrop.draw(pen, workshop.supper.solution, workshop.supper_index)
+      painted = workshop.supper_index
+    }
+
+    _ = await Window.next_frame()
+  }
+}
+
+pub fn paint_scene(canvas: HTMLCanvasElement) {
+  pen = canvas.get_context("2d") else return
+  is_calm = Window.matches_media("(prefers-reduced-motion: reduce)")
+  var served_at = 0.0
+  loop {
+    now = await Window.next_frame()
+    _ = brush.fit_to_screen(pen)
+    paint_frame(pen, if is_calm { 0.0 } else { now / 1000.0 })
+    if playback.is_served and not is_calm {
+      confetti.draw(pen, (now - served_at) / 1000.0)
+    } else {
+      served_at = now
+    }
+  }
+}
+
+fn paint_frame(pen: brush.Pen, seconds: F64) {
+  pen.clear_rect(0, 0, layout.width, layout.height)
+  if playback.phase != :dry and playback.replay is some(replay) {
+    scene.draw(pen, replay, playback.time, seconds)
+  } else {
+    marks.draw_routes(pen, hand.preview, @hops)
+    scene.draw(pen, @dry_stairs, 0, seconds)
+    for (cell, part) in advice.chalk_marks { marks.draw_chalk(pen, hand.preview, cell, part) }
+  }
+
+  paint_hand(pen)
+}
+
+fn paint_hand(pen: brush.Pen) {
+  if hand.selected is some(cell) and hand.preview.parts.has(cell) {
+    marks.draw_frame(pen, "#f0c35a", cell, cell)
+  }
+
+  cursor = hand.cursor else return
+  if workshop.is_locked { return }
+  match hand.tool {
+    :eraser => marks.draw_frame(pen, "#ff7a6b", hand.drag?.from else cursor, cursor)
+    :part(kind) => {
+      marks.draw_frame(pen, "rgb(255 255 255 / 0.35)", cursor, cursor)
+      if hand.drag is none and hand.preview.is_free(cursor) and hand.preview.spare(kind) != 0 {
+        marks.draw_ghost(pen, hand.preview, cursor, hand.new_part(kind))
+      }
+    }
+  }
+}
