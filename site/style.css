@@ -35,3 +35,9 @@ h1 em { color: var(--soup) }
 @media (max-width: 1030px) {
   .castle { grid-template-columns: minmax(0, 1fr) }
 }
+
+@media (max-width: 700px) {
+  h1 { flex: 1; font-size: 20px; line-height: 1 }
+  .castle > header { column-gap: 8px }
+  .castle > header > nav { order: 1 }
+}

@@ -108,3 +108,16 @@ test "dots show where the soup will fall, and follow a new gutter" {
   drag(tab, (18, 2), (17, 2))
   expect color_at(tab, 925, 240) == "#000000" and color_at(tab, 825, 240) == "#b06a28"
 }
+
+test "a phone shows the whole staircase, and taps land true when it's enlarged" {
+  tab = open_game()
+  tab.resize(390, 800)
+  expect not tab.overflows_horizontally(css("html"))
+    and tab.bounding_box(css("#wall")).width < 390.0
+  tab.click("Enlarge the stairs")
+  expect not tab.overflows_horizontally(css("html"))
+  (x, y) = middle(tab, 5, 5)
+  tab.finger_down(css("#wall"), x, y)
+  tab.finger_up()
+  expect has_cup(tab, 5, 5)
+}

@@ -16,8 +16,8 @@ pub live commands: List<Command<Action>> = [
   Command { id: :hold(:part(:gutter)), label: "Gutter", keys: "3" },
   Command { id: :hold(:part(:leaky)), label: "Leaky gutter", keys: "4" },
   Command { id: :hold(:eraser), label: "Erase", keys: "5" },
-  Command { id: :adjust(1), label: "Raise the bend or weight", keys: "]" },
-  Command { id: :adjust(-1), label: "Lower the bend or weight", keys: "[" },
+  Command { id: :adjust(1), label: "Turn the part up", keys: "]" },
+  Command { id: :adjust(-1), label: "Turn the part down", keys: "[" },
   Command { id: :flip, label: "Flip the part", keys: "f" },
   Command { id: :remove, label: "Remove the part", keys: "x" },
   Command { id: :let_go, label: "Let go", keys: "escape" },

@@ -14,3 +14,11 @@
   font-variant-numeric: tabular-nums;
   color: var(--soup);
 }
+
+@media (max-width: 700px) {
+  .controls { justify-content: space-between; gap: 4px }
+  .timeline, .ghost { order: 1 }
+  .ledger { display: flex; justify-content: space-between; font-size: 13px }
+  .ledger span { margin: 0 }
+  .ledger b { display: block; text-align: center }
+}

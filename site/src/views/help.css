@@ -2,3 +2,4 @@
 h2 { margin: 0 0 12px; font: 700 24px var(--font-heading); color: #f6e9cf; outline: none }
 p { margin: 0 0 12px; font-size: 15px }
 b { color: var(--gold) }
+.columns { --column-width: 230px }

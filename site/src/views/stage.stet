@@ -26,7 +26,9 @@ fn release() {
 }
 
 pub view Stage() {
-  <div class="stage">
+  var is_enlarged = false
+
+  <div class="stage" class.enlarged={@is_enlarged}>
     <div class="layers">
       <canvas id="backdrop" aria-hidden="true" on.mount={await paint_backdrop(element)}></canvas>
       <canvas
@@ -51,4 +53,7 @@ pub view Stage() {
       </p>
     </div>
   </div>
+  <button class="enlarge small" on.click={@is_enlarged = not @is_enlarged}>
+    if @is_enlarged { "Show the whole staircase" } else { "Enlarge the stairs" }
+  </button>
 }
