@@ -80,10 +80,9 @@ pub fn draw_empty(pen: Pen, plumbing: Plumbing, cell: Cell, part: Part) {
 }
 
 // The tag gives a vessel's letter, and its bend or its weight.
-pub fn draw_tag(pen: Pen, letter: Str, setting: Int, side: Side) {
-  x = 27.0 * F64(side.step)
-  block(pen, "#5d5474", x - 14.0, 35, 28, 14, radius: 3)
-  block(pen, parchment, x - 1.0, 35, 15, 14, radius: 3)
-  write(pen, "white", 11, letter, x - 7.3, 42.7)
-  write(pen, ink, 12, "{setting}", x + 6.4, 42.7)
+pub fn draw_tag(pen: Pen, letter: Str, setting: Int) {
+  block(pen, "#5d5474", -14, -7, 28, 14, radius: 3)
+  block(pen, parchment, -1, -7, 15, 14, radius: 3)
+  write(pen, "white", 11, letter, -7.3, 0.7)
+  write(pen, ink, 12, "{setting}", 6.4, 0.7)
 }

@@ -23,8 +23,22 @@ pub fn origin(cell: Cell) -> Point {
   Point((F64(cell.column) + 0.5) * cell_size, top_of_row(cell.row))
 }
 
-// A point that's outside the picture gives a cell that's off the wall.
-pub fn cell_at(point: Point) -> Cell {
+// A tag hangs under a ladle's handle, or on a cup's downhill side, unless that's out of the
+// picture.
+pub fn tag_center(plumbing: Plumbing, cell: Cell) -> Point {
+  front = plumbing.part_at(cell)?.side() else plumbing.staircase.cauldron_side
+  side = if cell.beside(front.opposite()).is_on_wall() { front.opposite() } else { front }
+  origin(cell) + Point(29.0 * F64(side.step), 42)
+}
+
+// A tag juts into the next cell, but belongs to its own. A point that's outside the picture gives a
+// cell that's off the wall.
+pub fn cell_at(plumbing: Plumbing, point: Point) -> Cell {
+  for cell, _ in plumbing.letters() {
+    offset = point - tag_center(plumbing, cell)
+    if offset.x.abs() <= 15.0 and offset.y.abs() <= 8.0 { return cell }
+  }
+
   column = (point.x / cell_size).floor().to_int_clamped(-1, columns)
   row = ((point.y - headroom) / cell_size).floor().to_int_clamped(-1, rows)
   Cell(column, row)

@@ -52,14 +52,11 @@ fn draw_vessels(pen: Pen, replay: Replay, time: F64) {
   }
 }
 
-// A tag hangs behind a ladle's lip, and on a cup's downhill side, unless that's out of the picture.
 fn draw_tags(pen: Pen, plumbing: Plumbing) {
   for cell, letter in plumbing.letters() {
     part = plumbing.part_at(cell) else continue
     setting = part.setting() else continue
-    front = part.side() else plumbing.staircase.cauldron_side
-    side = if cell.beside(front.opposite()).is_on_wall() { front.opposite() } else { front }
-    at(pen, layout.origin(cell), () => fittings.draw_tag(pen, letter, setting, side))
+    at(pen, layout.tag_center(plumbing, cell), () => fittings.draw_tag(pen, letter, setting))
   }
 }
 

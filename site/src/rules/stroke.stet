@@ -11,6 +11,7 @@ pub data Stroke { intent: Intent, from: Cell, to: Cell }
 pub fn Stroke.applied_to(self, take plumbing: Plumbing) -> Plumbing {
   match @intent {
     :fit(:gutter(_)) if @from.column != @to.column => @lay_gutters(edit plumbing)
+    :fit(_) if plumbing.parts.has(@from) => @move_part(edit plumbing)
     :fit(part) => plumbing.fit(@to, part)
     :move => @move_part(edit plumbing)
     :erase => for cell in plumbing.parts.keys() {
@@ -32,15 +33,21 @@ fn Stroke.covers(self, cell: Cell) -> Bool {
     and min(@from.row, @to.row) <= cell.row <= max(@from.row, @to.row)
 }
 
-// The run keeps to the row that it began in, and stops at the first thing in its way.
+// The run keeps to the row that it began in, replaces plain gutters, and stops at anything else.
 fn Stroke.lay_gutters(self, edit plumbing: Plumbing) {
   side: Side = if @to.column < @from.column { :left } else { :right }
   var cell = @from
-  plumbing.fit(cell, :gutter(side))
-  while cell.column != @to.column and plumbing.is_free(cell.beside(side)) {
-    cell = cell.beside(side)
+  loop {
+    if has_plain_gutter(plumbing, cell) { plumbing.remove(cell) }
+    if cell != @from and not plumbing.is_free(cell) { return }
     plumbing.fit(cell, :gutter(side))
+    if cell.column == @to.column { return }
+    cell = cell.beside(side)
   }
+}
+
+fn has_plain_gutter(plumbing: Plumbing, cell: Cell) -> Bool {
+  plumbing.part_at(cell) is some(:gutter(_))
 }
 
 pub fn explain(refusal: Refusal) -> Text {

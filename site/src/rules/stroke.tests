@@ -30,3 +30,8 @@ test "erasing clears a rectangle, whichever way it's dragged" {
   left = after([". . > > >", ". . > > >", ". . > > >"], :erase, Cell(4, 2), Cell(3, 1))
   expect left == bench([". . >", ". . >", ". . > > >"])
 }
+
+test "dragging back over a gutter turns it round" {
+  laid = after([". . > > >"], :fit(:gutter(:right)), Cell(4, 1), Cell(3, 1))
+  expect laid == bench([". . > < <"])
+}

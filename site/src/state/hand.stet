@@ -8,13 +8,13 @@ import ./workshop
 
 pub type Tool = part(Kind) | eraser
 
-pub var tool = Tool.part(:cup)
+pub var tool = first_tool()
 pub var cursor: Cell? = none
 pub var selected: Cell? = none
 pub var drag: Stroke? = none
 var is_sliding = false
 
-// A new part is a copy of the last one of its kind that was picked or adjusted.
+// A new part is a copy of the last one of its kind that was adjusted.
 var patterns = Map<Kind, Part>()
 
 pub live selected_part = if @selected is some(cell) {
@@ -43,9 +43,13 @@ pub fn new_part(kind: Kind) -> Part {
   }
 }
 
+fn first_tool() -> Tool {
+  :part(if workshop.plumbing.staircase.stock.cups > 0 { :cup } else { :ladle })
+}
+
 // Starts afresh, for another staircase.
 pub fn empty() {
-  @tool = :part(if workshop.plumbing.staircase.stock.cups > 0 { :cup } else { :ladle })
+  @tool = first_tool()
   @patterns = Map()
   @selected = none
   @drag = none
@@ -56,7 +60,6 @@ pub fn take_tool(chosen: Tool) { @tool = chosen }
 pub fn select(cell: Cell?) {
   @selected = cell
   @is_sliding = false
-  if @selected_part is some(part) { @patterns[part.kind()] = part }
 }
 
 pub fn point_at(cell: Cell?) {
@@ -71,7 +74,10 @@ pub fn press(cell: Cell) {
 
 fn intent_at(cell: Cell) -> Intent {
   :part(kind) = @tool else return :erase
-  if workshop.plumbing.parts.has(cell) { :move } else { :fit(new_part(kind)) }
+  part = workshop.plumbing.part_at(cell) else return :fit(new_part(kind))
+
+  // Someone who's laying gutters and drags from the end of one means to lengthen it.
+  if kind == :gutter and part.kind() == :gutter { :fit(part) } else { :move }
 }
 
 pub fn release() {
@@ -108,9 +114,9 @@ fn replace_selected(replacement: Part?, is_continued: Bool = false) {
   var changed = workshop.plumbing
   changed.remove(cell)
   if replacement is some(part) {
+    if not workshop.is_locked { @patterns[part.kind()] = part }
     changed.fit(cell, part) catch _ { panic("a part fits where one of its kind has just been") }
   }
 
   workshop.change_to(changed, is_continued: is_continued)
-  select(cell)
 }

@@ -9,7 +9,7 @@ import ../state/workshop
 import ./painter { paint_backdrop, paint_scene }
 
 fn cell_under(event: PointerEvent) -> Cell {
-  layout.cell_at(Point(event.x, event.y) * (layout.width / event.width))
+  layout.cell_at(workshop.plumbing, Point(event.x, event.y) * (layout.width / event.width))
 }
 
 // A second finger means a pinch, so it calls off what the first had begun.
