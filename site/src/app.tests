@@ -59,3 +59,8 @@ test "the sound stays off once it's turned off" {
   tab.reload()
   expect tab.attribute("Sound", "aria-pressed") == "false"
 }
+
+test "random clicks and keys break nothing" {
+  set_time_limit(120s)
+  open_game().run_random_steps(60)
+}

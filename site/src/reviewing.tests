@@ -50,7 +50,9 @@ test "the cup that emptied early is named, and its chart leads to its bend" {
   expect tab.texts(css(".bad-tone b")) == ["Cup D"]
   expect tab.texts(css(".bad-tone small")) == ["Emptied early for the Bishop. Sent 2 × 4"]
   tab.click(css(".bad-tone"))
+  slider = tab.bounding_box("Bend")
   tab.type("Bend", "6")
+  expect tab.bounding_box("Bend") == slider and tab.is_visible("Last pour: 8 of 9 guests happy")
   expect tab.is_visible("Last pour")
   pour_to_end(tab)
   expect tab.is_visible("Supper is served!")

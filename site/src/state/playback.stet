@@ -26,7 +26,9 @@ pub live tick = motion.tick_at(@time)
 pub live last_tick = @replay?.last_tick() else 0
 pub live shown_tick = if @phase == :dry { 0 } else { @tick }
 pub live ledger = if @replay is some(replay) { replay.at(@shown_tick).ledger() } else { Ledger {} }
-pub live is_served = @phase == :over and @replay?.is_served() == true
+pub live has_finished = @replay is not none and @tick == @last_tick
+pub live ends_well = @replay?.is_served() == true
+pub live is_served = @phase == :over and @ends_well
 
 pub fn start(plumbing: Plumbing) {
   @replay = Replay(plumbing)

@@ -93,7 +93,7 @@ pub fn pour_or_pause() {
 // A doomed pour counts at once, so mopping it up early doesn't win back the first chance.
 fn pour() {
   playback.start(@plumbing)
-  if playback.replay?.is_served() == false { note_pour(false) }
+  if not playback.ends_well { note_pour(false) }
 }
 
 // A good one isn't given away until it has been seen to the end.

@@ -18,7 +18,7 @@ pub view Panel() {
       ", in order, and keep slippers dry."
     </p>
     <div role="status">
-      if playback.phase == :over { <Outcome/> }
+      if playback.has_finished { <Outcome/> }
     </div>
     <tabs.Tabs
       id="sheets"
@@ -47,12 +47,15 @@ pub view Panel() {
   </aside>
 }
 
+// An outcome stays up after the mop, so the controls under it don't jump at the first change.
+live tense = if playback.phase == :dry { "Last pour: " } else { "" }
+
 view Outcome() {
-  if playback.is_served {
+  if playback.ends_well {
     <Congratulations/>
   } else {
     <div class="outcome">
-      <strong>"{review.happy_guests} of 9 guests happy"</strong>
+      <strong>"{@tense}{review.happy_guests} of 9 guests happy"</strong>
       <p>{review.complaint else ""}</p>
     </div>
   }
@@ -62,7 +65,7 @@ view Congratulations() {
   live hungry = workshop.standings.find_where(standing => not standing.is_served())
 
   <div class="outcome served">
-    <strong>"Supper is served!"</strong>
+    <strong>"{@tense}Supper is served!"</strong>
     <p>"Nine equal servings, in order, and not a damp slipper."</p>
     if workshop.standing == :served_first_time { <p>"★ Your first pour here was perfect."</p> }
     if @hungry is some(first_hungry) {
