@@ -25,6 +25,10 @@ pub type Pour {
   claim every index in 0..@vessels.size {
     @vessels[index].level() == @spoonfuls.count(spoonful => spoonful.is_in(index))
   }
+  // Soup that a vessel holds is where that vessel hangs.
+  claim every spoonful in @spoonfuls {
+    if spoonful.whereabouts is :held(vessel) { @vessel_cells.get(vessel) == spoonful.cell }
+  }
   // Every spoonful is in a vessel, on its way or spilled.
   claim @spoonfuls.size
     == @vessels.sum(vessel => vessel.level())
@@ -89,6 +93,8 @@ spec fn drained_one(before: Vessel, after: Vessel) -> Bool {
 }
 
 fn Pour.drain_vessels(edit self, plumbing: Plumbing) {
+  claim never_rose(old @spoonfuls, @spoonfuls)
+
   // No running siphon is passed over.
   claim @vessels.size == old @vessels.size
   claim every index in 0..@vessels.size { drained_one(old @vessels[index], @vessels[index]) }
@@ -103,6 +109,8 @@ fn Pour.drain(edit self, vessel: Int, plumbing: Plumbing) {
 }
 
 fn Pour.move_soup(edit self, plumbing: Plumbing) {
+  claim never_rose(old @spoonfuls, @spoonfuls)
+
   for index in 0..@spoonfuls.size {
     :moving(_, since) = @spoonfuls[index].whereabouts else continue
     if @now - since >= ticks_per_cell { @arrive(index, plumbing) }
