@@ -52,6 +52,25 @@ test "the Bishop, who has no cup, has soup on his slippers until it's mopped up"
   expect color_at(tab, 330, 427) == slipper_pink
 }
 
+test "the bowls, place cards and puddles show how each guest has done" {
+  tab = open_game()
+  pour_to_end(tab)
+
+  // Each pair is the Queen's, who has all 6 spoonfuls, and then the Bishop's, who has 2.
+  expect (color_at(tab, 86, 301), color_at(tab, 286, 401)) == (soup, "#b9a98c")
+  expect (color_at(tab, 100, 342), color_at(tab, 300, 442)) == ("#b4e6a0", "#ffab9e")
+  expect (color_at(tab, 80, 330), color_at(tab, 280, 430)) == ("#000000", soup)
+}
+
+test "a spoonful is drawn in the air just while the ledger has it on its way" {
+  tab = open_game()
+  tab.click("Pour")
+  tab.type("Time", "28")
+  expect tab.has_text(css(".ledger"), "+ 0 on the way") and color_at(tab, 127.6, 52) == "#000000"
+  tab.type("Time", "30")
+  expect tab.has_text(css(".ledger"), "+ 1 on the way") and color_at(tab, 127.6, 52) == soup
+}
+
 test "the sound stays off once it's turned off" {
   tab = open_game()
   expect tab.attribute("Sound", "aria-pressed") == "true"

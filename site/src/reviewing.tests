@@ -65,3 +65,15 @@ test "winding back takes the charts back too" {
   expect tab.texts(css(".chart small"))[..2] == ["Holds 7, and hasn't emptied", "Dry"]
   expect tab.count(css(".outcome")) == 0
 }
+
+test "a flood rescales a bowl's chart, and its serving line with it" {
+  tab = open_game()
+  tab.click("7. Gallery Stairs")
+  pour_to_end(tab)
+  expect tab.is_visible("No cups or ladles were fitted.")
+  tab.click("Bowl charts")
+
+  // The Queen stands under the spout. Her serving of 6 is a twentieth of what lands on her.
+  expect tab.texts(css(".chart small"))[0] == "No soup, 120 on slippers"
+  expect tab.attribute(css("li:first-child .mark"), "d") == "M0 23 H240"
+}
