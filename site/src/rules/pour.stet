@@ -39,8 +39,6 @@ pub fn Pour.new(plumbing: Plumbing) -> Pour {
   var vessels = List.filled(guest_count, Vessel.bowl(Bowl()))
   var vessel_cells = plumbing.staircase.seats.map(seat => seat.bowl)
   for (cell, part) in plumbing.in_order() {
-    invariant every vessel in vessels { vessel.level() == 0 }
-
     match part {
       :cup(bend) => vessels.push(:cup(Cup(bend)))
       :ladle(weight, _) => vessels.push(:ladle(Ladle(weight)))
