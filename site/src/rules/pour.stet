@@ -59,6 +59,7 @@ pub fn Pour.step(edit self, plumbing: Plumbing) {
   claim if @spoonfuls.size > before { @spoonfuls[before].cell.row > plumbing.staircase.spout.row }
   claim @vessels.size == old @vessels.size
   claim every index in 0..@vessels.size { obeyed_siphon(old @vessels[index], @vessels[index]) }
+  claim Pour.drain_vessels.calls.size == 1
 
   @now += 1
   @drain_vessels(plumbing)
