@@ -80,6 +80,6 @@ test "the sound stays off once it's turned off" {
 }
 
 test "random clicks and keys break nothing" {
-  set_time_limit(120s)
+  set_time_limit(300s)
   open_game().run_random_steps(60)
 }

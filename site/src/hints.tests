@@ -16,6 +16,7 @@ test "the first staircase is chalked, and a mark goes when its cup is hung" {
 }
 
 test "help comes a step at a time, and the whole answer earns no star" {
+  set_time_limit(120s)
   tab = open_game()
   tab.click("7. Gallery Stairs")
   tab.click("Ask the cook")

@@ -58,6 +58,7 @@ test "the game can be played when nothing can be saved" {
 }
 
 test "the Scullery can be finished by hand" {
+  set_time_limit(120s)
   tab = open_game()
   tab.click("2. Scullery Stairs")
   click_cell(tab, 6, 8)

@@ -42,6 +42,7 @@ test "the bowls' charts show whose slippers were flooded" {
 }
 
 test "the cup that emptied early is named, and its chart leads to its bend" {
+  set_time_limit(120s)
   tab = open_game()
   mend_kitchen(tab)
   click_cell(tab, 5, 5)
