@@ -23,6 +23,7 @@ Choose a part and click the wall. Click a part to adjust it, or drag it to move 
 - **A serving** is one unbroken pour, of a size that each staircase sets. Guests take their bowls after a pause of two thirds of a second, and later soup lands on their slippers. Spilling on bare floor is allowed.
 - **"In order"** goes by each bowl's first spoonful, and a tie is out of turn.
 - **A cup or a ladle "emptied early"** if it served someone too little, or no later than the guest before.
+- **When two parts feed one guest,** or flood one pair of slippers, the charts name the one whose soup landed first. A tie goes to the soup that left the cauldron first, and if that soup was never in a cup or a ladle, no part is named.
 - A cup overflows past 20 spoonfuls, and a bowl past 10. Soup slops over a gutter that runs into stone or into one that slopes back.
 
 ## The rules that it keeps

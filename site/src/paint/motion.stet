@@ -15,16 +15,15 @@ pub fn position(replay: Replay, index: Int, time: F64) -> Point? {
   pour = replay.at(tick_at(time))
   spoonful = try pour.spoonfuls.get(index)
   goal = inlet(replay.plumbing, spoonful.cell)
-  if spoonful.whereabouts is :moving(from, since) {
+  if spoonful.whereabouts is :moving(from) {
     is_leaving = spoonful.source is some(vessel) and pour.vessel_cells[vessel] == from
     start = if is_leaving { outlet(replay.plumbing, from) } else { inlet(replay.plumbing, from) }
-    return start.toward(goal, (time - F64(since)) / F64(ticks_per_cell))
+    return start.toward(goal, (time - F64(spoonful.since)) / F64(ticks_per_cell))
   }
 
   earlier = try replay.at(tick_at(time) - landing_ticks).spoonfuls.get(index)
-  :moving(_, set_off) = earlier.whereabouts else return none
-  if pour.now == replay.last_tick() { return none }
-  share = (time - F64(set_off + ticks_per_cell)) / F64(landing_ticks)
+  if not earlier.is_moving() or pour.now == replay.last_tick() { return none }
+  share = (time - F64(earlier.since + ticks_per_cell)) / F64(landing_ticks)
   goal + Point(0, if spoonful.is_spilled() { 38 } else { 16 }) * share
 }
 

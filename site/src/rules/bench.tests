@@ -1,4 +1,6 @@
-// A level floor on which tests try out a few parts.
+// Plumbing for tests to try out: a few parts over a level floor, or a drawing with changes.
+import ./grid { Cell }
+import ./parts { Part }
 import ./plumbing { Plumbing }
 import ./sketch
 import ./staircase { Stock }
@@ -11,4 +13,14 @@ pub fn bench(wall: [Str], stock: Stock = Stock { cups: 99, ladles: 99, leaky: 99
   lines.push(". . . b1 g b2 g b3 g b4 g b5 g b6 g b7 g b8 g b9 g")
   lines.push("# ".repeat(21))
   sketch.read(lines.join("\n"), 4, stock)
+}
+
+// Each change puts a part in a cell, in place of what was there, or else empties the cell.
+pub fn altered(take plumbing: Plumbing, changes: [(Cell, Part?)]) -> Plumbing {
+  for (cell, replacement) in changes {
+    plumbing.remove(cell)
+    if replacement is some(part) { plumbing.fit(cell, part) }
+  }
+
+  plumbing
 }

@@ -111,8 +111,8 @@ fn Pour.move_soup(edit self, plumbing: Plumbing) {
   claim never_rose(old @spoonfuls, @spoonfuls)
 
   for index in 0..@spoonfuls.size {
-    :moving(_, since) = @spoonfuls[index].whereabouts else continue
-    if @now - since >= ticks_per_cell { @arrive(index, plumbing) }
+    if not @spoonfuls[index].is_moving() { continue }
+    if @now - @spoonfuls[index].since >= ticks_per_cell { @arrive(index, plumbing) }
   }
 }
 
@@ -121,7 +121,7 @@ fn Pour.arrive(edit self, index: Int, plumbing: Plumbing) {
 
   cell = @spoonfuls[index].cell
   if @vessel_cells.find(cell) is some(vessel) and @vessels[vessel].receive(@now) {
-    @spoonfuls[index].whereabouts = :held(vessel)
+    @spoonfuls[index].land(:held(vessel), @now)
   } else if plumbing.part_at(cell) is some(:leaky(_)) and not @dripped.has(cell) {
     @dripped.add(cell)
     @spoonfuls[index].fall(plumbing, @now)
@@ -132,7 +132,7 @@ fn Pour.arrive(edit self, index: Int, plumbing: Plumbing) {
 }
 
 fn Pour.boil_over(edit self, spout: Cell) {
-  @spoonfuls.push(Spoonful { cell: spout.below(), whereabouts: :moving(spout, @now) })
+  @spoonfuls.push(Spoonful { cell: spout.below(), whereabouts: :moving(spout), since: @now })
 }
 
 pub fn Pour.bowl(self, guest: Int) -> Bowl {

@@ -1,5 +1,6 @@
-import ./bench { bench }
+import ./bench { altered, bench }
 import ./castle { suppers }
+import ./parts { Part }
 
 fn final(replay: Replay) -> Report {
   Report { replay, tick: replay.last_tick(), current: replay.plumbing }
@@ -60,4 +61,15 @@ test "the surges are as large as the tips say" {
   // Four surges fill the cups, and a fifth sets off before the fourth has reached the last bowl.
   expect final(library).emptyings(9) == [18, 18, 18, 18, 18]
   expect final(grand).emptyings(9).all(amount => amount == 10)
+}
+
+test "a cup whose soup overtakes its ladle's scoop is the one that's marked as early" {
+  changes: List<(Cell, Part?)> = [
+    (Cell(6, 3), :gutter(:right)),
+    (Cell(14, 8), :gutter(:right)),
+    (Cell(18, 8), none),
+  ]
+  replay = Replay(altered(suppers[2].solution, changes))
+  marked = final(replay).part_charts().filter(chart => chart.tone == :bad)
+  expect lines(marked) == ["Cup A: Emptied early for the Nanny. Sent 6 × 18, holds 12"]
 }

@@ -6,7 +6,7 @@ fn hops_taken(plumbing: Plumbing) -> Set<(Cell, Cell)> {
   var taken = Set<(Cell, Cell)>()
   for moment in record(plumbing) {
     for soup in moment.spoonfuls {
-      if soup.whereabouts is :moving(from, _) { taken.add((from, soup.cell)) }
+      if soup.whereabouts is :moving(from) { taken.add((from, soup.cell)) }
     }
   }
 

@@ -3,17 +3,19 @@ import ./grid { Cell }
 import ./plumbing { Plumbing }
 
 // A vessel is known by its position in the pour's list of them.
-pub type Whereabouts = moving(from: Cell, since: Int) | held(vessel: Int) | spilled
+pub type Whereabouts = moving(from: Cell) | held(vessel: Int) | spilled
 
 pub data Spoonful {
   // Where it is, or where it's about to be if it's moving.
   cell: Cell,
   whereabouts: Whereabouts,
+  // The tick at which it set off for that cell, or else landed there.
+  since: Int,
   // The last vessel that it left, or none if it has come straight from the cauldron.
   source: Int? = none,
 }
 
-pub fn Spoonful.is_moving(self) -> Bool { @whereabouts is :moving(_, _) }
+pub fn Spoonful.is_moving(self) -> Bool { @whereabouts is :moving(_) }
 
 pub fn Spoonful.is_spilled(self) -> Bool { @whereabouts == :spilled }
 
@@ -48,12 +50,18 @@ pub fn Spoonful.fall(edit self, plumbing: Plumbing, now: Int) {
 
   match fall_from(plumbing, @cell) {
     some(next) => @move_to(next, now)
-    none => @whereabouts = :spilled
+    none => @land(:spilled, now)
   }
 }
 
+pub fn Spoonful.land(edit self, whereabouts: Whereabouts, now: Int) {
+  @whereabouts = whereabouts
+  @since = now
+}
+
 fn Spoonful.move_to(edit self, next: Cell, now: Int) {
-  @whereabouts = :moving(@cell, now)
+  @whereabouts = :moving(@cell)
+  @since = now
   @cell = next
 }
 

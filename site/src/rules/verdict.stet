@@ -85,15 +85,36 @@ spec fn are_dry(pour: Pour, staircase: Staircase) -> Bool {
 
 // The vessel that sent a guest their first spoonful.
 pub fn served_by(pour: Pour, guest: Int) -> Int? {
-  (try pour.spoonfuls.first_where(spoonful => spoonful.is_in(guest))).source
+  claim sent_first(result, pour.spoonfuls.filter(spoonful => spoonful.whereabouts == :held(guest)))
+
+  first_sender(pour.spoonfuls.filter(spoonful => spoonful.is_in(guest)))
 }
 
-// The vessel that sent the oldest of the soup on a guest's slippers.
+// The vessel that sent the first spoonful to land on a guest's slippers.
 pub fn flooded_by(pour: Pour, seat: Seat) -> Int? {
-  (try pour.spoonfuls.first_where(spoonful => floods(spoonful, seat))).source
+  claim sent_first(result, pour.spoonfuls.filter(spoonful => lies_at(spoonful, seat)))
+
+  first_sender(pour.spoonfuls.filter(spoonful => floods(spoonful, seat)))
 }
 
-// A vessel emptied early if it served someone too little, or out of turn. Returns that guest.
+// Soup can overtake soup, so the order in which it left the cauldron only settles a tie.
+fn first_sender(landed: [Spoonful]) -> Int? {
+  (try landed.min_by(spoonful => spoonful.since)).source
+}
+
+spec fn sent_first(sender: Int?, landed: [Spoonful]) -> Bool {
+  if landed.is_empty() { return sender is none }
+  any first in landed {
+    first.source == sender and every other in landed { first.since <= other.since }
+  }
+}
+
+spec fn lies_at(spoonful: Spoonful, seat: Seat) -> Bool {
+  spoonful.whereabouts == :spilled and (spoonful.cell == seat.bowl or spoonful.cell == seat.guest)
+}
+
+// A vessel emptied early if it began a serving that was too small, or out of turn. Returns the
+// guest.
 pub fn emptied_early_for(pour: Pour, staircase: Staircase, vessel: Int) -> Int? {
   for guest in 0..guest_count {
     if served_by(pour, guest) != vessel { continue }

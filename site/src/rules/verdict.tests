@@ -47,3 +47,26 @@ test "a tie is out of turn" {
   expect first.receive(7) and second.receive(7)
   expect came_no_later(second, first)
 }
+
+test "of two parts that feed a bowl, the one whose soup lands first is named" {
+  (wall, sender): (Str, Int?) = each(
+    (". . 1>\n.\n. . 1>", some(9)),
+    // The top ladle's soup goes the long way, and lands on tick 23. The bottom one's lands on 22.
+    (". . 1>\n. . U1 >\n. . 1>\n. . . . <", some(11)),
+    // A second cup delays that by a tick, and the tie goes to the soup that left the cauldron
+    // first.
+    (". . 1>\n. . U1 >\n. . U1\n. . 1> . <", some(9)),
+    // The scoop is overtaken by soup that has been in no vessel.
+    (". . 1>\n. . . > > >\n. . >\n. . . . < < <", none),
+  )
+  expect served_by(ending(wall.lines()), 0) == sender
+}
+
+test "of two parts that flood a guest, the one whose soup lands first is named" {
+  expect flooded_by(ending([". . 1>", ".", ". . 1>", ". . . >"]), stairs.seats[0]) == 9
+
+  // The top ladle's soup goes the long way, and lands on tick 32. The bottom one's lands on 24.
+  overtaken = ending([". . 1>", ". . . > > >", ". . 1>", ". . . > . < <"])
+  expect flooded_by(overtaken, stairs.seats[0]) == 10
+  expect flooded_by(overtaken, stairs.seats[1]) is none
+}
