@@ -2,6 +2,7 @@
 import json
 import test_tabs { css }
 import ./player { click_cell, drag, mend_kitchen, open_game, pour_to_end, spare_cups }
+import ./rules/bench { late_flood }
 import ./rules/castle { suppers }
 import ./rules/logbook { Logbook }
 
@@ -25,6 +26,22 @@ test "mopping up a bad pour early doesn't save the star" {
   mend_kitchen(tab)
   pour_to_end(tab)
   expect tab.is_visible("1. Kitchen Stairs, served")
+}
+
+test "stopping a pour while it looks perfect wins nothing" {
+  var logbook = Logbook()
+  logbook.keep(suppers[7], late_flood())
+  tab = open_game()
+  tab.store(:local, "logbook", json.encode(logbook))
+  tab.click("8. Attic Stairs")
+  tab.click("Pour")
+  tab.type("Time", "158")
+  tab.click("Bowl charts")
+  expect tab.count(css(".good-tone")) == 9 and tab.count(css(".outcome")) == 0
+  tab.click("Skip to end")
+  expect tab.texts(css(".outcome > *"))
+    == ["8 of 9 guests happy", "The Nanny's slippers are flooded."]
+  expect tab.is_visible("8. Attic Stairs")
 }
 
 test "another staircase has none of this one's pour, charts or undo" {

@@ -1,4 +1,5 @@
 // Plumbing for tests to try out: a few parts over a level floor, or a drawing with changes.
+import ./castle { suppers }
 import ./grid { Cell }
 import ./parts { Part }
 import ./plumbing { Plumbing }
@@ -24,3 +25,7 @@ pub fn altered(take plumbing: Plumbing, changes: [(Cell, Part?)]) -> Plumbing {
 
   plumbing
 }
+
+// The Attic's drawing with one more cup. All is perfect from tick 154 to 162, and then that cup's
+// surge lands on the Nanny.
+pub fn late_flood() -> Plumbing { altered(suppers[7].solution, [(Cell(2, 4), :cup(6))]) }

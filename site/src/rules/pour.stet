@@ -52,6 +52,8 @@ pub fn Pour.new(plumbing: Plumbing) -> Pour {
 }
 
 pub fn Pour.step(edit self, plumbing: Plumbing) {
+  claim @now == old @now + 1
+
   // No soup vanishes, and the only new soup is one spoonful from a boiling cauldron.
   spec before = old @spoonfuls.size
   claim @spoonfuls.size == before or (@spoonfuls.size == before + 1 and @is_boiling)
@@ -60,6 +62,11 @@ pub fn Pour.step(edit self, plumbing: Plumbing) {
   claim @vessels.size == old @vessels.size
   claim every index in 0..@vessels.size { obeyed_siphon(old @vessels[index], @vessels[index]) }
   claim Pour.drain_vessels.calls.size == 1
+
+  // A pour that has settled would stay as it is, so there's nothing left to wait for.
+  claim if has_settled(old self) {
+    @spoonfuls == old @spoonfuls and @vessels == old @vessels and not @is_boiling
+  }
 
   @now += 1
   @drain_vessels(plumbing)
@@ -144,7 +151,22 @@ fn Pour.has_empty_bowl(self) -> Bool {
   @vessels.any(vessel => vessel is :bowl(bowl) and bowl.level == 0)
 }
 
+// The lid is on, the last drop has landed, and every guest who has soup has taken it.
+pub spec fn has_settled(pour: Pour) -> Bool {
+  not pour.is_boiling
+    and (every spoonful in pour.spoonfuls { spoonful.whereabouts is not :moving(_) })
+    and every vessel in pour.vessels {
+      match vessel {
+        :cup(cup) => not cup.is_running
+        :ladle(ladle) => not ladle.is_tipped
+        :bowl(bowl) => bowl.level == 0 or bowl.is_lifted
+      }
+    }
+}
+
 pub fn Pour.is_over(self) -> Bool {
+  claim result == has_settled(self)
+
   not @is_boiling
     and not @spoonfuls.any(spoonful => spoonful.is_moving())
     and @vessels.all(vessel => vessel.is_still())
@@ -167,9 +189,17 @@ pub fn Pour.ledger(self) -> Ledger {
 // Every moment of a pour, from the dry stairs until the last drop has settled. A moment's position
 // in the list is its tick.
 pub fn record(plumbing: Plumbing) -> List<Pour> {
+  claim result.size > 0 and result[0].spoonfuls.is_empty()
+  claim every tick in 0..result.size { result[tick].now == tick }
+  claim every tick in 0..result.size { has_settled(result[tick]) == (tick == result.size - 1) }
+
   var pour = Pour(plumbing)
   var moments: List<Pour> = [pour]
   while not pour.is_over() {
+    invariant moments.size > 0 and identical(moments[moments.size - 1], pour)
+    invariant every tick in 0..moments.size { moments[tick].now == tick }
+    invariant every tick in 0..moments.size - 1 { not has_settled(moments[tick]) }
+
     pour.step(plumbing)
     moments.push(pour)
   }
