@@ -19,6 +19,7 @@ pub fn Bowl.new() -> Bowl { Bowl {} }
 pub fn Bowl.receive(edit self, now: Int) -> Bool {
   claim result == (not old @is_lifted and old @level < brim)
   claim @level == old @level + (if result { 1 } else { 0 })
+  claim @arrival == (if result and old @level == 0 { some(now) } else { old @arrival })
 
   if @is_lifted or @level == brim { return false }
   if @arrival is none { @arrival = now }

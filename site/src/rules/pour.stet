@@ -21,6 +21,8 @@ pub type Pour {
   // The leaky gutters that dripped their last spoonful, and so will carry their next.
   dripped: Set<Cell> = Set(),
 }
+  claim @vessels.size >= 9
+  claim every index in 0..@vessels.size { (@vessels[index] is :bowl(_)) == (index < 9) }
   // A vessel's level is exactly the number of spoonfuls that are in it.
   claim every index in 0..@vessels.size {
     @vessels[index].level() == @spoonfuls.count(spoonful => spoonful.is_in(index))
@@ -62,6 +64,7 @@ pub fn Pour.step(edit self, plumbing: Plumbing) {
   claim @vessels.size == old @vessels.size
   claim every index in 0..@vessels.size { obeyed_siphon(old @vessels[index], @vessels[index]) }
   claim Pour.drain_vessels.calls.size == 1
+  claim every index in 0..@vessels.size { kept_serving(old @vessels[index], @vessels[index], @now) }
 
   // A pour that has settled would stay as it is, so there's nothing left to wait for.
   claim if has_settled(old self) {
@@ -91,6 +94,20 @@ spec fn obeyed_siphon(before: Vessel, after: Vessel) -> Bool {
     } else {
       cup.level >= was.level and cup.is_running == (cup.level >= cup.bend)
     }
+}
+
+// A bowl loses nothing, notes the tick of its first spoonful, and gains nothing once it's lifted.
+spec fn kept_serving(before: Vessel, after: Vessel, now: Int) -> Bool {
+  :bowl(was) = before else return true
+  :bowl(bowl) = after else return false
+  is_first = was.level == 0 and bowl.level > 0
+  bowl.level >= was.level
+    and (if is_first {
+      bowl.arrival is some(tick) and tick == now
+    } else {
+      bowl.arrival == was.arrival
+    })
+    and (if was.is_lifted { bowl.is_lifted and bowl.level == was.level })
 }
 
 spec fn drained_one(before: Vessel, after: Vessel) -> Bool {
@@ -143,6 +160,9 @@ fn Pour.boil_over(edit self, spout: Cell) {
 }
 
 pub fn Pour.bowl(self, guest: Int) -> Bowl {
+  require 0 <= guest < guest_count
+  claim never panics
+
   :bowl(bowl) = @vessels[guest] else panic("the first nine vessels are the bowls")
   bowl
 }
@@ -192,6 +212,7 @@ pub fn record(plumbing: Plumbing) -> List<Pour> {
   claim result.size > 0 and result[0].spoonfuls.is_empty()
   claim every tick in 0..result.size { result[tick].now == tick }
   claim every tick in 0..result.size { has_settled(result[tick]) == (tick == result.size - 1) }
+  claim has_true_arrivals(result[result.size - 1], result)
 
   var pour = Pour(plumbing)
   var moments: List<Pour> = [pour]
@@ -199,10 +220,25 @@ pub fn record(plumbing: Plumbing) -> List<Pour> {
     invariant moments.size > 0 and identical(moments[moments.size - 1], pour)
     invariant every tick in 0..moments.size { moments[tick].now == tick }
     invariant every tick in 0..moments.size - 1 { not has_settled(moments[tick]) }
+    invariant has_true_arrivals(pour, moments)
 
     pour.step(plumbing)
     moments.push(pour)
   }
 
   moments
+}
+
+// Each bowl was empty until the tick that `ending` gives as its arrival, and has had soup since.
+pub spec fn has_true_arrivals(ending: Pour, moments: [Pour]) -> Bool {
+  every guest in 0..9 {
+    arrival = ending.bowl(guest).arrival
+    (if arrival is some(first) { 0 < first < moments.size }) and every tick in 0..moments.size {
+      has_soup(moments[tick], guest) == (arrival is some(first) and first <= tick)
+    }
+  }
+}
+
+pub spec fn has_soup(pour: Pour, guest: Int) -> Bool {
+  pour.vessels.get(guest) is some(:bowl(bowl)) and bowl.level > 0
 }

@@ -1,6 +1,6 @@
 // A whole pour, worked out in advance so that it can be played, paused and wound back.
 import ./plumbing { Plumbing }
-import ./pour { Pour, has_settled }
+import ./pour { Pour, has_settled, has_soup, has_true_arrivals }
 import ./verdict
 
 pub type Replay {
@@ -13,7 +13,9 @@ pub type Replay {
 
 // Once there's any soup, a replay goes on until the last drop has landed.
 spec fn is_whole(moments: [Pour]) -> Bool {
-  moments.last() is some(ending) and (ending.spoonfuls.is_empty() or has_settled(ending))
+  moments.last() is some(ending)
+    and (ending.spoonfuls.is_empty() or has_settled(ending))
+    and has_true_arrivals(ending, moments)
 }
 
 pub fn Replay.new(plumbing: Plumbing) -> Replay {
@@ -42,6 +44,15 @@ pub fn Replay.at(self, tick: Int) -> read Pour { @moments[tick.clamp(0, @last_ti
 pub fn Replay.is_served(self) -> Bool {
   spec ending = @moments[@moments.size - 1]
   claim result == (has_settled(ending) and verdict.is_served(ending, @plumbing.staircase))
+
+  // At a served supper, nobody ever had soup unless the guest before had some a tick earlier.
+  claim if result {
+    every guest in 1..9 {
+      every tick in 1..@moments.size {
+        if has_soup(@moments[tick], guest) { has_soup(@moments[tick - 1], guest - 1) }
+      }
+    }
+  }
 
   verdict.is_served(@at(@last_tick()), @plumbing.staircase)
 }
