@@ -1,5 +1,5 @@
 import test_tabs { css, wait }
-import ./player { color_at, open_game, pour_to_end }
+import ./player { click_cell, color_at, open_game, pour_to_end }
 
 with test_tabs
 
@@ -23,6 +23,18 @@ test "the ledger and the top cup show the moment that the pour is wound to" {
   expect color_at(tab, 134, 118) == soup and color_at(tab, 134, 108) != soup
   tab.type("Time", "54")
   expect color_at(tab, 134, 108) == soup
+}
+
+test "each of the ledger's four numbers stands by its own label" {
+  tab = open_game()
+  tab.click("7. Gallery Stairs")
+  click_cell(tab, 18, 1)
+  tab.click("Pour")
+
+  // The cup's first surge of 7 is on the floor by tick 52, and its second leaves on ticks 53 to 59.
+  // Spoonfuls reach the cup on ticks 60, 64 and 68, and one more sets off on 69.
+  tab.type("Time", "70")
+  expect tab.texts(css(".ledger")) == ["18 boiled over = 3 in vessels + 8 on the way + 7 spilled"]
 }
 
 test "a pour can be paused, hurried and mopped up" {

@@ -197,6 +197,10 @@ pub data Ledger { boiled_over: Int = 0, in_vessels: Int = 0, on_its_way: Int = 0
 
 pub fn Pour.ledger(self) -> Ledger {
   claim result.boiled_over == result.in_vessels + result.on_its_way + result.spilled
+  claim result.boiled_over == @spoonfuls.size
+  claim result.in_vessels == @spoonfuls.count(spoonful => spoonful.whereabouts is :held(_))
+  claim result.on_its_way == @spoonfuls.count(spoonful => spoonful.whereabouts is :moving(_))
+  claim result.spilled == @spoonfuls.count(spoonful => spoonful.whereabouts is :spilled)
 
   Ledger {
     boiled_over: @spoonfuls.size,
