@@ -7,7 +7,7 @@ import ./ladle { Ladle }
 import ./plumbing { Plumbing }
 import ./spoonful { Spoonful }
 import ./staircase { guest_count }
-import ./timing { gong, ticks_per_cell, ticks_per_spoonful }
+import ./timing { gong, ticks_per_cell, ticks_per_second, ticks_per_spoonful }
 import ./vessel { Vessel }
 
 pub type Pour {
@@ -36,6 +36,10 @@ pub type Pour {
     == @vessels.sum(vessel => vessel.level())
       + @spoonfuls.count(spoonful => spoonful.is_moving())
       + @spoonfuls.count(spoonful => spoonful.is_spilled())
+  // Nothing takes the lid off, or moves soup that has been spilled or served.
+  claim every pub method {
+    (if @is_boiling { old @is_boiling }) and stayed_put(old @spoonfuls, @spoonfuls)
+  }
 
 pub fn Pour.new(plumbing: Plumbing) -> Pour {
   var vessels = List.filled(guest_count, Vessel.bowl(Bowl()))
@@ -56,10 +60,15 @@ pub fn Pour.new(plumbing: Plumbing) -> Pour {
 pub fn Pour.step(edit self, plumbing: Plumbing) {
   claim @now == old @now + 1
 
-  // No soup vanishes, and the only new soup is one spoonful from a boiling cauldron.
+  // The lid goes on as soon as every bowl has some soup, or after 32 seconds.
+  claim @is_boiling
+    == (old @is_boiling and is_anyone_waiting(self) and @now < 32 * ticks_per_second)
+
+  // No soup vanishes, and a new spoonful comes on every fourth tick while the lid is off.
   spec before = old @spoonfuls.size
-  claim @spoonfuls.size == before or (@spoonfuls.size == before + 1 and @is_boiling)
+  claim @spoonfuls.size == before + (if @is_boiling and @now % 4 == 1 { 1 } else { 0 })
   claim never_rose(old @spoonfuls, @spoonfuls)
+  claim dated_changes(old @spoonfuls, @spoonfuls, @now)
   claim if @spoonfuls.size > before { @spoonfuls[before].cell.row > plumbing.staircase.spout.row }
   claim @vessels.size == old @vessels.size
   claim every index in 0..@vessels.size { obeyed_siphon(old @vessels[index], @vessels[index]) }
@@ -78,9 +87,25 @@ pub fn Pour.step(edit self, plumbing: Plumbing) {
   if @is_boiling and @now % ticks_per_spoonful == 1 { @boil_over(plumbing.staircase.spout) }
 }
 
+spec fn is_anyone_waiting(pour: Pour) -> Bool {
+  any guest in 0..9 { not has_soup(pour, guest) }
+}
+
 spec fn never_rose(before: [Spoonful], after: [Spoonful]) -> Bool {
   before.size <= after.size
     and every index in 0..before.size { after[index].cell.row >= before[index].cell.row }
+}
+
+spec fn stayed_put(before: [Spoonful], after: [Spoonful]) -> Bool {
+  before.size <= after.size and every index in 0..before.size {
+    if before[index].whereabouts is :spilled | :held(0..=8) { after[index] == before[index] }
+  }
+}
+
+// A spoonful's `since` is the tick of the last thing that happened to it.
+spec fn dated_changes(before: [Spoonful], after: [Spoonful], now: Int) -> Bool {
+  before.size <= after.size
+    and every index in 0..before.size { after[index] == before[index] or after[index].since == now }
 }
 
 // An idle siphon loses nothing, and starts just when soup reaches its bend. A running one stops
@@ -213,7 +238,7 @@ pub fn Pour.ledger(self) -> Ledger {
 // Every moment of a pour, from the dry stairs until the last drop has settled. A moment's position
 // in the list is its tick.
 pub fn record(plumbing: Plumbing) -> List<Pour> {
-  claim result.size > 0 and result[0].spoonfuls.is_empty()
+  claim result.size > 0 and result[0].spoonfuls.is_empty() and result[0].is_boiling
   claim every tick in 0..result.size { result[tick].now == tick }
   claim every tick in 0..result.size { has_settled(result[tick]) == (tick == result.size - 1) }
   claim has_true_arrivals(result[result.size - 1], result)
