@@ -22,7 +22,7 @@ pub live is_locked = playback.phase == :pouring or playback.phase == :paused
 
 pub fn open(index: SupperIndex) {
   @supper_index = index
-  @logbook.change(it => it.last_opened = index)
+  @logbook.change(it => it.open(index))
   load()
 }
 
@@ -79,7 +79,8 @@ pub fn start_over() { change_to(@supper.as_found()) }
 // Being given the answer uses up the first chance, as a bad pour does.
 pub fn call_plumber() {
   change_to(@supper.solution)
-  note_pour(false)
+  index = @supper_index
+  @logbook.change(it => it.forfeit(suppers[index]))
 }
 
 pub fn pour_or_pause() {
@@ -93,17 +94,18 @@ pub fn pour_or_pause() {
 // A doomed pour counts at once, so mopping it up early doesn't win back the first chance.
 fn pour() {
   playback.start(@plumbing)
-  if not playback.ends_well { note_pour(false) }
+  if not playback.ends_well { note_pour() }
 }
 
 // A good one isn't given away until it has been seen to the end.
 task award {
   run while playback.is_served
 
-  note_pour(true)
+  note_pour()
 }
 
-fn note_pour(was_served: Bool) {
+fn note_pour() {
+  replay = playback.replay else panic("nothing has been poured")
   index = @supper_index
-  @logbook.change(it => it.note_pour(suppers[index], was_served))
+  @logbook.change(it => it.note_pour(suppers[index], replay))
 }
