@@ -3,12 +3,20 @@ import widgets/dialog
 import widgets/toasts
 import widgets/tooltips
 import ./state/keys
+import ./state/playback
+import ./state/workshop
 import ./views/controls { Controls, Ledger }
 import ./views/help { Help }
 import ./views/landings { Landings }
 import ./views/panel { Panel }
 import ./views/sound { SoundSwitch }
 import ./views/stage { Stage }
+
+// No control can show a pour without the logbook hearing of it.
+claim never uses playback.start except [workshop.pour_or_pause]
+
+// Nobody loses their first chance to the master plumber without agreeing to it.
+claim before workshop.call_plumber() { dialog.confirm returned true }
 
 view Page() {
   <div class="castle dark" on.keydown={keys.press(event)}>

@@ -1,5 +1,5 @@
 import test_tabs { BrowserTab, css, role }
-import ./player { open_game, spare_cups }
+import ./player { open_game, pour_to_end, spare_cups }
 
 with test_tabs
 
@@ -39,6 +39,21 @@ test "no key changes the plumbing during a pour" {
   tab.focus(css("#wall"))
   press_all(tab, "right enter p ] x ctrl+z m")
   expect spare_cups(tab) == "2 left" and tab.value("Bend") == "6"
+}
+
+test "nor can a part be flipped, or a change redone, in a pour that's wound back" {
+  tab = open_game()
+  tab.focus(css("#wall"))
+  press_all(tab, "3 right enter f ctrl+z")
+  pour_to_end(tab)
+  tab.type("Time", "30")
+  tab.focus(css("#wall"))
+  tab.press(each("f", "ctrl+shift+z"))
+  expect tab.is_visible("The soup's on its way! Mop up before you change the plumbing.")
+  tab.click("Mop up")
+  expect tab.is_visible("Carries soup to the right.")
+  tab.click("Redo")
+  expect tab.is_visible("Carries soup to the left.")
 }
 
 test "the rules open and close, and keys don't reach the stairs behind them" {

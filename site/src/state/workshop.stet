@@ -20,6 +20,9 @@ pub var history = undo.History<Plumbing>.new()
 // Once the soup is on its way, it's too late to change anything.
 pub live is_locked = playback.phase == :pouring or playback.phase == :paused
 
+// Any soup on the stairs was poured through the plumbing that's there now.
+tested claim playback.phase == :dry or playback.replay?.plumbing == @plumbing
+
 pub fn open(index: SupperIndex) {
   @supper_index = index
   @logbook.change(it => it.open(index))
