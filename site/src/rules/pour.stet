@@ -4,6 +4,7 @@ import ./bowl { Bowl }
 import ./cup { Cup }
 import ./grid { Cell }
 import ./ladle { Ladle }
+import ./parts { Part }
 import ./plumbing { Plumbing }
 import ./spoonful { Spoonful }
 import ./staircase { guest_count }
@@ -40,8 +41,21 @@ pub type Pour {
   claim every pub method {
     (if @is_boiling { old @is_boiling }) and stayed_put(old @spoonfuls, @spoonfuls)
   }
+  claim every pub method { @vessel_cells == old @vessel_cells }
 
 pub fn Pour.new(plumbing: Plumbing) -> Pour {
+  // Each guest has their own bowl, and each siphon has the bend that the player chose for it.
+  claim result.vessel_cells.size == result.vessels.size
+  claim every guest in 0..9 {
+    result.vessel_cells[guest] == plumbing.staircase.seats[guest].bowl
+  }
+
+  claim every index in 0..result.vessels.size {
+    if result.vessels[index] is :cup(cup) {
+      plumbing.parts.get(result.vessel_cells[index]) == Part.cup(cup.bend)
+    }
+  }
+
   var vessels = List.filled(guest_count, Vessel.bowl(Bowl()))
   var vessel_cells = plumbing.staircase.seats.map(seat => seat.bowl)
   for (cell, part) in plumbing.in_order() {
