@@ -1,0 +1,155 @@
+// A plain model of a pour, from the rules in README.md. It only counts soup, and has its own
+// numbers and its own routing, so keep it apart from the code that it checks.
+import ./castle { SupperIndex, supper_count, suppers }
+import ./grid { Cell, Side }
+import ./parts { Part }
+import ./plumbing { Plumbing }
+import ./pour { Pour }
+import ./routes
+import ./staircase { Staircase, Stock }
+
+data Tank { level: Int = 0, is_emptying: Bool = false, last_wet: Int = 0 }
+
+type Model {
+  plumbing: Plumbing,
+  now: Int = 0,
+  has_lid: Bool = false,
+  // For each tick to come, the cell that each moving spoonful reaches then.
+  due: Map<Int, List<Cell>> = Map(),
+  tanks: Map<Cell, Tank> = Map(),
+  puddles: Map<Cell, Int> = Map(),
+  leak_visits: Map<Cell, Int> = Map(),
+}
+
+fn toward(cell: Cell, side: Side, down: Int = 0) -> Cell {
+  Cell(if side == :left { cell.column - 1 } else { cell.column + 1 }, cell.row + down)
+}
+
+fn Model.is_blocked(self, cell: Cell) -> Bool {
+  stairs = @plumbing.staircase
+  near = toward(stairs.spout, stairs.cauldron_side)
+  far = toward(near, stairs.cauldron_side)
+  if cell.row <= 1 and (cell.column == near.column or cell.column == far.column) { return true }
+  cell.column < 0 or cell.column > 20 or cell.row >= stairs.floors[cell.column]
+}
+
+fn Model.tank(self, cell: Cell) -> Tank { @tanks.get(cell) else Tank {} }
+
+fn Model.send(edit self, cell: Cell) { @due.get_or_insert(@now + 3, []).push(cell) }
+
+fn Model.drop_from(edit self, cell: Cell) {
+  below = Cell(cell.column, cell.row + 1)
+  if @is_blocked(below) { @puddles.get_or_insert(cell, 0) += 1 } else { @send(below) }
+}
+
+fn Model.slide(edit self, cell: Cell, side: Side) {
+  next = toward(cell, side)
+  slopes_back = @plumbing.parts.get(next) is some(:gutter(other) | :leaky(other)) and other != side
+  if slopes_back or @is_blocked(next) { @drop_from(cell) } else { @send(next) }
+}
+
+fn Model.let_out(edit self, cell: Cell) {
+  var tank = @tank(cell)
+  if not tank.is_emptying { return }
+  if @plumbing.parts.get(cell) is some(:ladle(_, side)) {
+    lip = toward(cell, side, down: 1)
+    if tank.level == 0 {
+      tank.is_emptying = @now - tank.last_wet < 10
+    } else {
+      tank.level -= 1
+      if @is_blocked(lip) { @drop_from(cell) } else { @send(lip) }
+    }
+  } else {
+    tank.level -= 1
+    tank.is_emptying = tank.level > 0
+    @drop_from(cell)
+  }
+
+  @tanks[cell] = tank
+}
+
+fn Model.fill(edit self, cell: Cell, empties_at: Int?) {
+  edit tank = @tanks.get_or_insert(cell, Tank {})
+  tank.level += 1
+  tank.last_wet = @now
+  if tank.level == empties_at { tank.is_emptying = true }
+}
+
+fn Model.reach(edit self, cell: Cell) {
+  tank = @tank(cell)
+  match @plumbing.parts.get(cell) {
+    some(:cup(bend)) => if tank.level < 20 { @fill(cell, bend) } else { @drop_from(cell) }
+    some(:ladle(weight, _)) if not tank.is_emptying => @fill(cell, weight)
+    some(:ladle(_, _)) => {
+      @tanks[cell] = Tank { ..tank, last_wet: @now }
+      @drop_from(cell)
+    }
+    some(:gutter(side)) => @slide(cell, side)
+    some(:leaky(side)) => {
+      visits = @leak_visits.get(cell) else 0
+      @leak_visits[cell] = visits + 1
+      if visits % 2 == 0 { @drop_from(cell) } else { @slide(cell, side) }
+    }
+    none => {
+      is_bowl = @plumbing.staircase.seats.any(seat => seat.bowl == cell)
+      is_taken = tank.level > 0 and @now - tank.last_wet >= 10
+      if is_bowl and not is_taken and tank.level < 10 {
+        @fill(cell, none)
+      } else {
+        @drop_from(cell)
+      }
+    }
+  }
+}
+
+fn Model.step(edit self) {
+  @now += 1
+  for cell in @tanks.keys() { @let_out(cell) }
+  for cell in @due.swap_remove(@now) else [] { @reach(cell) }
+  spout = @plumbing.staircase.spout
+  all_have_soup = @plumbing.staircase.seats.all(seat => @tank(seat.bowl).level > 0)
+  if all_have_soup or @now == 480 { @has_lid = true }
+  if not @has_lid and @now % 4 == 1 { @drop_from(spout) }
+}
+
+fn expect_agreement(plumbing: Plumbing) {
+  var model = Model { plumbing }, pour = Pour(plumbing)
+  while not pour.is_over() {
+    model.step()
+    pour.step(plumbing)
+    levels = pour.vessels.map(vessel => vessel.level())
+    expect levels == pour.vessel_cells.map(cell => model.tank(cell).level)
+    expect pour.is_boiling == not model.has_lid
+  }
+
+  var puddles = Map<Cell, Int>()
+  for spoonful in pour.spoonfuls {
+    if spoonful.is_spilled() { puddles.get_or_insert(spoonful.cell, 0) += 1 }
+  }
+
+  expect puddles == model.puddles and model.due.is_empty()
+}
+
+test "each staircase pours as the model does, as it's drawn and as it's found" {
+  supper = suppers[each(0..supper_count)]
+  expect_agreement(each(supper.solution, supper.as_found()))
+}
+
+// A number picks a cell on the soup's routes, since a part that's anywhere else would stay dry.
+type Changes = List<(u8, Part?)> where it.size <= 12
+
+test "so does a drawing with any changes" (supper: SupperIndex, changes: Changes) {
+  set_time_limit(120s)
+  drawing = suppers[supper].solution
+  stock = Stock { cups: 99, ladles: 99, leaky: 99 }
+  var plumbing = Plumbing(Staircase { ..drawing.staircase, stock })
+  for cell, part in drawing.parts { plumbing.fit(cell, part) }
+  for (number, replacement) in changes {
+    hops = routes.hops(plumbing)
+    cell = hops[Int(number) % hops.size].1
+    plumbing.remove(cell)
+    if replacement is some(part) and plumbing.is_free(cell) { plumbing.fit(cell, part) }
+  }
+
+  expect_agreement(plumbing)
+}
