@@ -1,10 +1,11 @@
 // Plumbing for tests to try out: a few parts over a level floor, or a drawing with changes.
-import ./castle { suppers }
+import ./castle { SupperIndex, suppers }
 import ./grid { Cell }
 import ./parts { Part }
 import ./plumbing { Plumbing }
+import ./routes
 import ./sketch
-import ./staircase { Stock }
+import ./staircase { Staircase, Stock }
 
 // `wall` is a sketch of rows 1 to 4. The overflow comes down column 2, and the first bowl is in
 // column 3, so soup that meets no part lands on bare floor.
@@ -29,3 +30,21 @@ pub fn altered(take plumbing: Plumbing, changes: [(Cell, Part?)]) -> Plumbing {
 // The Attic's drawing with one more cup. All is perfect from tick 154 to 162, and then that cup's
 // surge lands on the Nanny.
 pub fn late_flood() -> Plumbing { altered(suppers[7].solution, [(Cell(2, 4), :cup(6))]) }
+
+// A number picks a cell on the soup's routes, since a part that's anywhere else would stay dry.
+pub type Meddling = List<(u8, Part?)> where it.size <= 12
+
+pub fn meddled(supper: SupperIndex, meddling: Meddling) -> Plumbing {
+  drawing = suppers[supper].solution
+  stock = Stock { cups: 99, ladles: 99, leaky: 99 }
+  var plumbing = Plumbing(Staircase { ..drawing.staircase, stock })
+  for cell, part in drawing.parts { plumbing.fit(cell, part) }
+  for (number, replacement) in meddling {
+    hops = routes.hops(plumbing)
+    cell = hops[Int(number) % hops.size].1
+    plumbing.remove(cell)
+    if replacement is some(part) and plumbing.is_free(cell) { plumbing.fit(cell, part) }
+  }
+
+  plumbing
+}

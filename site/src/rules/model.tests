@@ -1,12 +1,10 @@
 // A plain model of a pour, from the rules in README.md. It only counts soup, and has its own
 // numbers and its own routing, so keep it apart from the code that it checks.
+import ./bench { Meddling, meddled }
 import ./castle { SupperIndex, supper_count, suppers }
 import ./grid { Cell, Side }
-import ./parts { Part }
 import ./plumbing { Plumbing }
 import ./pour { Pour }
-import ./routes
-import ./staircase { Staircase, Stock }
 
 data Tank { level: Int = 0, is_emptying: Bool = false, last_wet: Int = 0 }
 
@@ -135,21 +133,7 @@ test "each staircase pours as the model does, as it's drawn and as it's found" {
   expect_agreement(each(supper.solution, supper.as_found()))
 }
 
-// A number picks a cell on the soup's routes, since a part that's anywhere else would stay dry.
-type Changes = List<(u8, Part?)> where it.size <= 12
-
-test "so does a drawing with any changes" (supper: SupperIndex, changes: Changes) {
+test "so does a drawing with any changes" (supper: SupperIndex, meddling: Meddling) {
   set_time_limit(120s)
-  drawing = suppers[supper].solution
-  stock = Stock { cups: 99, ladles: 99, leaky: 99 }
-  var plumbing = Plumbing(Staircase { ..drawing.staircase, stock })
-  for cell, part in drawing.parts { plumbing.fit(cell, part) }
-  for (number, replacement) in changes {
-    hops = routes.hops(plumbing)
-    cell = hops[Int(number) % hops.size].1
-    plumbing.remove(cell)
-    if replacement is some(part) and plumbing.is_free(cell) { plumbing.fit(cell, part) }
-  }
-
-  expect_agreement(plumbing)
+  expect_agreement(meddled(supper, meddling))
 }

@@ -1,5 +1,5 @@
-import ./bench { altered, bench }
-import ./castle { suppers }
+import ./bench { Meddling, altered, bench, meddled }
+import ./castle { SupperIndex, suppers }
 import ./parts { Part }
 
 fn final(replay: Replay) -> Report {
@@ -72,4 +72,32 @@ test "a cup whose soup overtakes its ladle's scoop is the one that's marked as e
   replay = Replay(altered(suppers[2].solution, changes))
   marked = final(replay).part_charts().filter(chart => chart.tone == :bad)
   expect lines(marked) == ["Cup A: Emptied early for the Nanny. Sent 6 × 18, holds 12"]
+}
+
+test "any supper is either served, or has a complaint" (supper: SupperIndex, meddling: Meddling) {
+  set_time_limit(120s)
+  replay = Replay(meddled(supper, meddling))
+  report = final(replay)
+  expect replay.is_served() == (report.first_complaint() is none)
+  expect replay.is_served() == (report.happy_guests() == 9)
+  expect report.guest_charts().count(chart => chart.tone == :bad) == 9 - report.happy_guests()
+  expect report.part_charts().count(chart => chart.tone == :bad) <= 9 - report.happy_guests()
+}
+
+test "the part that's named when soup first lands is still named at the end" (
+  supper: SupperIndex,
+  meddling: Meddling,
+) {
+  set_time_limit(120s)
+  replay = Replay(meddled(supper, meddling))
+  ending = replay.at(replay.last_tick())
+  for guest, seat in replay.plumbing.staircase.seats {
+    if replay.moments.first_where(moment => moment.bowl(guest).level > 0) is some(first) {
+      expect verdict.served_by(ending, guest) == verdict.served_by(first, guest)
+    }
+
+    if replay.on_slippers[guest].find_where(amount => amount > 0) is some(tick) {
+      expect verdict.flooded_by(ending, seat) == verdict.flooded_by(replay.at(tick), seat)
+    }
+  }
 }
