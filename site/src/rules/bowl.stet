@@ -12,6 +12,7 @@ pub type Bowl {
 }
   claim 0 <= @level <= brim
   claim (@arrival is none) == (@level == 0)
+  claim @dry_ticks >= 0
 
 pub fn Bowl.new() -> Bowl { Bowl {} }
 
@@ -34,4 +35,9 @@ pub fn Bowl.tick(edit self) {
   if @level == 0 or @is_lifted { return }
   @dry_ticks += 1
   @is_lifted = @dry_ticks >= lull
+}
+
+// The ticks until it's lifted, if it has soup and no more comes.
+pub spec fn Bowl.wait(self) -> Int {
+  if @level == 0 or @is_lifted { 0 } else { max(lull - @dry_ticks, 1) }
 }

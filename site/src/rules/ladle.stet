@@ -13,6 +13,7 @@ pub type Ladle {
 }
   claim 0 <= @level <= @weight
   claim @is_tipped or @level < @weight
+  claim @dry_ticks >= 0
 
 pub fn Ladle.new(weight: Weight) -> Ladle { Ladle { weight } }
 
@@ -44,4 +45,9 @@ pub fn Ladle.tick(edit self) -> Bool {
 
   if @dry_ticks >= lull { @is_tipped = false }
   false
+}
+
+// The ticks until it swings back, if no more soup comes.
+pub spec fn Ladle.wait(self) -> Int {
+  if @is_tipped { max(lull - @dry_ticks, 1) } else { 0 }
 }

@@ -6,9 +6,10 @@ import ./grid { Cell }
 import ./ladle { Ladle }
 import ./parts { Part }
 import ./plumbing { Plumbing }
+import ./settling { all_moves_left, counted_down, is_punctual, made_headway }
 import ./spoonful { Spoonful }
 import ./staircase { guest_count }
-import ./timing { gong, ticks_per_cell, ticks_per_second, ticks_per_spoonful }
+import ./timing { gong, lull, ticks_per_cell, ticks_per_second, ticks_per_spoonful }
 import ./vessel { Vessel }
 
 pub type Pour {
@@ -32,6 +33,7 @@ pub type Pour {
   claim every spoonful in @spoonfuls {
     if spoonful.whereabouts is :held(vessel) { @vessel_cells.get(vessel) == spoonful.cell }
   }
+  claim every spoonful in @spoonfuls { spoonful.since <= @now }
   // Every spoonful is in a vessel, on its way or spilled.
   claim @spoonfuls.size
     == @vessels.sum(vessel => vessel.level())
@@ -92,6 +94,13 @@ pub fn Pour.step(edit self, plumbing: Plumbing) {
   // A pour that has settled would stay as it is, so there's nothing left to wait for.
   claim if has_settled(old self) {
     @spoonfuls == old @spoonfuls and @vessels == old @vessels and not @is_boiling
+  }
+
+  // Soup never hangs in the air, and under the lid a pour gets nearer its end (settling.stet).
+  claim is_punctual(@spoonfuls, @now)
+  claim if not old @is_boiling {
+    made_headway(plumbing, old @spoonfuls, @spoonfuls)
+      and if identical(@spoonfuls, old @spoonfuls) { counted_down(old @vessels, @vessels) }
   }
 
   @now += 1
@@ -156,6 +165,8 @@ spec fn drained_one(before: Vessel, after: Vessel) -> Bool {
 
 fn Pour.drain_vessels(edit self, plumbing: Plumbing) {
   claim never_rose(old @spoonfuls, @spoonfuls)
+  claim made_headway(plumbing, old @spoonfuls, @spoonfuls)
+  claim if identical(@spoonfuls, old @spoonfuls) { counted_down(old @vessels, @vessels) }
 
   // No running siphon is passed over.
   claim @vessels.size == old @vessels.size
@@ -172,8 +183,14 @@ fn Pour.drain(edit self, vessel: Int, plumbing: Plumbing) {
 
 fn Pour.move_soup(edit self, plumbing: Plumbing) {
   claim never_rose(old @spoonfuls, @spoonfuls)
+  claim made_headway(plumbing, old @spoonfuls, @spoonfuls)
+  claim if identical(@spoonfuls, old @spoonfuls) { identical(@vessels, old @vessels) }
+  claim is_punctual(@spoonfuls, @now)
 
   for index in 0..@spoonfuls.size {
+    // This spares the prover a long search.
+    invariant is_punctual(@spoonfuls[..index], @now)
+
     if not @spoonfuls[index].is_moving() { continue }
     if @now - @spoonfuls[index].since >= ticks_per_cell { @arrive(index, plumbing) }
   }
@@ -252,6 +269,7 @@ pub fn Pour.ledger(self) -> Ledger {
 // Every moment of a pour, from the dry stairs until the last drop has settled. A moment's position
 // in the list is its tick.
 pub fn record(plumbing: Plumbing) -> List<Pour> {
+  claim terminates
   claim result.size > 0 and result[0].spoonfuls.is_empty() and result[0].is_boiling
   claim every tick in 0..result.size { result[tick].now == tick }
   claim every tick in 0..result.size { has_settled(result[tick]) == (tick == result.size - 1) }
@@ -259,13 +277,32 @@ pub fn record(plumbing: Plumbing) -> List<Pour> {
 
   var pour = Pour(plumbing)
   var moments: List<Pour> = [pour]
+
+  // Within this many ticks, some soup moves on or else the pour is over.
+  spec var patience = lull
   while not pour.is_over() {
+    decreases (
+      if pour.is_boiling { gong - pour.now } else { 0 },
+      all_moves_left(plumbing, pour.spoonfuls),
+      patience,
+    )
+    invariant if pour.is_boiling { pour.now < gong }
+    invariant 0 <= patience <= lull
+    invariant every vessel in pour.vessels { vessel.wait() <= patience }
+    invariant every spoonful in pour.spoonfuls { spoonful.since + lull <= pour.now + patience }
     invariant moments.size > 0 and identical(moments[moments.size - 1], pour)
     invariant every tick in 0..moments.size { moments[tick].now == tick }
     invariant every tick in 0..moments.size - 1 { not has_settled(moments[tick]) }
     invariant has_true_arrivals(pour, moments)
 
+    spec before = pour
     pour.step(plumbing)
+    spec patience = if before.is_boiling or not identical(pour.spoonfuls, before.spoonfuls) {
+      lull
+    } else {
+      patience - 1
+    }
+
     moments.push(pour)
   }
 

@@ -1,6 +1,7 @@
 // One spoonful of soup, and the way that it finds down the wall.
 import ./grid { Cell }
 import ./plumbing { Plumbing }
+import ./settling { cells_left }
 
 // A vessel is known by its position in the pour's list of them.
 pub type Whereabouts = moving(from: Cell) | held(vessel: Int) | spilled
@@ -25,6 +26,7 @@ pub fn Spoonful.is_in(self, vessel: Int) -> Bool { @whereabouts == :held(vessel)
 pub fn Spoonful.leave_vessel(edit self, vessel: Int, plumbing: Plumbing, now: Int) {
   claim @is_moving() or @is_spilled()
   claim @cell.row >= old @cell.row
+  claim @is_spilled() or cells_left(plumbing, @cell) < cells_left(plumbing, old @cell)
 
   @source = vessel
   match ladle_outlet(plumbing, @cell) {
@@ -37,6 +39,7 @@ pub fn Spoonful.leave_vessel(edit self, vessel: Int, plumbing: Plumbing, now: In
 pub fn Spoonful.flow(edit self, plumbing: Plumbing, now: Int) {
   claim @is_moving() or @is_spilled()
   claim @cell.row >= old @cell.row
+  claim @is_spilled() or cells_left(plumbing, @cell) < cells_left(plumbing, old @cell)
 
   match gutter_outlet(plumbing, @cell) {
     some(next) => @move_to(next, now)
@@ -47,6 +50,7 @@ pub fn Spoonful.flow(edit self, plumbing: Plumbing, now: Int) {
 pub fn Spoonful.fall(edit self, plumbing: Plumbing, now: Int) {
   claim @is_moving() or @is_spilled()
   claim @cell.row >= old @cell.row
+  claim @is_spilled() or cells_left(plumbing, @cell) < cells_left(plumbing, old @cell)
 
   match fall_from(plumbing, @cell) {
     some(next) => @move_to(next, now)

@@ -1,5 +1,5 @@
 // A staircase as the masons left it, with its cauldron, its guests and its box of parts.
-import ./grid { Cell, Side }
+import ./grid { Cell, Side, columns, rows }
 import ./parts { Kind }
 
 pub const guest_count = 9
@@ -31,7 +31,7 @@ pub data Staircase {
   seats: List<Seat>,
   serving: Int,
   stock: Stock,
-} where seats.size == guest_count
+} where seats.size == guest_count and floors.size == columns and floors.all(floor => floor <= rows)
 
 pub fn Staircase.is_solid(self, cell: Cell) -> Bool {
   floor = @floors.get(cell.column) else return true

@@ -46,3 +46,12 @@ pub fn Vessel.is_still(self) -> Bool {
     :bowl(bowl) => bowl.level == 0 or bowl.is_lifted
   }
 }
+
+// Within this many ticks it will let out a spoonful or come to rest, if no more soup comes.
+pub spec fn Vessel.wait(self) -> Int {
+  match self {
+    :cup(cup) => if cup.is_running { 1 } else { 0 }
+    :ladle(ladle) => ladle.wait()
+    :bowl(bowl) => bowl.wait()
+  }
+}
