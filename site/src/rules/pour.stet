@@ -4,6 +4,10 @@ import ./bowl { Bowl }
 import ./cup { Cup }
 import ./grid { Cell }
 import ./ladle { Ladle }
+import ./laws {
+  dated_changes, drained_one, kept_serving, never_rose, obeyed_siphon, stayed_or_arrived,
+  stayed_or_left, stayed_put, ticked, topped_up, traced_sources,
+}
 import ./parts { Part }
 import ./plumbing { Plumbing }
 import ./settling { all_moves_left, counted_down, is_punctual, made_headway }
@@ -23,6 +27,7 @@ pub type Pour {
   // The leaky gutters that dripped their last spoonful, and so will carry their next.
   dripped: Set<Cell> = Set(),
 }
+  // The first nine vessels are the bowls.
   claim @vessels.size >= 9
   claim every index in 0..@vessels.size { (@vessels[index] is :bowl(_)) == (index < 9) }
   // A vessel's level is exactly the number of spoonfuls that are in it.
@@ -85,7 +90,11 @@ pub fn Pour.step(edit self, plumbing: Plumbing) {
   claim @spoonfuls.size == before + (if @is_boiling and @now % 4 == 1 { 1 } else { 0 })
   claim never_rose(old @spoonfuls, @spoonfuls)
   claim dated_changes(old @spoonfuls, @spoonfuls, @now)
-  claim if @spoonfuls.size > before { @spoonfuls[before].cell.row > plumbing.staircase.spout.row }
+  claim traced_sources(old @spoonfuls, @spoonfuls)
+  claim if @spoonfuls.size > before {
+    @spoonfuls[before].cell.row > plumbing.staircase.spout.row and @spoonfuls[before].source is none
+  }
+
   claim @vessels.size == old @vessels.size
   claim every index in 0..@vessels.size { obeyed_siphon(old @vessels[index], @vessels[index]) }
   claim Pour.drain_vessels.calls.size == 1
@@ -114,62 +123,25 @@ spec fn is_anyone_waiting(pour: Pour) -> Bool {
   any guest in 0..9 { not has_soup(pour, guest) }
 }
 
-spec fn never_rose(before: [Spoonful], after: [Spoonful]) -> Bool {
-  before.size <= after.size
-    and every index in 0..before.size { after[index].cell.row >= before[index].cell.row }
-}
-
-spec fn stayed_put(before: [Spoonful], after: [Spoonful]) -> Bool {
-  before.size <= after.size and every index in 0..before.size {
-    if before[index].whereabouts is :spilled | :held(0..=8) { after[index] == before[index] }
-  }
-}
-
-// A spoonful's `since` is the tick of the last thing that happened to it.
-spec fn dated_changes(before: [Spoonful], after: [Spoonful], now: Int) -> Bool {
-  before.size <= after.size
-    and every index in 0..before.size { after[index] == before[index] or after[index].since == now }
-}
-
-// An idle siphon loses nothing, and starts just when soup reaches its bend. A running one stops
-// only by giving up its last spoonful.
-spec fn obeyed_siphon(before: Vessel, after: Vessel) -> Bool {
-  :cup(was) = before else return true
-  :cup(cup) = after else return false
-  cup.bend == was.bend
-    and if was.is_running {
-      cup.is_running or was.level == 1
-    } else {
-      cup.level >= was.level and cup.is_running == (cup.level >= cup.bend)
-    }
-}
-
-// A bowl loses nothing, notes the tick of its first spoonful, and gains nothing once it's lifted.
-spec fn kept_serving(before: Vessel, after: Vessel, now: Int) -> Bool {
-  :bowl(was) = before else return true
-  :bowl(bowl) = after else return false
-  is_first = was.level == 0 and bowl.level > 0
-  bowl.level >= was.level
-    and (if is_first {
-      bowl.arrival is some(tick) and tick == now
-    } else {
-      bowl.arrival == was.arrival
-    })
-    and (if was.is_lifted { bowl.is_lifted and bowl.level == was.level })
-}
-
-spec fn drained_one(before: Vessel, after: Vessel) -> Bool {
-  :cup(was) = before else return true
-  after.level() == was.level - (if was.is_running { 1 } else { 0 })
+spec fn only_moved_soup(before: Pour, after: Pour) -> Bool {
+  after.now == before.now
+    and after.is_boiling == before.is_boiling
+    and after.vessel_cells == before.vessel_cells
+    and after.vessels.size == before.vessels.size
+    and after.spoonfuls.size == before.spoonfuls.size
 }
 
 fn Pour.drain_vessels(edit self, plumbing: Plumbing) {
-  claim never_rose(old @spoonfuls, @spoonfuls)
+  claim only_moved_soup(old self, self)
+  claim every index in 0..@vessels.size { ticked(old @vessels[index], @vessels[index]) }
+  claim every index in 0..@spoonfuls.size {
+    stayed_or_left(old @spoonfuls[index], @spoonfuls[index], old @vessels, @now)
+  }
+
   claim made_headway(plumbing, old @spoonfuls, @spoonfuls)
   claim if identical(@spoonfuls, old @spoonfuls) { counted_down(old @vessels, @vessels) }
 
   // No running siphon is passed over.
-  claim @vessels.size == old @vessels.size
   claim every index in 0..@vessels.size { drained_one(old @vessels[index], @vessels[index]) }
 
   for index in 0..@vessels.size { @drain(index, plumbing) }
@@ -182,7 +154,12 @@ fn Pour.drain(edit self, vessel: Int, plumbing: Plumbing) {
 }
 
 fn Pour.move_soup(edit self, plumbing: Plumbing) {
-  claim never_rose(old @spoonfuls, @spoonfuls)
+  claim only_moved_soup(old self, self)
+  claim every index in 0..@vessels.size { topped_up(old @vessels[index], @vessels[index], @now) }
+  claim every index in 0..@spoonfuls.size {
+    stayed_or_arrived(old @spoonfuls[index], @spoonfuls[index], @now)
+  }
+
   claim made_headway(plumbing, old @spoonfuls, @spoonfuls)
   claim if identical(@spoonfuls, old @spoonfuls) { identical(@vessels, old @vessels) }
   claim is_punctual(@spoonfuls, @now)
@@ -275,6 +252,11 @@ pub fn record(plumbing: Plumbing) -> List<Pour> {
   claim every tick in 0..result.size { has_settled(result[tick]) == (tick == result.size - 1) }
   claim has_true_arrivals(result[result.size - 1], result)
 
+  // No spoonful ends up higher than it was at any moment.
+  claim every moment in result {
+    never_rose(moment.spoonfuls, result[result.size - 1].spoonfuls)
+  }
+
   var pour = Pour(plumbing)
   var moments: List<Pour> = [pour]
 
@@ -287,13 +269,11 @@ pub fn record(plumbing: Plumbing) -> List<Pour> {
       patience,
     )
     invariant if pour.is_boiling { pour.now < gong }
-    invariant 0 <= patience <= lull
     invariant every vessel in pour.vessels { vessel.wait() <= patience }
     invariant every spoonful in pour.spoonfuls { spoonful.since + lull <= pour.now + patience }
     invariant moments.size > 0 and identical(moments[moments.size - 1], pour)
-    invariant every tick in 0..moments.size { moments[tick].now == tick }
-    invariant every tick in 0..moments.size - 1 { not has_settled(moments[tick]) }
     invariant has_true_arrivals(pour, moments)
+    invariant every moment in moments { never_rose(moment.spoonfuls, pour.spoonfuls) }
 
     spec before = pour
     pour.step(plumbing)

@@ -20,6 +20,7 @@ spec fn is_whole(moments: [Pour]) -> Bool {
 
 pub fn Replay.new(plumbing: Plumbing) -> Replay {
   claim result.moments.last() is some(ending) and has_settled(ending)
+  claim result.plumbing == plumbing and identical(result.moments, pour.record(plumbing))
 
   replay_of(plumbing, pour.record(plumbing))
 }
