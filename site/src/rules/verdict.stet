@@ -113,9 +113,13 @@ spec fn lies_at(spoonful: Spoonful, seat: Seat) -> Bool {
   spoonful.whereabouts == :spilled and (spoonful.cell == seat.bowl or spoonful.cell == seat.guest)
 }
 
-// A vessel emptied early if it began a serving that was too small, or out of turn. Returns the
-// guest.
+// Returns the guest for whom this vessel began a serving that was too small, or out of turn.
 pub fn emptied_early_for(pour: Pour, staircase: Staircase, vessel: Int) -> Int? {
+  claim match result {
+    some(guest) => was_early(pour, staircase, vessel, guest)
+    none => every guest in 0..9 { not was_early(pour, staircase, vessel, guest) }
+  }
+
   for guest in 0..guest_count {
     if served_by(pour, guest) != vessel { continue }
     served = service(pour, staircase, guest)
@@ -123,4 +127,12 @@ pub fn emptied_early_for(pour: Pour, staircase: Staircase, vessel: Int) -> Int? 
   }
 
   none
+}
+
+spec fn was_early(pour: Pour, staircase: Staircase, vessel: Int, guest: Int) -> Bool {
+  if guest < 0 or guest >= 9 or served_by(pour, guest) != vessel { return false }
+  bowl = pour.bowl(guest)
+  tick = bowl.arrival else return false
+  (bowl.is_lifted and bowl.level < staircase.serving)
+    or (guest > 0 and pour.bowl(guest - 1).arrival is some(previous) and tick <= previous)
 }
