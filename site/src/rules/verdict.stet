@@ -28,7 +28,7 @@ pub fn service(pour: Pour, staircase: Staircase, guest: Int) -> Service {
     amount: bowl.level,
     portion: portion(bowl, staircase.serving),
     is_lifted: bowl.is_lifted,
-    is_out_of_turn: guest > 0 and came_no_later(bowl, pour.bowl(guest - 1)),
+    is_out_of_turn: is_out_of_turn(pour, guest),
     on_slippers: on_slippers(pour, staircase.seats[guest]),
   }
 }
@@ -46,6 +46,10 @@ fn portion(bowl: Bowl, serving: Int) -> Portion {
   if bowl.level > serving { return :too_much }
   if not bowl.is_lifted { return :filling }
   if bowl.level < serving { :too_little } else { :just_right }
+}
+
+fn is_out_of_turn(pour: Pour, guest: Int) -> Bool {
+  guest > 0 and came_no_later(pour.bowl(guest), pour.bowl(guest - 1))
 }
 
 fn came_no_later(bowl: Bowl, other: Bowl) -> Bool {
@@ -121,9 +125,9 @@ pub fn emptied_early_for(pour: Pour, staircase: Staircase, vessel: Int) -> Int? 
   }
 
   for guest in 0..guest_count {
-    if served_by(pour, guest) != vessel { continue }
-    served = service(pour, staircase, guest)
-    if served.portion == :too_little or served.is_out_of_turn { return guest }
+    is_short = portion(pour.bowl(guest), staircase.serving) == :too_little
+    if not is_short and not is_out_of_turn(pour, guest) { continue }
+    if served_by(pour, guest) == vessel { return guest }
   }
 
   none
