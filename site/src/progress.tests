@@ -85,6 +85,16 @@ test "another staircase has none of this one's pour, charts or undo" {
   expect spare_cups(tab) == "2 left"
 }
 
+test "an undo and a redo are both saved" {
+  first = open_game()
+  second = open_game()
+  click_cell(first, 5, 5)
+  first.click("Undo")
+  expect spare_cups(second) == "3 left"
+  first.click("Redo")
+  expect spare_cups(second) == "2 left"
+}
+
 test "two tabs share their plumbing, and neither can undo the other's work" {
   first = open_game()
   second = open_game()

@@ -70,3 +70,9 @@ pub fn Part.set_to(self, setting: Int) -> Part {
 
 expect Part.cup(6).set_to(18) == :cup(18) and Part.cup(6).set_to(19) == :cup(6)
 expect Part.ladle(2, :left).set_to(5).flipped() == :ladle(5, :right)
+
+test "a flip changes a part's side, and nothing else" (part: Part) {
+  flipped = part.flipped()
+  expect flipped.kind() == part.kind() and flipped.setting() == part.setting()
+  expect (flipped.side() == part.side()) == (part.kind() == :cup)
+}
