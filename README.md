@@ -18,8 +18,8 @@ Choose a part and click the wall. Click a part to adjust it, or drag it to move 
 
 ## Where the brief was silent
 
-- **"One chance"** means that nothing can be changed while soup is on its way, and that only a perfect first pour earns a star. You can always mop up and try again.
-- **The overflow** never runs out, but the cook puts the lid on once every bowl has some soup, or after 32 seconds. What's on its way still lands, and counts.
+- **"One chance"** means that nothing can be changed while soup is on its way, and that only a perfect first pour earns a star. You can always mop up and try again. A bad pour uses up the chance as soon as it starts, and so does having the answer built. A perfect one counts only once it's played or skipped to its end.
+- **The overflow** never runs out, but the cook puts the lid on once every bowl has some soup, or after 32 seconds. What's on its way still lands, and the supper is judged after that.
 - **A serving** is one unbroken pour, of a size that each staircase sets. Guests take their bowls after a pause of two thirds of a second, and later soup lands on their slippers. Spilling on bare floor is allowed.
 - **"In order"** goes by each bowl's first spoonful, and a tie is out of turn.
 - **A cup or a ladle "emptied early"** if it served someone too little, or no later than the guest before.
@@ -28,15 +28,32 @@ Choose a part and click the wall. Click a part to adjust it, or drag it to move 
 
 ## The rules that it keeps
 
-Soup is counted in whole spoonfuls, and each one is followed from the cauldron. These are **proved** for every tick of a pour, whatever the plumbing (`site/src/rules/pour.stet` and `cup.stet`):
+Soup is counted in whole spoonfuls, and each one is followed from the cauldron. The brief's three rules are **proved** for every tick of a pour, whatever the plumbing (`site/src/rules/pour.stet`, `laws.stet` and `cup.stet`):
 
-- **A siphon starts only when soup reaches its bend, and continues until its inlet is uncovered.** An idle cup loses nothing and starts exactly at its bend. A running one gives up a spoonful on each tick, and stops only with its last.
-- **Every spoonful is in a vessel, on its way or spilled, and the totals match exactly.** Each vessel's level is the number of spoonfuls in it. None vanishes, and new ones come only while the cauldron boils.
+- **A siphon starts only when soup reaches its bend, and continues until its inlet is uncovered.** An idle cup loses nothing and starts exactly at the bend that you set. A running one gives up a spoonful on each tick, and stops only with its last.
+- **Every spoonful is in a vessel, on its way or spilled, and the totals match exactly.** Each vessel's level is the number of spoonfuls in it, and each of the ledger's four numbers counts what its label says. None vanishes, and soup that's spilled or in a bowl stays there.
 - **Soup never ends up higher than it started.** No spoonful ever moves to a higher row of the wall, even by way of a vessel. Heights within a row, such as the climb inside a siphon, are only drawn.
 
-It's also proved that a supper is judged served exactly when all nine guests have taken the set serving, in order, with no soup spilled at their seats, and that plumbing never has more parts than its box. The proofs say nothing about a call that panics.
+These are **proved** too, as far as each one says:
 
-The rest is **only tested**: the way that soup goes from part to part, that a pour ends, that all nine staircases can be solved, what the picture and the charts show, the lock during a pour, editing, undo and saving. Tests check when sounds are due, but nobody has listened to them.
+- **The lid** goes on as soon as every bowl has soup, or at 32 seconds, and stays on. Until then a spoonful comes on every fourth tick, and after it none does.
+- **Every pour ends** (`settling.stet`), just when the lid is on, the last drop has landed and every vessel is at rest.
+- **A supper is judged by that ending alone** (`replay.stet`). It's served exactly when all nine guests have taken the set serving, in order, with no soup spilled at their seats. How long a guest waits before taking the bowl is only tested.
+- **"In order"** goes by the tick of each bowl's first spoonful. At a served supper, nobody ever had soup unless the guest before had some a tick earlier.
+- **The part that's blamed** is the last one to have held the soup that landed first, and it emptied early exactly when that serving was too small or out of turn (`verdict.stet`). How a tie is settled, and the charts' words, are only tested.
+- **Only a perfect first pour earns a star** (`logbook.stet`), where "first" means the first that the logbook is told of. Nothing that the logbook does takes a star away or gives a first chance back, and the answer is built only after you agree to it. When the page tells the logbook of a pour is only tested. Someone who edits or clears the browser's storage can have any stars that they like.
+- **Plumbing never has more parts than its box.**
+
+The proofs say nothing about a call that panics, or about what's drawn.
+
+It's **checked at run time** that a pour is noted for the staircase that it was poured on.
+
+The rest is **only tested**:
+
+- The way that soup goes from part to part, and when ladles swing back. Pours are compared tick by tick with a plain model (`model.tests`), on all nine staircases with generated changes.
+- The lock during a pour, which is a `tested claim` that page tests check after each event.
+- That all nine staircases can be solved, what the picture, the charts and the ledger show, editing, undo and saving.
+- When sounds are due, though nobody has listened to them.
 
 ## The code
 
