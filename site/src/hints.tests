@@ -1,5 +1,5 @@
 import test_tabs
-import ./player { click_cell, color_at, open_game, pour_to_end }
+import ./player { click_cell, color_at, mend_kitchen, open_game, pour_to_end }
 
 with test_tabs
 
@@ -33,4 +33,21 @@ test "help comes a step at a time, and the whole answer earns no star" {
   expect tab.is_visible("7. Gallery Stairs, served")
   tab.click("8. Attic Stairs")
   expect tab.is_visible("Ask the cook")
+}
+
+test "a part that's in the plan's way is crossed out, and the plumber can still be sent for" {
+  set_time_limit(120s)
+  tab = open_game()
+  mend_kitchen(tab)
+  expect tab.is_disabled("Have it built for me")
+
+  // This gutter takes the Queen's soup. The cross goes through the middle of its cell.
+  tab.click("Gutter")
+  click_cell(tab, 1, 4)
+  expect not tab.is_disabled("Have it built for me")
+  expect color_at(tab, 75, 257) != nothing
+  tab.click("Have it built for me")
+  tab.click("Build it")
+  pour_to_end(tab)
+  expect tab.is_visible("Supper is served!")
 }
