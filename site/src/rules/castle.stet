@@ -113,6 +113,16 @@ pub fn Supper.as_found(self) -> Plumbing {
   plumbing
 }
 
+// The cells where the plumbing differs from the master plumber's drawing.
+pub fn Supper.faults(self, plumbing: Plumbing) -> List<Cell> {
+  // Someone who mends all of these has the drawing, and is never asked to mend what's right.
+  claim every cell: Cell {
+    result.has(cell) == (plumbing.parts.get(cell) != @solution.parts.get(cell))
+  }
+
+  @solution.parts.keys().filter(cell => plumbing.part_at(cell) != @solution.part_at(cell))
+}
+
 fn Condition.part_at(self, cell: Cell, drawn: Part) -> Part? {
   match self {
     :bare => none

@@ -1,6 +1,5 @@
 // How much help the player has asked for on this staircase.
 import ../rules/grid { Cell }
-import ../rules/parts { Part }
 import ./workshop
 
 pub type Help = nothing | tip | chalk
@@ -11,10 +10,8 @@ var asked = Map<Int, Help>()
 pub live help = @asked.get(workshop.supper_index)
   else (if workshop.supper_index == 0 { Help.chalk } else { Help.nothing })
 
-// The parts of the master plumber's drawing that are missing or set differently.
-pub live chalk_marks: List<(Cell, Part)> = if @help == :chalk {
-  workshop.supper.solution.in_order()
-    .filter(((cell, part)) => workshop.plumbing.part_at(cell) != part)
+pub live chalked_cells: List<Cell> = if @help == :chalk {
+  workshop.supper.faults(workshop.plumbing)
 } else {
   []
 }

@@ -24,7 +24,7 @@ pub view Hints() {
       </button>
       :chalk => <button
         class="ghost small"
-        disabled={workshop.is_locked or advice.chalk_marks.is_empty()}
+        disabled={workshop.is_locked or advice.chalked_cells.is_empty()}
         on.click={await offer_answer()}
       >
         <Icon name={icons.wrench}/>"Have it built for me"

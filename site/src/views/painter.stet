@@ -53,7 +53,10 @@ fn paint_frame(pen: brush.Pen, seconds: F64) {
   } else {
     marks.draw_routes(pen, hand.preview, @hops)
     scene.draw(pen, @dry_stairs, 0, seconds)
-    for (cell, part) in advice.chalk_marks { marks.draw_chalk(pen, hand.preview, cell, part) }
+    for cell in advice.chalked_cells {
+      part = workshop.supper.solution.part_at(cell) else continue
+      marks.draw_chalk(pen, hand.preview, cell, part)
+    }
   }
 
   paint_hand(pen)
