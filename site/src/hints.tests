@@ -41,11 +41,11 @@ test "a part that's in the plan's way is crossed out, and the plumber can still 
   mend_kitchen(tab)
   expect tab.is_disabled("Have it built for me")
 
-  // This gutter takes the Queen's soup. The cross goes through the middle of its cell.
+  // This gutter takes the Queen's soup. The cross reaches below it.
   tab.click("Gutter")
   click_cell(tab, 1, 4)
   expect not tab.is_disabled("Have it built for me")
-  expect color_at(tab, 75, 257) != nothing
+  expect color_at(tab, 65, 260) != nothing
   tab.click("Have it built for me")
   tab.click("Build it")
   pour_to_end(tab)

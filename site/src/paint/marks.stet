@@ -8,6 +8,8 @@ import ./fittings
 import ./layout { Point, cell_size, origin }
 import ./motion
 
+const chalk = "rgb(255 255 255 / 0.8)"
+
 // Outlines the block of cells that has these two at its corners.
 pub fn draw_frame(pen: Pen, color: Str, corner: Cell, opposite: Cell) {
   (a, b) = (origin(corner), origin(opposite))
@@ -33,8 +35,12 @@ pub fn draw_chalk(pen: Pen, plumbing: Plumbing, cell: Cell, part: Part) {
     square = "M-22 3 H22 V{if part.slope() is none { 51 } else { 26 }} H-22 Z"
     pen.set_line_dash([3, 5])
     brush.fill(pen, "rgb(255 255 255 / 0.08)", square)
-    brush.stroke(pen, "rgb(255 255 255 / 0.8)", 1.5, square)
+    brush.stroke(pen, chalk, 1.5, square)
   })
+}
+
+pub fn cross_out(pen: Pen, cell: Cell) {
+  at(pen, origin(cell), () => brush.stroke(pen, chalk, 2, "M-14 6 l28 28 M14 6 l-28 28"))
 }
 
 // Dots the way that the soup will go. Gutters show their own.

@@ -120,7 +120,9 @@ pub fn Supper.faults(self, plumbing: Plumbing) -> List<Cell> {
     result.has(cell) == (plumbing.parts.get(cell) != @solution.parts.get(cell))
   }
 
-  @solution.parts.keys().filter(cell => plumbing.part_at(cell) != @solution.part_at(cell))
+  drawn = @solution.parts.keys()
+  strays = plumbing.parts.keys().filter(cell => not @solution.parts.has(cell))
+  drawn.filter(cell => plumbing.part_at(cell) != @solution.part_at(cell)) + strays
 }
 
 fn Condition.part_at(self, cell: Cell, drawn: Part) -> Part? {

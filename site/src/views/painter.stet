@@ -54,8 +54,10 @@ fn paint_frame(pen: brush.Pen, seconds: F64) {
     marks.draw_routes(pen, hand.preview, @hops)
     scene.draw(pen, @dry_stairs, 0, seconds)
     for cell in advice.chalked_cells {
-      part = workshop.supper.solution.part_at(cell) else continue
-      marks.draw_chalk(pen, hand.preview, cell, part)
+      match workshop.supper.solution.part_at(cell) {
+        some(part) => marks.draw_chalk(pen, hand.preview, cell, part)
+        none => marks.cross_out(pen, cell)
+      }
     }
   }
 
