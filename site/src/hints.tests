@@ -51,3 +51,14 @@ test "a part that's in the plan's way is crossed out, and the plumber can still 
   pour_to_end(tab)
   expect tab.is_visible("Supper is served!")
 }
+
+test "a plan that's asked for after a bad pour is chalked at once" {
+  set_time_limit(120s)
+  tab = open_game()
+  tab.click("7. Gallery Stairs")
+  pour_to_end(tab)
+  tab.click("Plumb")
+  tab.click("Ask the cook")
+  tab.click("Chalk a plan on the wall")
+  expect color_at(tab, 915, 88) != nothing
+}
