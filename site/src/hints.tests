@@ -1,5 +1,6 @@
 import test_tabs
 import ./player { click_cell, color_at, mend_kitchen, open_game, pour_to_end }
+import ./state/playback { Phase }
 
 with test_tabs
 
@@ -52,13 +53,19 @@ test "a part that's in the plan's way is crossed out, and the plumber can still 
   expect tab.is_visible("Supper is served!")
 }
 
-test "a plan that's asked for after a bad pour is chalked at once" {
+test "the plan is chalked at once whenever it can be asked for, which is unless soup is on its way" {
   set_time_limit(120s)
+  phase = each(Phase.all)
   tab = open_game()
   tab.click("7. Gallery Stairs")
-  pour_to_end(tab)
-  tab.click("Plumb")
   tab.click("Ask the cook")
+  if phase != :dry { tab.click("Pour") }
+  if phase == :paused { tab.click("Pause") }
+  if phase == :over { tab.click("Skip to end") }
+  tab.click("Plumb")
+  is_locked = phase is :pouring | :paused
+  expect tab.is_disabled("Chalk a plan on the wall") == is_locked
+  if is_locked { return }
   tab.click("Chalk a plan on the wall")
   expect color_at(tab, 915, 88) != nothing
 }
