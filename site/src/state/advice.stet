@@ -1,5 +1,6 @@
 // How much help the player has asked for on this staircase.
 import ../rules/grid { Cell }
+import ./playback
 import ./workshop
 
 pub type Help = nothing | tip | chalk
@@ -16,4 +17,10 @@ pub live chalked_cells: List<Cell> = if @help == :chalk {
   []
 }
 
-pub fn ask_for(more: Help) { @asked[workshop.supper_index] = more }
+pub fn ask_for_tip() { @asked[workshop.supper_index] = :tip }
+
+// Chalk only shows on dry stairs.
+pub fn ask_for_chalk() {
+  @asked[workshop.supper_index] = :chalk
+  playback.mop_up()
+}

@@ -16,10 +16,14 @@ pub view Hints() {
   <section class="hints" aria-label="Hints" tabindex="-1">
     if advice.help != :nothing { <p><b>"The cook says: "</b> {workshop.supper.tip}</p> }
     match advice.help {
-      :nothing => <button class="ghost small" on.click={advice.ask_for(:tip)}>
+      :nothing => <button class="ghost small" on.click={advice.ask_for_tip()}>
         <Icon name={icons.chef_hat}/>"Ask the cook"
       </button>
-      :tip => <button class="ghost small" on.click={advice.ask_for(:chalk)}>
+      :tip => <button
+        class="ghost small"
+        disabled={workshop.is_locked}
+        on.click={advice.ask_for_chalk()}
+      >
         <Icon name={icons.pencil}/>"Chalk a plan on the wall"
       </button>
       :chalk => <button
