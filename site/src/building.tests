@@ -1,7 +1,7 @@
 // Fitting, moving and removing parts.
 import test_tabs { BrowserTab, css }
 import ./player {
-  click_cell, color_at, drag, middle, mend_kitchen, open_game, pour_to_end, spare_cups,
+  click_cell, color_at, drag, middle, mend_kitchen, open_game, point_at, pour_to_end, spare_cups,
 }
 
 with test_tabs
@@ -70,6 +70,15 @@ test "a change after the pour mops it up" {
   pour_to_end(tab)
   click_cell(tab, 5, 5)
   expect spare_cups(tab) == "2 left" and tab.is_disabled("Mop up")
+}
+
+test "a cup follows the pointer that drags it, after a pour too" {
+  tab = open_game()
+  pour_to_end(tab)
+  point_at(tab, 1, 3)
+  tab.pointer_down()
+  point_at(tab, 12, 2)
+  expect has_cup(tab, 12, 2) and not has_cup(tab, 1, 3)
 }
 
 test "a picked ladle can be weighted, flipped and removed" {
