@@ -72,13 +72,27 @@ test "a change after the pour mops it up" {
   expect spare_cups(tab) == "2 left" and tab.is_disabled("Mop up")
 }
 
-test "a cup follows the pointer that drags it, after a pour too" {
+test "every kind of drag is drawn as it will end, on dry stairs or after a pour" {
+  set_time_limit(240s)
+  has_poured = each(false, true)
+
+  // Each point is on the part that the drag brings or takes away.
+  (tool, from, to, (x, y)): (Str, (Int, Int), (Int, Int), (F64, F64)) = each(
+    ("Siphon cup", (1, 5), (12, 2), (625.0, 174.0)),
+    ("Gutter", (10, 2), (13, 2), (575.0, 141.0)),
+    ("Erase", (0, 4), (1, 5), (75.0, 324.0)),
+  )
   tab = open_game()
-  pour_to_end(tab)
-  point_at(tab, 1, 3)
+  tab.click("3. Library Stairs")
+  tab.click(tool)
+  if has_poured { pour_to_end(tab) }
+  before = color_at(tab, x, y)
+  point_at(tab, from.0, from.1)
   tab.pointer_down()
-  point_at(tab, 12, 2)
-  expect has_cup(tab, 12, 2) and not has_cup(tab, 1, 3)
+  point_at(tab, to.0, to.1)
+  during = color_at(tab, x, y)
+  tab.pointer_up()
+  expect during != before and during == color_at(tab, x, y)
 }
 
 test "a picked ladle can be weighted, flipped and removed" {
