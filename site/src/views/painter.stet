@@ -16,6 +16,10 @@ import ../state/workshop
 live dry_stairs = Replay.dry(hand.preview)
 live hops = routes.hops(hand.preview)
 
+// A finished pour makes way for a drag, which will mop it up if it's kept.
+live shows_pour = workshop.is_locked
+  or (playback.phase == :over and hand.preview == workshop.plumbing)
+
 // The backdrop has a canvas to itself, since it's slow to draw and seldom changes.
 pub fn paint_backdrop(canvas: HTMLCanvasElement) {
   pen = canvas.get_context("2d") else return
@@ -48,7 +52,7 @@ pub fn paint_scene(canvas: HTMLCanvasElement) {
 
 fn paint_frame(pen: brush.Pen, seconds: F64) {
   pen.clear_rect(0, 0, layout.width, layout.height)
-  if playback.phase != :dry and playback.replay is some(replay) {
+  if @shows_pour and playback.replay is some(replay) {
     scene.draw(pen, replay, playback.time, seconds)
   } else {
     marks.draw_routes(pen, hand.preview, @hops)
