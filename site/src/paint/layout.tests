@@ -1,7 +1,25 @@
 import ../rules/bench { bench }
+import ../rules/castle { suppers }
+import ../rules/parts { Part }
 
 test "a cup and the ladle behind it each have a tag that picks it" {
   plumbing = bench([". . . . U6 2>"])
   cell = each(Cell(4, 1), Cell(5, 1))
   expect cell_at(plumbing, tag_center(plumbing, cell)) == cell
+}
+
+// Every wall that differs in where tags hang, in a block of two by two at an edge or between them.
+test "each corner of any tag picks its own part, so no tag lies on another" {
+  var plumbing = Plumbing(suppers[each(0, 7)].solution.staircase)
+  left = each(0, 9, 19)
+  for cell in [Cell(left, 2), Cell(left + 1, 2), Cell(left, 3), Cell(left + 1, 3)] {
+    part: Part = each(:cup(6), :ladle(2, :left), :ladle(2, :right), :gutter(:left))
+    if plumbing.spare(part.kind()) != 0 { plumbing.fit(cell, part) }
+  }
+
+  for cell, _ in plumbing.letters() {
+    for corner in [Point(-14, -7), Point(14, -7), Point(-14, 7), Point(14, 7)] {
+      expect cell_at(plumbing, tag_center(plumbing, cell) + corner) == cell
+    }
+  }
 }
