@@ -24,11 +24,22 @@ pub fn origin(cell: Cell) -> Point {
 }
 
 // A tag hangs under a ladle's handle, or on a cup's downhill side, unless that's out of the
-// picture.
+// picture. Gutters have none.
+fn tag_side(plumbing: Plumbing, cell: Cell) -> Side? {
+  front = match try plumbing.part_at(cell) {
+    :cup(_) => plumbing.staircase.cauldron_side
+    :ladle(_, side) => side
+    else => return none
+  }
+
+  if cell.beside(front.opposite()).is_on_wall() { front.opposite() } else { front }
+}
+
+// Where two tags would meet, the one from the right goes above its part instead.
 pub fn tag_center(plumbing: Plumbing, cell: Cell) -> Point {
-  front = plumbing.part_at(cell)?.side() else plumbing.staircase.cauldron_side
-  side = if cell.beside(front.opposite()).is_on_wall() { front.opposite() } else { front }
-  origin(cell) + Point(29.0 * F64(side.step), 42)
+  side = tag_side(plumbing, cell) else panic("only cups and ladles have tags")
+  is_crowded = side == :left and tag_side(plumbing, cell.beside(:left)) == :right
+  origin(cell) + if is_crowded { Point(-19, 9) } else { Point(29.0 * F64(side.step), 42) }
 }
 
 // A tag juts into the next cell, but belongs to its own. A point that's outside the picture gives a
