@@ -123,6 +123,25 @@ test "a new cup has the bend of the last one, and adjustments are undone one at 
   expect tab.value("Bend") == "14"
 }
 
+test "a slider that's dragged and put back doesn't make Undo skip a later step" {
+  tab = open_game()
+  click_cell(tab, 5, 5)
+
+  // The browser reports no change for a drag that ends where it began, which here is at 6.
+  slider = tab.bounding_box("Bend")
+  (x, y) = (8.0 + (slider.width - 16.0) * 5.0 / 17.0, slider.height / 2.0)
+  tab.point_at("Bend", x, y)
+  tab.pointer_down()
+  tab.point_at("Bend", x + 60.0, y)
+  expect tab.value("Bend") != "6"
+  tab.point_at("Bend", x, y)
+  tab.pointer_up()
+  tab.press("]")
+  tab.type("Bend", "12")
+  tab.click("Undo")
+  expect tab.value("Bend") == "7"
+}
+
 test "dots show where the soup will fall, and follow a new gutter" {
   tab = open_game()
   tab.click("7. Gallery Stairs")
