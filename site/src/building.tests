@@ -123,23 +123,40 @@ test "a new cup has the bend of the last one, and adjustments are undone one at 
   expect tab.value("Bend") == "14"
 }
 
-test "a slider that's dragged and put back doesn't make Undo skip a later step" {
-  tab = open_game()
-  click_cell(tab, 5, 5)
-
-  // The browser reports no change for a drag that ends where it began, which here is at 6.
+// Drags the slider through these bends, and lets go.
+fn slide(tab: BrowserTab, bends: [Int]) {
   slider = tab.bounding_box("Bend")
-  (x, y) = (8.0 + (slider.width - 16.0) * 5.0 / 17.0, slider.height / 2.0)
-  tab.point_at("Bend", x, y)
-  tab.pointer_down()
-  tab.point_at("Bend", x + 60.0, y)
-  expect tab.value("Bend") != "6"
-  tab.point_at("Bend", x, y)
+  for index, bend in bends {
+    tab.point_at("Bend", 8.0 + (slider.width - 16.0) * F64(bend - 1) / 17.0, slider.height / 2.0)
+    if index == 0 { tab.pointer_down() }
+    expect tab.value("Bend") == "{bend}"
+  }
+
   tab.pointer_up()
-  tab.press("]")
-  tab.type("Bend", "12")
-  tab.click("Undo")
-  expect tab.value("Bend") == "7"
+}
+
+test "a slide is one step to undo, and never joins an earlier change" {
+  set_time_limit(240s)
+  earlier = each("]", "ctrl+z", "ctrl+z ctrl+shift+z", "x ctrl+z", "a slide", "another tab")
+  tab = open_game()
+  click_cell(tab, 2, 1)
+
+  // The browser reports no change for a drag that ends where it began.
+  slide(tab, [14, 9, 14])
+  match earlier {
+    "a slide" => slide(tab, [14, 12])
+    "another tab" => {
+      other = open_game()
+      click_cell(other, 2, 1)
+      other.press("]")
+    }
+    else => for key in earlier.words() { tab.press(key) }
+  }
+
+  before = tab.value("Bend")
+  slide(tab, [3, 4, 5])
+  tab.press("ctrl+z")
+  expect tab.value("Bend") == before
 }
 
 test "dots show where the soup will fall, and follow a new gutter" {
