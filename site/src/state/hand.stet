@@ -12,7 +12,6 @@ pub var tool = first_tool()
 pub var cursor: Cell? = none
 pub var selected: Cell? = none
 pub var drag: Stroke? = none
-var is_sliding = false
 
 // A new part is a copy of the last one of its kind that was adjusted.
 var patterns = Map<Kind, Part>()
@@ -59,7 +58,7 @@ pub fn take_tool(chosen: Tool) { @tool = chosen }
 
 pub fn select(cell: Cell?) {
   @selected = cell
-  @is_sliding = false
+  workshop.end_slide()
 }
 
 pub fn point_at(cell: Cell?) {
@@ -101,15 +100,12 @@ pub fn adjust_selected(step: Int) {
 }
 
 pub fn slide_to(setting: Int) {
-  replace_selected(@selected_part?.set_to(setting), is_continued: @is_sliding)
-  @is_sliding = true
+  replace_selected(@selected_part?.set_to(setting), is_slide: true)
 }
-
-pub fn end_slide() { @is_sliding = false }
 
 pub fn remove_selected() { replace_selected(none) }
 
-fn replace_selected(replacement: Part?, is_continued: Bool = false) {
+fn replace_selected(replacement: Part?, is_slide: Bool = false) {
   cell = @selected else return
   var changed = workshop.plumbing
   changed.remove(cell)
@@ -118,5 +114,5 @@ fn replace_selected(replacement: Part?, is_continued: Bool = false) {
     changed.fit(cell, part) catch _ { panic("a part fits where one of its kind has just been") }
   }
 
-  workshop.change_to(changed, is_continued: is_continued)
+  workshop.change_to(changed, is_slide: is_slide)
 }

@@ -17,6 +17,10 @@ pub live standing = @standings[@supper_index]
 pub var plumbing = @logbook.value.plumbing(@supper)
 pub var history = undo.History<Plumbing>.new()
 
+// Whether the latest step in the history is a slide that's still going on. A browser doesn't always
+// report the end of one, so any other change ends it too.
+var is_sliding = false
+
 // Once the soup is on its way, it's too late to change anything.
 pub live is_locked = playback.phase == :pouring or playback.phase == :paused
 
@@ -32,6 +36,7 @@ pub fn open(index: SupperIndex) {
 fn load() {
   @plumbing = @logbook.value.plumbing(@supper)
   @history.clear()
+  end_slide()
   playback.forget()
 }
 
@@ -55,16 +60,20 @@ fn prepare_for_change() -> Bool {
   true
 }
 
-// With `is_continued`, the change joins the previous one as a single step to undo.
-pub fn change_to(take changed: Plumbing, is_continued: Bool = false) {
+// The changes in one slide are a single step to undo.
+pub fn change_to(take changed: Plumbing, is_slide: Bool = false) {
   if changed == @plumbing or not prepare_for_change() { return }
-  if not is_continued or @history.can_redo() { @history.record(@plumbing) }
+  if not (is_slide and @is_sliding) { @history.record(@plumbing) }
+  @is_sliding = is_slide
   @plumbing = changed
   save()
 }
 
+pub fn end_slide() { @is_sliding = false }
+
 pub fn undo_change() {
   if @history.can_undo() and prepare_for_change() {
+    end_slide()
     @history.undo(edit @plumbing)
     save()
   }

@@ -62,7 +62,7 @@ view Picked(cell: Cell, part: Part) {
         disabled={workshop.is_locked}
         value={setting}
         on.input={hand.slide_to(value)}
-        on.change={hand.end_slide()}
+        on.change={workshop.end_slide()}
       />
       <b>"{setting}"</b>
     </div>
