@@ -59,6 +59,17 @@ test "the cup that emptied early is named, and its chart leads to its bend" {
   expect tab.is_visible("Supper is served!")
 }
 
+test "a gutter that takes a ladle's place doesn't take its chart" {
+  tab = open_game()
+  pour_to_end(tab)
+  click_cell(tab, 6, 4)
+  expect tab.has_text(css(".inspector"), "Emptied early for the Bishop.")
+  tab.click("Remove")
+  tab.click("Gutter")
+  click_cell(tab, 6, 4)
+  expect tab.texts(css("h3")) == ["Gutter"] and tab.count(css(".inspector .chart")) == 0
+}
+
 test "winding back takes the charts back too" {
   tab = open_game()
   pour_to_end(tab)
