@@ -89,6 +89,17 @@ pub fn Report.part_charts(self) -> List<Chart> {
     .sorted_by(chart => chart.name[..])
 }
 
+// The chart of the part that's in this cell now, if it has one.
+pub fn Report.chart_at(self, cell: Cell) -> Chart? {
+  // No part is shown what one of another kind did in its place.
+  claim if result is not none {
+    @current.parts.get(cell)?.kind() == @replay.plumbing.parts.get(cell)?.kind()
+  }
+
+  vessel = try @pour().vessel_cells.find(cell)
+  if vessel >= guest_count { @part_chart(vessel) } else { none }
+}
+
 fn Report.part_chart(self, vessel: Int) -> Chart {
   cell = @pour().vessel_cells[vessel]
   victim = verdict.emptied_early_for(@pour(), @replay.plumbing.staircase, vessel)

@@ -31,6 +31,12 @@ pub live part_charts = @findings.part_charts
 pub live complaint = @findings.complaint
 pub live happy_guests = @findings.happy_guests
 
+pub live picked_chart = if playback.replay is some(replay) and hand.selected is some(cell) {
+  Report { replay, tick: playback.tick, current: workshop.plumbing }.chart_at(cell)
+} else {
+  none
+}
+
 fn find(report: Report) -> Findings {
   Findings {
     guest_charts: report.guest_charts(),

@@ -53,7 +53,7 @@ view ChartList(children: view()) {
 
 // The picked part's chart, to look at while adjusting it.
 pub view PickedChart() {
-  if review.part_charts.first_where(chart => chart.cell == hand.selected) is some(picked) {
+  if review.picked_chart is some(picked) {
     <div class="chart {picked.tone.name}-tone">
       <Row chart={Chart { ..picked, name: "Last pour" }}/>
     </div>

@@ -17,8 +17,8 @@ live dry_stairs = Replay.dry(hand.preview)
 live hops = routes.hops(hand.preview)
 
 // A finished pour makes way for a drag, which will mop it up if it's kept.
-live shows_pour = workshop.is_locked
-  or (playback.phase == :over and hand.preview == workshop.plumbing)
+live shows_pour =
+  workshop.is_locked or (playback.phase == :over and hand.preview == workshop.plumbing)
 
 // The backdrop has a canvas to itself, since it's slow to draw and seldom changes.
 pub fn paint_backdrop(canvas: HTMLCanvasElement) {
