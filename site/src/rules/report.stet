@@ -32,10 +32,13 @@ fn Report.service(self, guest: Int) -> Service {
   verdict.service(@pour(), @replay.plumbing.staircase, guest)
 }
 
+fn Report.is_same_kind(self, cell: Cell) -> Bool {
+  @current.part_at(cell)?.kind() == @replay.plumbing.part_at(cell)?.kind()
+}
+
 fn Report.name(self, vessel: Int) -> Text {
   cell = @pour().vessel_cells[vessel]
-  is_same_kind = @current.part_at(cell)?.kind() == @replay.plumbing.part_at(cell)?.kind()
-  if is_same_kind and @current.name_at(cell) is some(name) { name } else { "Old part" }
+  if @is_same_kind(cell) and @current.name_at(cell) is some(name) { name } else { "Old part" }
 }
 
 fn Report.levels(self, vessel: Int) -> List<Int> {
@@ -97,7 +100,7 @@ pub fn Report.chart_at(self, cell: Cell) -> Chart? {
   }
 
   vessel = try @pour().vessel_cells.find(cell)
-  if vessel >= guest_count { @part_chart(vessel) } else { none }
+  if vessel >= guest_count and @is_same_kind(cell) { @part_chart(vessel) } else { none }
 }
 
 fn Report.part_chart(self, vessel: Int) -> Chart {
