@@ -47,6 +47,17 @@ test "each other complaint has its own words" {
   expect final(replay).first_complaint() == complaint
 }
 
+test "a part that sent only the first of the soup isn't charged with all of it" {
+  // The ladle sends one spoonful to the slippers, and the rest come straight from the cauldron.
+  flood = Replay(bench([". . 1>", ".", ". . > >", ". . . >"]))
+  expect lines(final(flood).guest_charts())[0]
+    == "1 Queen: No soup, 120 on slippers from Ladle A and elsewhere"
+
+  // The first ladle sends just the right amount.
+  extra = Replay(bench([". . 4>", ".", ". . 1>"]))
+  expect final(extra).first_complaint() == "The Queen got too much from Ladle A and elsewhere."
+}
+
 test "old charts follow the letters that are on the wall now" {
   replay = Replay(bench([".", ". . U2", ". . U1"]))
   current = bench([". . . U9", ". . U2", ". . <1"])
