@@ -1,6 +1,7 @@
 import ./bench { Meddling, altered, bench, meddled }
 import ./castle { SupperIndex, suppers }
 import ./parts { Part }
+import ./spoonful { Spoonful }
 
 fn final(replay: Replay) -> Report {
   Report { replay, tick: replay.last_tick(), current: replay.plumbing }
@@ -110,5 +111,28 @@ test "the part that's named when soup first lands is still named at the end" (
     if replay.on_slippers[guest].find_where(amount => amount > 0) is some(tick) {
       expect verdict.flooded_by(ending, seat) == verdict.flooded_by(replay.at(tick), seat)
     }
+  }
+}
+
+// A sentence that names a sender of this soup has to say whether there were others.
+fn expect_fair(report: Report, sentence: Str, soup: [Spoonful]) {
+  (_, some(blamed)) = sentence.cut_text(" from ") else return
+  senders = Set.of(soup.map(spoonful => spoonful.source))
+  expect blamed.contains(" and elsewhere") == (senders.size > 1)
+  expect soup.any(one => one.source is some(vessel) and blamed.starts_with(report.name(vessel)))
+}
+
+test "a part is named alone just when it sent all of the soup" (
+  supper: SupperIndex,
+  meddling: Meddling,
+) {
+  set_time_limit(120s)
+  replay = Replay(meddled(supper, meddling))
+  report = final(replay)
+  spoonfuls = report.pour().spoonfuls
+  for guest, seat in replay.plumbing.staircase.seats {
+    at_seat = spoonfuls.filter(one => one.cell == seat.bowl or one.cell == seat.guest)
+    expect_fair(report, report.guest_note(guest), at_seat.filter(one => one.is_spilled()))
+    expect_fair(report, report.complaint(guest), at_seat.filter(one => not one.is_spilled()))
   }
 }
