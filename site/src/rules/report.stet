@@ -4,6 +4,7 @@ import ./guests
 import ./plumbing { Plumbing }
 import ./pour { Pour }
 import ./replay { Replay }
+import ./spoonful { Spoonful }
 import ./staircase { guest_count }
 import ./timing { in_seconds }
 import ./verdict { Service }
@@ -77,11 +78,15 @@ fn Report.guest_note(self, guest: Int) -> Text {
 
   if service.is_out_of_turn { note.add(", out of turn") }
   if service.on_slippers > 0 { note.add(", {service.on_slippers} on slippers") }
-  if verdict.flooded_by(@pour(), staircase.seats[guest]) is some(vessel) {
-    note.add(" from {@name(vessel)}")
-  }
+  seat = staircase.seats[guest]
+  note + @origin(verdict.flooded_by(@pour(), seat), verdict.soup_on_slippers(@pour(), seat))
+}
 
-  note
+// Only the part that sent the first of the soup is named, but it isn't charged with the rest.
+fn Report.origin(self, first_sender: Int?, soup: [Spoonful]) -> Text {
+  vessel = first_sender else return ""
+  is_alone = soup.all(spoonful => spoonful.source == vessel)
+  " from {@name(vessel)}" + (if is_alone { "" } else { " and elsewhere" })
 }
 
 // The cups' charts and then the ladles', in the order of their letters.
@@ -164,7 +169,7 @@ pub fn Report.first_complaint(self) -> Text? {
 fn Report.complaint(self, guest: Int) -> Text {
   service = @service(guest)
   who = guests.title(guest)
-  from = verdict.served_by(@pour(), guest).map(vessel => " from {@name(vessel)}") else ""
+  from = @origin(verdict.served_by(@pour(), guest), verdict.soup_in_bowl(@pour(), guest))
   match service.portion {
     :waiting => "The {who} got no soup."
     :too_little => "The {who} got too little{from}."

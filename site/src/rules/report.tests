@@ -1,7 +1,6 @@
 import ./bench { Meddling, altered, bench, meddled }
 import ./castle { SupperIndex, suppers }
 import ./parts { Part }
-import ./spoonful { Spoonful }
 
 fn final(replay: Replay) -> Report {
   Report { replay, tick: replay.last_tick(), current: replay.plumbing }

@@ -87,18 +87,26 @@ spec fn are_dry(pour: Pour, staircase: Staircase) -> Bool {
   }
 }
 
+pub fn soup_in_bowl(pour: Pour, guest: Int) -> List<Spoonful> {
+  pour.spoonfuls.filter(spoonful => spoonful.is_in(guest))
+}
+
+pub fn soup_on_slippers(pour: Pour, seat: Seat) -> List<Spoonful> {
+  pour.spoonfuls.filter(spoonful => floods(spoonful, seat))
+}
+
 // The vessel that sent a guest their first spoonful.
 pub fn served_by(pour: Pour, guest: Int) -> Int? {
   claim sent_first(result, pour.spoonfuls.filter(spoonful => spoonful.whereabouts == :held(guest)))
 
-  first_sender(pour.spoonfuls.filter(spoonful => spoonful.is_in(guest)))
+  first_sender(soup_in_bowl(pour, guest))
 }
 
 // The vessel that sent the first spoonful to land on a guest's slippers.
 pub fn flooded_by(pour: Pour, seat: Seat) -> Int? {
   claim sent_first(result, pour.spoonfuls.filter(spoonful => lies_at(spoonful, seat)))
 
-  first_sender(pour.spoonfuls.filter(spoonful => floods(spoonful, seat)))
+  first_sender(soup_on_slippers(pour, seat))
 }
 
 // Soup can overtake soup, so the order in which it left the cauldron only settles a tie.
