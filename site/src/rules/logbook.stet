@@ -44,6 +44,10 @@ pub type Logbook { pub readonly last_opened: SupperIndex = 0, entries: Map<Text,
       }
     }
   }
+  // Saved plumbing is lost only to newer plumbing for the same supper.
+  claim every pub method except [keep] {
+    every supper: Supper { @saved_parts(supper) == old @saved_parts(supper) }
+  }
 
 pub Logbook is Json
 
@@ -100,16 +104,23 @@ fn Logbook.note_outcome(edit self, supper: Supper, was_served: Bool) {
 }
 
 pub fn Logbook.keep(edit self, supper: Supper, plumbing: Plumbing) {
+  claim @saved_parts(supper) == plumbing.parts.map((cell, part) => Fitted { cell, part })
   claim every other: Supper { @standing(other) == old @standing(other) }
+  claim every other: Supper {
+    other.name == supper.name or @saved_parts(other) == old @saved_parts(other)
+  }
 
   edit entry = @entries.get_or_insert(supper.name, Entry {})
   entry.parts = plumbing.parts.map((cell, part) => Fitted { cell, part })
 }
 
+fn Logbook.saved_parts(self, supper: Supper) -> List<Fitted>? {
+  (try @entries.get(supper.name)).parts
+}
+
 // Saved text can be edited by hand, so a part that doesn't fit is left out.
 pub fn Logbook.plumbing(self, supper: Supper) -> Plumbing {
-  entry = @entries.get(supper.name) else return supper.as_found()
-  parts = entry.parts else return supper.as_found()
+  parts = @saved_parts(supper) else return supper.as_found()
   var plumbing = Plumbing(supper.solution.staircase)
   for fitted in parts {
     plumbing.fit(fitted.cell, fitted.part) catch _ { continue }
