@@ -30,17 +30,15 @@ pub spec fn traced_sources(before: [Spoonful], after: [Spoonful]) -> Bool {
   }
 }
 
-// An idle siphon loses nothing, and starts just when soup reaches its bend. A running one stops
-// only by giving up its last spoonful.
+// A siphon that has more than a spoonful to drain goes on. Any other runs just if the soup is at
+// its bend, so one that has run dry isn't kept going by what lands in the same tick. A running
+// siphon loses no more than a spoonful, and an idle one loses nothing.
 pub spec fn obeyed_siphon(before: Vessel, after: Vessel) -> Bool {
   :cup(was) = before else return true
   :cup(cup) = after else return false
   cup.bend == was.bend
-    and if was.is_running {
-      cup.is_running or was.level == 1
-    } else {
-      cup.level >= was.level and cup.is_running == (cup.level >= cup.bend)
-    }
+    and cup.is_running == ((was.is_running and was.level > 1) or cup.level >= cup.bend)
+    and cup.level >= was.level - (if was.is_running { 1 } else { 0 })
 }
 
 // A bowl loses nothing, notes the tick of its first spoonful, and gains nothing once it's lifted.

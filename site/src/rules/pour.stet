@@ -63,6 +63,15 @@ pub fn Pour.new(plumbing: Plumbing) -> Pour {
     }
   }
 
+  // No cup or ladle is left out, and each has the player's setting.
+  claim every cell, part in plumbing.parts {
+    if part is :cup(_) | :ladle(_, _) {
+      any index in 0..result.vessels.size {
+        result.vessel_cells[index] == cell and is_made_from(result.vessels[index], part)
+      }
+    }
+  }
+
   var vessels = List.filled(guest_count, Vessel.bowl(Bowl()))
   var vessel_cells = plumbing.staircase.seats.map(seat => seat.bowl)
   for (cell, part) in plumbing.in_order() {
@@ -76,6 +85,14 @@ pub fn Pour.new(plumbing: Plumbing) -> Pour {
   }
 
   Pour { vessels, vessel_cells }
+}
+
+spec fn is_made_from(vessel: Vessel, part: Part) -> Bool {
+  match (vessel, part) {
+    (:cup(cup), :cup(bend)) => cup.bend == bend
+    (:ladle(ladle), :ladle(weight, _)) => ladle.weight == weight
+    else => false
+  }
 }
 
 pub fn Pour.step(edit self, plumbing: Plumbing) {
@@ -252,6 +269,10 @@ pub fn record(plumbing: Plumbing) -> List<Pour> {
   claim every tick in 0..result.size { has_settled(result[tick]) == (tick == result.size - 1) }
   claim has_true_arrivals(result[result.size - 1], result)
 
+  // It starts from this plumbing, and the rules hold from each moment that's shown to the next.
+  claim identical(result[0], Pour(plumbing))
+  claim every tick in 1..result.size { followed_rules(result[tick - 1], result[tick]) }
+
   // No spoonful ends up higher than it was at any moment.
   claim every moment in result {
     never_rose(moment.spoonfuls, result[result.size - 1].spoonfuls)
@@ -287,6 +308,14 @@ pub fn record(plumbing: Plumbing) -> List<Pour> {
   }
 
   moments
+}
+
+spec fn followed_rules(before: Pour, after: Pour) -> Bool {
+  never_rose(before.spoonfuls, after.spoonfuls)
+    and after.vessels.size == before.vessels.size
+    and every index in 0..after.vessels.size {
+      obeyed_siphon(before.vessels[index], after.vessels[index])
+    }
 }
 
 // Each bowl was empty until the tick that `ending` gives as its arrival, and has had soup since.

@@ -29,6 +29,14 @@ test "a cup under the overflow surges with its bend and whatever comes while it 
   expect ending([". . U7", ". . >"]).bowl(0).level == 8
 }
 
+test "a spoonful that lands on the tick when a siphon runs dry stays in the cup" {
+  // The cup's fourth spoonful leaves on tick 20, just before a fifth lands.
+  moments = record(bench([". . U4"]))
+  expect moments[19].vessels[9] is :cup(cup) and cup.level == 1 and cup.is_running
+  expect moments[20].vessels[9] is :cup(cup) and cup.level == 1 and not cup.is_running
+  expect moments[20].spoonfuls.find_where(spoonful => spoonful.is_in(9)) == 4
+}
+
 test "a ladle takes one scoop from a steady stream" {
   pour = ending([". . 3>"])
   expect pour.bowl(0).level == 3 and puddle(pour, 3) == 0 and puddle(pour, 2) == 117
