@@ -1,5 +1,5 @@
-import ../rules/bench { bench }
-import ../rules/castle { supper_count, suppers }
+import ../rules/bench { Meddling, bench, meddled }
+import ../rules/castle { SupperIndex, supper_count, suppers }
 
 test "a falling spoonful is drawn under the spout, and goes a cell in three ticks" {
   replay = Replay(bench([]))
@@ -9,8 +9,8 @@ test "a falling spoonful is drawn under the spout, and goes a cell in three tick
   expect position(replay, 0, 100) is none
 }
 
-test "soup is never drawn going up, and none is left in the air at the end" {
-  replay = Replay(suppers[each(0..supper_count)].solution)
+fn expect_downhill(plumbing: Plumbing) {
+  replay = Replay(plumbing)
   for index in 0..replay.at(replay.last_tick()).spoonfuls.size {
     var depth = 0.0
     for half_ticks in 0..2 * replay.last_tick() {
@@ -21,6 +21,15 @@ test "soup is never drawn going up, and none is left in the air at the end" {
 
     expect position(replay, index, F64(replay.last_tick())) is none
   }
+}
+
+test "soup is never drawn going up, and none is left in the air at the end" {
+  expect_downhill(suppers[each(0..supper_count)].solution)
+}
+
+test "that holds for a drawing with any changes" (supper: SupperIndex, meddling: Meddling) {
+  set_time_limit(240s)
+  expect_downhill(meddled(supper, meddling))
 }
 
 test "a ladle swings over as it fills" {

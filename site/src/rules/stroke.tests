@@ -35,3 +35,25 @@ test "dragging back over a gutter turns it round" {
   laid = after([". . > > >"], :fit(:gutter(:right)), Cell(4, 1), Cell(3, 1))
   expect laid == bench([". . > < <"])
 }
+
+type Column = Int where -1 <= it <= 6
+type Row = Int where -1 <= it <= 6
+
+fn boxed_parts(plumbing: Plumbing) -> List<Part> {
+  plumbing.parts.values().filter(part => part.kind() != :gutter)
+}
+
+test "no stroke but the eraser's loses or alters a cup, a ladle or a leaky gutter" (
+  intent: Intent,
+  from: (Column, Row),
+  to: (Column, Row),
+) {
+  plumbing = bench([". . U6 > <: 2>", "U1 > > U9 < <3", ":> . . . > >"])
+  stroke = Stroke { intent, from: Cell(from.0, from.1), to: Cell(to.0, to.1) }
+  changed = stroke.applied_to(plumbing) catch _ { return }
+  if intent == :erase {
+    expect changed.parts.all((cell, part) => plumbing.part_at(cell) == part)
+  } else {
+    for part in boxed_parts(plumbing) { expect boxed_parts(changed).has(part) }
+  }
+}
