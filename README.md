@@ -8,9 +8,19 @@ It's written in Stet, whose pages are experimental, and has only been tried in C
     stet test           # needs Node 22.15 or later, and Chromium
     stet prove
 
+## Open questions for the owner
+
+The brief doesn't settle these. Each says what the game does today, and what it could do instead.
+
+1. **Should the chalked plan cost the star?** It marks every cell that differs from the answer, and a mark goes when its part is set right, so following it earns a star. It could use up the first chance, except in the Kitchen, which comes chalked.
+2. **Should a perfect first pour count if it isn't watched to the end?** It doesn't if it's mopped up, left, reloaded or changed in another tab, even with all nine guests content. A bad pour after that loses the star for good. It could be noted as it starts, and shown at the end.
+3. **Is a guest out of turn who's served before anyone ahead, or only before the one just ahead?** Only the one just ahead counts. So in the Tower as it's found, guests 7 to 9 are marked happy though they're served before guest 5, and the charts mark one early cup of four. Counting everyone ahead would mark all four, but one late Queen would then mark eight cups. Whether a supper is served is the same either way.
+4. **Should a siphon go on if soup lands just as it runs dry?** It stops, and keeps that spoonful. So under the spout, a cup with a bend of 4, 7, 10, 13 or 16 is never shown empty between surges. Going on would make those surges larger, and could spoil plumbing that players have saved.
+5. **Should plumbing be harder to lose?** Undo is forgotten on a reload or another staircase, so **Start over**, which doesn't ask, is then final. A browser that's killed can lose a minute of saves, and a logbook that's been damaged by hand starts afresh without a word. The page could ask first, save more durably, and say so.
+
 ## How to play
 
-Choose a part and click the wall. Click a part to adjust it, or drag it to move it. Dots show where the soup will go. Then press **Pour**. You can pause the pour or wind it back, and its charts show which cup emptied early and whose slippers were flooded. **How to play** lists the keys, and the cook gives hints. Your plumbing and stars are kept in the browser.
+Choose a part and click the wall. Click a part to adjust it, or drag it to move it. Dots show where the soup will go. Then press **Pour**. You can pause the pour or wind it back, and its charts show which cup emptied early and whose slippers were flooded. **How to play** lists the keys, and the cook gives hints. The second hint chalks a plan, which outlines the parts that are missing or set wrong, and crosses out the extra ones. Your plumbing and stars are kept in the browser.
 
 - A **siphon cup** holds soup up to its bend, and then drains completely.
 - A **ladle** tips one scoop aside from the front of each stream, and lets the rest fall past.
@@ -20,17 +30,17 @@ Choose a part and click the wall. Click a part to adjust it, or drag it to move 
 
 - **"One chance"** means that nothing can be changed while soup is on its way, and that only a perfect first pour earns a star. You can always mop up and try again. A bad pour uses up the chance as soon as it starts, and so does having the answer built. A perfect one counts only once it's played or skipped to its end.
 - **The overflow** never runs out, but the cook puts the lid on once every bowl has some soup, or after 32 seconds. What's on its way still lands, and the supper is judged after that.
-- **A serving** is one unbroken pour, of a size that each staircase sets. Guests take their bowls after a pause of two thirds of a second, and later soup lands on their slippers. Spilling on bare floor is allowed.
+- **A serving** is one unbroken pour, of a size that each staircase sets. Guests take their bowls after a pause of two thirds of a second, or that long after a bowl is full, and later soup lands on their slippers. Spilling on bare floor is allowed.
 - **"In order"** goes by each bowl's first spoonful, and a tie is out of turn.
 - **A cup or a ladle "emptied early"** if it served someone too little, or no later than the guest before.
-- **When two parts feed one guest,** or flood one pair of slippers, the charts name the one whose soup landed first. A tie goes to the soup that left the cauldron first, and if that soup was never in a cup or a ladle, no part is named.
+- **When two parts feed one guest,** or flood one pair of slippers, the charts name the one whose soup landed first, and add "and elsewhere". A tie goes to the soup that left the cauldron first, and if that soup was never in a cup or a ladle, no part is named.
 - A cup overflows past 20 spoonfuls, and a bowl past 10. Soup slops over a gutter that runs into stone or into one that slopes back.
 
 ## The rules that it keeps
 
 Soup is counted in whole spoonfuls, and each one is followed from the cauldron. The brief's three rules are **proved** for every tick of a pour, whatever the plumbing (`site/src/rules/pour.stet`, `laws.stet` and `cup.stet`):
 
-- **A siphon starts only when soup reaches its bend, and continues until its inlet is uncovered.** An idle cup loses nothing and starts exactly at the bend that you set. A running one gives up a spoonful on each tick, and stops only with its last.
+- **A siphon starts only when soup reaches its bend, and continues until its inlet is uncovered.** Every cup that you hang has the bend that you set. An idle one loses nothing, and starts exactly at that bend. A running one gives up a spoonful on each tick, and stops only with its last. That a cup catches the soup that reaches it is only tested.
 - **Every spoonful is in a vessel, on its way or spilled, and the totals match exactly.** Each vessel's level is the number of spoonfuls in it, and each of the ledger's four numbers counts what its label says. None vanishes, and soup that's spilled or in a bowl stays there.
 - **Soup never ends up higher than it started.** No spoonful ever moves to a higher row of the wall, even by way of a vessel. Heights within a row, such as the climb inside a siphon, are only drawn.
 
@@ -41,8 +51,11 @@ These are **proved** too, as far as each one says:
 - **A supper is judged by that ending alone** (`replay.stet`). It's served exactly when all nine guests have taken the set serving, in order, with no soup spilled at their seats. How long a guest waits before taking the bowl is only tested.
 - **"In order"** goes by the tick of each bowl's first spoonful. At a served supper, nobody ever had soup unless the guest before had some a tick earlier.
 - **The part that's blamed** is the last one to have held the soup that landed first, and it emptied early exactly when that serving was too small or out of turn (`verdict.stet`). How a tie is settled, and the charts' words, are only tested.
-- **Only a perfect first pour earns a star** (`logbook.stet`), where "first" means the first that the logbook is told of. Nothing that the logbook does takes a star away or gives a first chance back, and the answer is built only after you agree to it. When the page tells the logbook of a pour is only tested. Someone who edits or clears the browser's storage can have any stars that they like.
-- **Plumbing never has more parts than its box.**
+- **Only a perfect first pour earns a star** (`logbook.stet`), where "first" means the first that the logbook is told of. Nothing that the logbook does takes a star away or gives a first chance back, and the master plumber is sent for only after you agree to it. When the page tells the logbook of a pour, or of the plumber, is only tested. Someone who edits or clears the browser's storage can have any stars that they like.
+- **The logbook keeps each staircase's plumbing** until it's given newer plumbing for that staircase. That the page saves each change, and reads it back, is only tested.
+- **Plumbing never has more parts than its box,** where plain gutters aren't counted.
+- **The cells to chalk** are exactly those that differ from the master plumber's drawing (`castle.stet`).
+- **A picked part never has the chart of another kind of part** that was in its place (`report.stet`). That it has its own is only tested.
 
 The proofs say nothing about a call that panics, or about what's drawn.
 
@@ -52,7 +65,7 @@ The rest is **only tested**:
 
 - The way that soup goes from part to part, and when ladles swing back. Pours are compared tick by tick with a plain model (`model.tests`), on all nine staircases with generated changes.
 - The lock during a pour, which is a `tested claim` that page tests check after each event.
-- That all nine staircases can be solved, what the picture, the charts and the ledger show, editing, undo and saving.
+- That all nine staircases can be solved, what the picture, the charts and the ledger show, that no tag hides another, editing, undo and saving.
 - When sounds are due, though nobody has listened to them.
 
 ## The code
