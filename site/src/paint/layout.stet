@@ -26,12 +26,9 @@ pub fn origin(cell: Cell) -> Point {
 // A tag hangs under a ladle's handle, or on a cup's downhill side, unless that's out of the
 // picture. Gutters have none.
 fn tag_side(plumbing: Plumbing, cell: Cell) -> Side? {
-  front = match try plumbing.part_at(cell) {
-    :cup(_) => plumbing.staircase.cauldron_side
-    :ladle(_, side) => side
-    else => return none
-  }
-
+  part = try plumbing.part_at(cell)
+  if part.setting() is none { return none }
+  front = part.side() else plumbing.staircase.cauldron_side
   if cell.beside(front.opposite()).is_on_wall() { front.opposite() } else { front }
 }
 
