@@ -8,16 +8,6 @@ It's written in Stet, whose pages are experimental, and has only been tried in C
     stet test           # needs Node 22.15 or later, and Chromium
     stet prove
 
-## Open questions for the owner
-
-The brief doesn't settle these. Each says what the game does today, and what it could do instead.
-
-1. **Should the chalked plan cost the star?** It marks every cell that differs from the answer, and a mark goes when its part is set right, so following it earns a star. It could use up the first chance, except in the Kitchen, which comes chalked.
-2. **Should a perfect first pour count if it isn't watched to the end?** It doesn't if it's mopped up, left, reloaded or changed in another tab, even with all nine guests content. A bad pour after that loses the star for good. It could be noted as it starts, and shown at the end.
-3. **Is a guest out of turn who's served before anyone ahead, or only before the one just ahead?** Only the one just ahead counts. So in the Tower as it's found, guests 7 to 9 are marked happy though they're served before guest 5, and the charts mark one early cup of four. Counting everyone ahead would mark all four, but one late Queen would then mark eight cups. Whether a supper is served is the same either way.
-4. **Should a siphon go on if soup lands just as it runs dry?** It stops, and keeps that spoonful. So under the spout, a cup with a bend of 4, 7, 10, 13 or 16 is never shown empty between surges. Going on would make those surges larger, and could spoil plumbing that players have saved.
-5. **Should plumbing be harder to lose?** Undo is forgotten on a reload or another staircase, so **Start over**, which doesn't ask, is then final. A browser that's killed can lose a minute of saves, and a logbook that's been damaged by hand starts afresh without a word. The page could ask first, save more durably, and say so.
-
 ## How to play
 
 Choose a part and click the wall. Click a part to adjust it, or drag it to move it. Dots show where the soup will go. Then press **Pour**. You can pause the pour or wind it back, and its charts show which cup emptied early and whose slippers were flooded. **How to play** lists the keys, and the cook gives hints. The second hint chalks a plan, which outlines the parts that are missing or set wrong, and crosses out the extra ones. Your plumbing and stars are kept in the browser.
@@ -31,10 +21,13 @@ Choose a part and click the wall. Click a part to adjust it, or drag it to move 
 - **"One chance"** means that nothing can be changed while soup is on its way, and that only a perfect first pour earns a star. You can always mop up and try again. A bad pour uses up the chance as soon as it starts, and so does having the answer built. A perfect one counts only once it's played or skipped to its end.
 - **The overflow** never runs out, but the cook puts the lid on once every bowl has some soup, or after 32 seconds. What's on its way still lands, and the supper is judged after that.
 - **A serving** is one unbroken pour, of a size that each staircase sets. Guests take their bowls after a pause of two thirds of a second, or that long after a bowl is full, and later soup lands on their slippers. Spilling on bare floor is allowed.
-- **"In order"** goes by each bowl's first spoonful, and a tie is out of turn.
+- **Time** passes at 15 ticks a second, at the usual speed. The cauldron loses a spoonful every 4 ticks, and a spoonful takes 3 ticks to cross a cell.
+- **"In order"** goes by each bowl's first spoonful, and a tie is out of turn. A guest is out of turn only against the guest just ahead.
+- **A siphon stops** with its last spoonful, even if more lands on that tick.
 - **A cup or a ladle "emptied early"** if it served someone too little, or no later than the guest before.
 - **When two parts feed one guest,** or flood one pair of slippers, the charts name the one whose soup landed first, and add "and elsewhere". A tie goes to the soup that left the cauldron first, and if that soup was never in a cup or a ladle, no part is named.
 - A cup overflows past 20 spoonfuls, and a bowl past 10. Soup slops over a gutter that runs into stone or into one that slopes back.
+- A browser that's killed may lose its latest saves.
 
 ## The rules that it keeps
 
