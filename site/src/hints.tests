@@ -1,10 +1,9 @@
 import test_tabs
-import ./player { click_cell, color_at, mend_kitchen, open_game, pour_to_end }
+import ./player { click_cell, color_at, mend_kitchen, one_chance, open_game, pour_to_end }
 import ./state/playback { Phase }
 
 with test_tabs
 
-const one_chance = "One chance for a ★: get the first pour right."
 const nothing = "#000000"
 
 test "the first staircase is chalked, and a mark goes when its cup is hung" {

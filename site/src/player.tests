@@ -2,6 +2,8 @@
 // cell is 50 square, and row 0 starts 30 down.
 import test_tabs { BrowserTab, css, open_tab, wait }
 
+pub const one_chance = "One chance for a ★: get the first pour right."
+
 // Few frames keep the tests quick.
 pub fn open_game() -> BrowserTab {
   tab = open_tab("/")
@@ -48,3 +50,6 @@ pub fn spare_cups(tab: BrowserTab) -> Text { tab.texts(css("#spare-cup")).join("
 pub fn mend_kitchen(tab: BrowserTab) {
   for (column, row) in [(5, 5), (11, 8), (15, 10)] { click_cell(tab, column, row) }
 }
+
+// The stars and ticks on the staircases' buttons.
+pub fn awards(tab: BrowserTab) -> List<Text> { tab.texts(css("nav span")) }

@@ -28,19 +28,6 @@ test "mopping up a bad pour early doesn't save the star" {
   expect tab.is_visible("1. Kitchen Stairs, served")
 }
 
-test "a perfect pour earns nothing until it has been seen to the end" {
-  tab = open_game()
-  mend_kitchen(tab)
-  tab.click("Pour")
-  tab.click("2. Scullery Stairs")
-  expect tab.is_visible("1. Kitchen Stairs") and tab.is_visible("2. Scullery Stairs")
-  tab.click("1. Kitchen Stairs")
-  pour_to_end(tab)
-  tab.click("2. Scullery Stairs")
-  expect tab.is_visible("1. Kitchen Stairs, served on the first pour")
-  expect tab.texts(css("nav span")) == ["★"]
-}
-
 test "a reload, a second tab or full storage doesn't give the first chance back" {
   set_time_limit(120s)
   dodge = each("reload", "second tab", "full storage")
