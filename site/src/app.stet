@@ -12,7 +12,8 @@ import ./views/panel { Panel }
 import ./views/sound { SoundSwitch }
 import ./views/stage { Stage }
 
-// No control can show a pour without the logbook hearing of it.
+// No control can show a pour before the logbook has heard of it, so stopping one changes nothing.
+claim before playback.start(_) { workshop.note_pour called }
 claim never uses playback.start except [workshop.pour_or_pause]
 
 // Nobody loses their first chance to the master plumber without agreeing to it.
