@@ -13,7 +13,7 @@ import ./views/sound { SoundSwitch }
 import ./views/stage { Stage }
 
 // No control can show a pour before the logbook has heard of it, so stopping one changes nothing.
-claim before playback.start(_) { workshop.note_pour called }
+claim before playback.start(shown) { workshop.note_pour(shown) called }
 claim never uses playback.start except [workshop.pour_or_pause]
 
 // Nobody loses their first chance to the master plumber without agreeing to it.

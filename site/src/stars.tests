@@ -1,6 +1,9 @@
 // What a pour earns, and when that's shown.
+import json
 import test_tabs { wait }
 import ./player { awards, click_cell, mend_kitchen, one_chance, open_game, pour_to_end }
+import ./rules/castle { suppers }
+import ./rules/logbook { Logbook }
 
 with test_tabs
 
@@ -85,4 +88,14 @@ test "a second tab's pour doesn't spoil the first one's suspense, or its star" {
   first.close()
   second.reload()
   expect awards(second) == ["★"]
+}
+
+test "a pour counts in a tab that missed another's change, and no stale pour is left playing" {
+  tab = open_game()
+  mend_kitchen(tab)
+  var logbook = Logbook()
+  logbook.keep(suppers[0], suppers[0].as_found())
+  tab.store(:local, "logbook", json.encode(logbook), is_heard: false)
+  tab.click("Pour")
+  expect tab.is_disabled("Mop up") and awards(tab) == ["★"]
 }

@@ -1,6 +1,5 @@
 // The pour that's being watched. Once it has begun, the plumbing can't be changed.
 import ../paint/motion
-import ../rules/plumbing { Plumbing }
 import ../rules/pour { Ledger }
 import ../rules/replay { Replay }
 import ../rules/timing { ticks_per_second }
@@ -22,6 +21,9 @@ pub var replay: Replay? = none
 // How far it has been played, in ticks.
 pub var time = 0.0
 
+// True from a pour's start until it first reaches its end, or is abandoned.
+pub var is_in_suspense = false
+
 pub live tick = motion.tick_at(@time)
 pub live last_tick = @replay?.last_tick() else 0
 pub live shown_tick = if @phase == :dry { 0 } else { @tick }
@@ -30,10 +32,11 @@ pub live has_finished = @replay is not none and @tick == @last_tick
 pub live ends_well = @replay?.is_served() == true
 pub live is_served = @phase == :over and @ends_well
 
-pub fn start(plumbing: Plumbing) {
-  @replay = Replay(plumbing)
+pub fn start(take poured: Replay) {
+  @replay = poured
   @time = 0
   @phase = :pouring
+  @is_in_suspense = true
 }
 
 pub fn pause() {
@@ -44,7 +47,10 @@ pub fn resume() {
   if @phase == :paused { @phase = :pouring }
 }
 
-pub fn mop_up() { @phase = :dry }
+pub fn mop_up() {
+  @phase = :dry
+  @is_in_suspense = false
+}
 
 pub fn forget() {
   mop_up()
@@ -61,7 +67,10 @@ pub fn wind_to(goal: Int) {
 
 fn move_to(goal: F64) {
   @time = goal.clamp(0, F64(@last_tick))
-  if @tick == @last_tick { @phase = :over }
+  if @tick == @last_tick {
+    @phase = :over
+    @is_in_suspense = false
+  }
 }
 
 task play {

@@ -3,16 +3,21 @@ import storage
 import extra/undo
 import widgets/toasts
 import ../rules/castle { SupperIndex, suppers }
-import ../rules/logbook { Logbook }
+import ../rules/logbook { Logbook, Standing }
 import ../rules/plumbing { Plumbing }
+import ../rules/replay { Replay }
 import ./playback
 
 live logbook = storage.slot("logbook", Logbook(), on.outside_change: follow_other_tab())
-pub live standings = suppers.map(supper => @logbook.value.standing(supper))
+live standings = suppers.map(supper => @logbook.value.standing(supper))
+
+// The logbook knows how a pour will end, and the page mustn't give that away.
+var standings_before_pour: List<Standing> = []
+pub live shown_standings = if playback.is_in_suspense { @standings_before_pour } else { @standings }
 
 pub var supper_index: SupperIndex = @logbook.value.last_opened
 pub live supper = suppers[@supper_index]
-pub live standing = @standings[@supper_index]
+pub live has_chance = @standings[@supper_index] == :untried
 
 pub var plumbing = @logbook.value.plumbing(@supper)
 pub var history = undo.History<Plumbing>.new()
@@ -103,21 +108,17 @@ pub fn pour_or_pause() {
   }
 }
 
-// A doomed pour counts at once, so mopping it up early doesn't win back the first chance.
+// A pour counts from its start, by how it would end.
 fn pour() {
-  playback.start(@plumbing)
-  if not playback.ends_well { note_pour() }
+  @standings_before_pour = @standings
+  replay = Replay(@plumbing)
+  note_pour(replay)
+
+  // Saving can bring in a change from another tab, which abandons the pour.
+  if replay.plumbing == @plumbing { playback.start(replay) }
 }
 
-// A good one isn't given away until it has been seen to the end.
-task award {
-  run while playback.is_served
-
-  note_pour()
-}
-
-fn note_pour() {
-  replay = playback.replay else panic("nothing has been poured")
+fn note_pour(replay: Replay) {
   index = @supper_index
   @logbook.change(it => it.note_pour(suppers[index], replay))
 }

@@ -21,7 +21,7 @@ table award(standing: Standing) -> (Str, Str) {
 pub view Landings() {
   <nav aria-label="Staircases">
     for index in 0..supper_count {
-      (mark, remark) = award(workshop.standings[index])
+      (mark, remark) = award(workshop.shown_standings[index])
       label = "{suppers[index].name} Stairs{remark}"
       <button
         aria-label="{index + 1}. {label}"

@@ -36,7 +36,7 @@ pub view Panel() {
           <Toolbox/>
           <Inspector/>
           <Hints/>
-          if workshop.standing == :untried {
+          if workshop.has_chance {
             <p class="muted">"One chance for a ★: get the first pour right."</p>
           }
         }
@@ -62,12 +62,13 @@ view Outcome() {
 }
 
 view Congratulations() {
-  live hungry = workshop.standings.find_where(standing => not standing.is_served())
+  live standing = workshop.shown_standings[workshop.supper_index]
+  live hungry = workshop.shown_standings.find_where(standing => not standing.is_served())
 
   <div class="outcome served">
     <strong>"{@tense}Supper is served!"</strong>
     <p>"Nine equal servings, in order, and not a damp slipper."</p>
-    if workshop.standing == :served_first_time { <p>"★ Your first pour here was perfect."</p> }
+    if @standing == :served_first_time { <p>"★ Your first pour here was perfect."</p> }
     if @hungry is some(first_hungry) {
       next = SupperIndex.of(workshop.supper_index + 1) else SupperIndex(first_hungry)
       <button on.click={landings.go_to(next)}>"On to the {suppers[next].name} Stairs"</button>
