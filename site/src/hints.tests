@@ -1,5 +1,5 @@
-import test_tabs
-import ./player { click_cell, color_at, mend_kitchen, one_chance, open_game, pour_to_end }
+import test_tabs { BrowserTab, role }
+import ./player { awards, click_cell, color_at, mend_kitchen, one_chance, open_game, pour_to_end }
 import ./state/playback { Phase }
 
 with test_tabs
@@ -67,4 +67,51 @@ test "the plan is chalked at once whenever it can be asked for, which is unless 
   if is_locked { return }
   tab.click("Chalk a plan on the wall")
   expect color_at(tab, 915, 88) != nothing
+}
+
+fn open_library() -> BrowserTab {
+  tab = open_game()
+  tab.click("3. Library Stairs")
+  tab.click("Ask the cook")
+  tab
+}
+
+fn mend_library(tab: BrowserTab) {
+  for (column, row, bend) in [(7, 1, 14), (3, 5, 8), (14, 7, 8)] {
+    click_cell(tab, column, row)
+    tab.type("Bend", "{bend}")
+  }
+
+  click_cell(tab, 13, 5)
+  tab.type("Counterweight", "2")
+}
+
+test "the plan costs the star, even after a reload" {
+  set_time_limit(120s)
+  tab = open_library()
+  tab.click("Chalk a plan on the wall")
+  expect tab.has_text(role(:dialog), "costs the star")
+  tab.click("Chalk it")
+  expect not tab.is_visible(one_chance)
+  tab.reload()
+  mend_library(tab)
+  pour_to_end(tab)
+  expect awards(tab) == ["✓"]
+}
+
+test "the cook's tip and a plan that's declined are free, and so is a plan after the star" {
+  set_time_limit(120s)
+  tab = open_library()
+  tab.click("Chalk a plan on the wall")
+  tab.click("Cancel")
+
+  // This is just above the top cup.
+  expect color_at(tab, 365, 88) == nothing and tab.is_visible(one_chance)
+  mend_library(tab)
+  pour_to_end(tab)
+  expect awards(tab) == ["★"]
+  tab.click("Plumb")
+  tab.click("Chalk a plan on the wall")
+  expect not tab.is_visible(role(:dialog)) and tab.is_visible("Have it built for me")
+  expect awards(tab) == ["★"]
 }
