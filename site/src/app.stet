@@ -2,6 +2,8 @@
 import widgets/dialog
 import widgets/toasts
 import widgets/tooltips
+import ./rules/logbook { Logbook }
+import ./state/advice
 import ./state/keys
 import ./state/playback
 import ./state/workshop
@@ -16,8 +18,15 @@ import ./views/stage { Stage }
 claim before playback.start(shown) { workshop.note_pour(shown) called }
 claim never uses playback.start except [workshop.pour_or_pause]
 
-// Nobody loses their first chance to the master plumber without agreeing to it.
+// Nobody has the answer built, or loses their first chance to a hint, without agreeing to it.
 claim before workshop.call_plumber() { dialog.confirm returned true }
+claim before workshop.give_up_chance() { dialog.confirm returned true }
+claim never uses Logbook.forfeit except [workshop.give_up_chance]
+
+// Nobody who asks for the plan keeps their first chance.
+claim before advice.ask_for_chalk() {
+  workshop.give_up_chance called or workshop.has_chance returned false
+}
 
 view Page() {
   <div class="castle dark" on.keydown={keys.press(event)}>

@@ -17,7 +17,6 @@ pub live shown_standings = if playback.is_in_suspense { @standings_before_pour }
 
 pub var supper_index: SupperIndex = @logbook.value.last_opened
 pub live supper = suppers[@supper_index]
-pub live has_chance = @standings[@supper_index] == :untried
 
 pub var plumbing = @logbook.value.plumbing(@supper)
 pub var history = undo.History<Plumbing>.new()
@@ -31,6 +30,8 @@ pub live is_locked = playback.phase == :pouring or playback.phase == :paused
 
 // Any soup on the stairs was poured through the plumbing that's there now.
 tested claim playback.phase == :dry or playback.replay?.plumbing == @plumbing
+
+pub fn has_chance() -> Bool { @standings[@supper_index] == :untried }
 
 pub fn open(index: SupperIndex) {
   @supper_index = index
@@ -93,9 +94,13 @@ pub fn redo_change() {
 
 pub fn start_over() { change_to(@supper.as_found()) }
 
-// Being given the answer uses up the first chance, as a bad pour does.
 pub fn call_plumber() {
   change_to(@supper.solution)
+  give_up_chance()
+}
+
+// Being given the plan or the answer uses up the first chance, as a bad pour does.
+pub fn give_up_chance() {
   index = @supper_index
   @logbook.change(it => it.forfeit(suppers[index]))
 }

@@ -36,7 +36,7 @@ pub view Panel() {
           <Toolbox/>
           <Inspector/>
           <Hints/>
-          if workshop.has_chance {
+          if workshop.has_chance() {
             <p class="muted">"One chance for a ★: get the first pour right."</p>
           }
         }
