@@ -18,7 +18,8 @@ Choose a part and click the wall. Click a part to adjust it, or drag it to move 
 
 ## Where the brief was silent
 
-- **"One chance"** means that nothing can be changed while soup is on its way, and that only a perfect first pour earns a star. You can always mop up and try again. Having the answer built uses up the chance. A perfect pour after that earns a tick.
+- **"One chance"** means that nothing can be changed while soup is on its way, and that only a perfect first pour earns a star. You can always mop up and try again. A perfect pour after the chance has gone earns a tick.
+- **Chalking the plan uses up the chance,** and so does having the answer built. Chalking asks first while there's a chance to lose, and building always asks. The cook's tip is free, and so is the chalk that the Kitchen comes with. A reload wipes the chalk, and chalking again costs nothing more.
 - **Every pour counts from its start,** by how it would end. Mopping up, leaving, reloading or another tab changes nothing about what it earns. The tab that's pouring shows no new star or tick until the pour reaches its end or is abandoned.
 - **The overflow** never runs out, but the cook puts the lid on once every bowl has some soup, or after 32 seconds. What's on its way still lands, and the supper is judged after that.
 - **A serving** is one unbroken pour, of a size that each staircase sets. Guests take their bowls after a pause of two thirds of a second, or that long after a bowl is full, and later soup lands on their slippers. Spilling on bare floor is allowed.

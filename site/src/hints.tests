@@ -22,7 +22,21 @@ test "help comes a step at a time, and the whole answer earns no star" {
   tab.click("Ask the cook")
   expect color_at(tab, 915, 88) == nothing
   tab.click("Chalk a plan on the wall")
+  tab.click("Chalk it")
   expect color_at(tab, 915, 88) != nothing
+  tab.click("Have it built for me")
+  tab.click("Cancel")
+  expect tab.is_disabled("Undo")
+  tab.click("Have it built for me")
+  tab.click("Build it")
+  pour_to_end(tab)
+  expect tab.is_visible("7. Gallery Stairs, served")
+  tab.click("8. Attic Stairs")
+  expect tab.is_visible("Ask the cook")
+}
+
+test "the Kitchen's chalk is free, but having it built costs the star once that's agreed to" {
+  tab = open_game()
   tab.click("Have it built for me")
   tab.click("Cancel")
   expect tab.is_disabled("Undo") and tab.is_visible(one_chance)
@@ -30,9 +44,7 @@ test "help comes a step at a time, and the whole answer earns no star" {
   tab.click("Build it")
   expect not tab.is_visible(one_chance)
   pour_to_end(tab)
-  expect tab.is_visible("7. Gallery Stairs, served")
-  tab.click("8. Attic Stairs")
-  expect tab.is_visible("Ask the cook")
+  expect awards(tab) == ["✓"]
 }
 
 test "a part that's in the plan's way is crossed out, and the plumber can still be sent for" {
@@ -66,6 +78,7 @@ test "the plan is chalked at once whenever it can be asked for, which is unless 
   expect tab.is_disabled("Chalk a plan on the wall") == is_locked
   if is_locked { return }
   tab.click("Chalk a plan on the wall")
+  if phase == :dry { tab.click("Chalk it") }
   expect color_at(tab, 915, 88) != nothing
 }
 
@@ -92,7 +105,7 @@ test "the plan costs the star, even after a reload" {
   tab.click("Chalk a plan on the wall")
   expect tab.has_text(role(:dialog), "costs the star")
   tab.click("Chalk it")
-  expect not tab.is_visible(one_chance)
+  expect color_at(tab, 165, 288) != nothing and not tab.is_visible(one_chance)
   tab.reload()
   mend_library(tab)
   pour_to_end(tab)
@@ -105,8 +118,8 @@ test "the cook's tip and a plan that's declined are free, and so is a plan after
   tab.click("Chalk a plan on the wall")
   tab.click("Cancel")
 
-  // This is just above the top cup.
-  expect color_at(tab, 365, 88) == nothing and tab.is_visible(one_chance)
+  // This is just above the cup in column 3, row 5.
+  expect color_at(tab, 165, 288) == nothing and tab.is_visible(one_chance)
   mend_library(tab)
   pour_to_end(tab)
   expect awards(tab) == ["★"]
@@ -114,4 +127,15 @@ test "the cook's tip and a plan that's declined are free, and so is a plan after
   tab.click("Chalk a plan on the wall")
   expect not tab.is_visible(role(:dialog)) and tab.is_visible("Have it built for me")
   expect awards(tab) == ["★"]
+}
+
+test "a star that another tab earns while the question is up isn't taken away" {
+  set_time_limit(120s)
+  asking = open_library()
+  asking.click("Chalk a plan on the wall")
+  other = open_game()
+  mend_library(other)
+  other.click("Pour")
+  asking.click("Chalk it")
+  expect awards(asking) == ["★"]
 }

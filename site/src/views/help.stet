@@ -31,7 +31,8 @@ view Rules() {
   <p>
     "Nine guests want the same serving, in the order of their place cards, and none of it on their "
     "slippers. Nothing can be changed while the soup is on its way. You can mop up and try again, "
-    "but only a perfect first pour earns a ★."
+    "but only a perfect first pour earns a ★. The cook's tip is free, but asking for the plan "
+    "costs the star."
   </p>
   <p>
     <b>"Siphon cups"</b>

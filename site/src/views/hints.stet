@@ -4,6 +4,16 @@ import widgets/dialog
 import ../state/advice
 import ../state/workshop
 
+fn offer_plan() {
+  if workshop.has_chance() {
+    detail = "This costs the star for these stairs. You can still earn a tick."
+    if not await dialog.confirm("Chalk the plan?", detail: detail, accept: "Chalk it") { return }
+    workshop.give_up_chance()
+  }
+
+  advice.ask_for_chalk()
+}
+
 // This button takes the place of the one before it, so a double click could reach it by mistake.
 fn offer_answer() {
   detail = "This gives away the answer, and pouring it earns no star."
@@ -22,7 +32,7 @@ pub view Hints() {
       :tip => <button
         class="ghost small"
         disabled={workshop.is_locked}
-        on.click={advice.ask_for_chalk()}
+        on.click={await offer_plan()}
       >
         <Icon name={icons.pencil}/>"Chalk a plan on the wall"
       </button>
