@@ -1,9 +1,14 @@
 // The tags and the chalk on the wall, and whether they can be read.
+import json
 import test_tabs { BrowserTab, css, wait }
 import ./paint/layout { Point }
-import ./player { click_cell, open_game }
+import ./player { click_cell, open_game, point_at, pour_to_end }
+import ./rules/bench { altered }
 import ./rules/castle { suppers }
 import ./rules/grid { Cell }
+import ./rules/logbook { Logbook }
+import ./rules/parts { Part }
+import ./rules/plumbing { Plumbing }
 
 with test_tabs
 
@@ -43,10 +48,42 @@ test "the Library's tags can be read through the chalk" {
   expect tags.map(tag => look_at(tab, tag, 13)) == before
 }
 
-test "a picked part's tag can be read through its frame" {
-  tab = open_large("3. Library Stairs")
-  tag = layout.tag_center(suppers[2].as_found(), Cell(3, 5))
-  before = look_at(tab, tag, 13)
-  click_cell(tab, 3, 5)
-  expect look_at(tab, tag, 13) == before
+// The Gallery, with a tag that hangs in each way. The first two parts are in the plan's cells.
+fn cluttered() -> Plumbing {
+  changes: List<(Cell, Part?)> = [
+    (Cell(11, 3), :ladle(2, :left)),
+    (Cell(12, 3), :cup(12)),
+    (Cell(8, 1), :ladle(3, :left)),
+    (Cell(9, 1), :cup(7)),
+    (Cell(5, 2), :cup(9)),
+  ]
+  altered(suppers[6].as_found(), changes)
+}
+
+type Mark = chalk | picked_frame | picked_frame_in_pour | new_part | eraser_frame
+
+test "no kind of mark is drawn over a tag, however it hangs" {
+  set_time_limit(240s)
+  mark = each(Mark.all)
+  plumbing = cluttered()
+  var logbook = Logbook()
+  logbook.keep(suppers[6], plumbing)
+  tab = open_large("7. Gallery Stairs")
+  tab.store(:local, "logbook", json.encode(logbook))
+  cells = plumbing.parts.keys()
+  tags = cells.map(cell => layout.tag_center(plumbing, cell))
+  before = tags.map(tag => look_at(tab, tag, 13))
+  if mark == :picked_frame_in_pour { pour_to_end(tab) }
+  if mark == :chalk { chalk_plan(tab) }
+  if mark == :eraser_frame { tab.click("Erase") }
+  for index, cell in cells {
+    match mark {
+      :chalk => {}
+      :picked_frame | :picked_frame_in_pour => click_cell(tab, cell.column, cell.row)
+      :new_part => point_at(tab, cell.column - 1, cell.row)
+      :eraser_frame => point_at(tab, cell.column, cell.row)
+    }
+
+    expect look_at(tab, tags[index], 13) == before[index]
+  }
 }
