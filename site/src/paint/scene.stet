@@ -13,7 +13,7 @@ import ./flow
 import ./layout
 import ./motion
 
-// `time` is how far the pour has got, and `seconds` moves the fire, the steam and the guests.
+// Draws all but the tags. `time` is how far the pour has got, and `seconds` moves the fire, the steam and the guests.
 pub fn draw(pen: Pen, replay: Replay, time: F64, seconds: F64) {
   plumbing = replay.plumbing
   pour = replay.at(motion.tick_at(time))
@@ -28,7 +28,6 @@ pub fn draw(pen: Pen, replay: Replay, time: F64, seconds: F64) {
   draw_gutters(pen, plumbing)
   flow.draw_streams(pen, replay, time)
   draw_vessels(pen, replay, time)
-  draw_tags(pen, plumbing)
 }
 
 fn draw_gutters(pen: Pen, plumbing: Plumbing) {
@@ -52,7 +51,7 @@ fn draw_vessels(pen: Pen, replay: Replay, time: F64) {
   }
 }
 
-fn draw_tags(pen: Pen, plumbing: Plumbing) {
+pub fn draw_tags(pen: Pen, plumbing: Plumbing) {
   for cell, letter in plumbing.letters() {
     part = plumbing.part_at(cell) else continue
     setting = part.setting() else continue

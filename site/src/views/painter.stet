@@ -50,22 +50,29 @@ pub fn paint_scene(canvas: HTMLCanvasElement) {
   }
 }
 
+// Tags are drawn last, so that no mark runs through them.
 fn paint_frame(pen: brush.Pen, seconds: F64) {
   pen.clear_rect(0, 0, layout.width, layout.height)
   if @shows_pour and playback.replay is some(replay) {
     scene.draw(pen, replay, playback.time, seconds)
+    paint_hand(pen)
+    scene.draw_tags(pen, replay.plumbing)
   } else {
     marks.draw_routes(pen, hand.preview, @hops)
     scene.draw(pen, @dry_stairs, 0, seconds)
-    for cell in advice.chalked_cells {
-      match workshop.supper.solution.part_at(cell) {
-        some(part) => marks.draw_chalk(pen, hand.preview, cell, part)
-        none => marks.cross_out(pen, cell)
-      }
+    paint_chalk(pen)
+    paint_hand(pen)
+    scene.draw_tags(pen, hand.preview)
+  }
+}
+
+fn paint_chalk(pen: brush.Pen) {
+  for cell in advice.chalked_cells {
+    match workshop.supper.solution.part_at(cell) {
+      some(part) => marks.draw_chalk(pen, hand.preview, cell, part)
+      none => marks.cross_out(pen, cell)
     }
   }
-
-  paint_hand(pen)
 }
 
 fn paint_hand(pen: brush.Pen) {
