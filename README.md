@@ -10,7 +10,7 @@ It's written in Stet, whose pages are experimental, and has only been tried in C
 
 ## How to play
 
-Choose a part and click the wall. Click a part to adjust it, or drag it to move it. Dots show where the soup will go. Then press **Pour**. You can pause the pour or wind it back, and its charts show which cup emptied early and whose slippers were flooded. **How to play** lists the keys, and the cook gives hints. The second hint chalks a plan, which outlines the parts that are missing or set wrong, and crosses out the extra ones. Your plumbing and stars are kept in the browser.
+Choose a part and click the wall. Click a part to adjust it, or drag it to move it. Dots show where the soup will go. Then press **Pour**. You can pause the pour or wind it back, and its charts show which cup emptied early and whose slippers were flooded. **How to play** lists the keys, and the cook gives hints. The second hint chalks a plan, which outlines the parts that are missing or set wrong, and crosses out the extra ones. Each chalked cup or ladle has the bend or counterweight that it wants above it, in blue. Where a part is of the wrong kind or faces the wrong way, the right one is sketched over it. Your plumbing and stars are kept in the browser.
 
 - A **siphon cup** holds soup up to its bend, and then drains completely.
 - A **ladle** tips one scoop aside from the front of each stream, and lets the rest fall past.

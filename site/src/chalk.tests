@@ -2,7 +2,7 @@
 import json
 import test_tabs { BrowserTab, css, wait }
 import ./paint/layout { Point }
-import ./player { click_cell, open_game, point_at, pour_to_end }
+import ./player { click_cell, color_at, open_game, point_at, pour_to_end }
 import ./rules/bench { altered }
 import ./rules/castle { suppers }
 import ./rules/grid { Cell }
@@ -33,7 +33,7 @@ fn look_at(tab: BrowserTab, center: Point, reach: Int) -> List<Text> {
   across = List.filled_by(2 * reach, x => Point(F64(x - reach), 0))
   down = List.filled_by(12, y => Point(0, F64(y - 6)))
   (across + down).map(offset => {
-    color = tab.color_at(css("#wall"), center.x + offset.x, center.y + offset.y)
+    color = tab.color_at(css("#wall"), center.x + offset.x + 0.5, center.y + offset.y + 0.5)
     "{color.r} {color.g} {color.b}"
   })
 }
@@ -86,4 +86,38 @@ test "no kind of mark is drawn over a tag, however it hangs" {
 
     expect look_at(tab, tags[index], 13) == before[index]
   }
+}
+
+fn number_at(tab: BrowserTab, column: Int, row: Int) -> List<Text> {
+  look_at(tab, layout.number_center(Cell(column, row)), 8)
+}
+
+test "a chalked number is the one that's wanted, whatever is under it or pointed at" {
+  set_time_limit(120s)
+  tab = open_large("3. Library Stairs")
+  chalk_plan(tab)
+  (fourteen, eight, two) = (number_at(tab, 7, 1), number_at(tab, 3, 5), number_at(tab, 13, 5))
+  expect fourteen != eight and eight != two and two != fourteen
+
+  // This cup's bend is 6, and the other's was 4.
+  click_cell(tab, 14, 7)
+  expect number_at(tab, 14, 7) == eight
+  tab.type("Bend", "8")
+  expect number_at(tab, 14, 7) != eight
+
+  // The Gallery's wall is bare, and its top cup wants 14 too.
+  tab.click("7. Gallery Stairs")
+  chalk_plan(tab)
+  point_at(tab, 18, 1)
+  expect number_at(tab, 18, 1) == fourteen
+}
+
+test "a ladle that faces the wrong way has the right way sketched over it" {
+  tab = open_game()
+  click_cell(tab, 4, 3)
+  tab.click("Flip")
+  tab.press("escape")
+
+  // This is on the counterweight of a ladle that faces left, and outside the chalked square.
+  expect color_at(tab, 252, 204) != "#000000"
 }

@@ -39,6 +39,11 @@ pub fn tag_center(plumbing: Plumbing, cell: Cell) -> Point {
   origin(cell) + if is_crowded { Point(-19, 9) } else { Point(29.0 * F64(side.step), 42) }
 }
 
+// A chalked number goes above its part, in the gap that's left by every tag that could hang there.
+pub const number_size = Point { x: 20.0, y: 16.0 }
+
+pub fn number_center(cell: Cell) -> Point { origin(cell) + Point(6, 8) }
+
 // A tag juts into the next cell, but belongs to its own. A point that's outside the picture gives a
 // cell that's off the wall.
 pub fn cell_at(plumbing: Plumbing, point: Point) -> Cell {

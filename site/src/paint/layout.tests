@@ -9,7 +9,7 @@ test "a cup and the ladle behind it each have a tag that picks it" {
 }
 
 // Every wall that differs in where tags hang, in a block of two by two at an edge or between them.
-test "each corner of any tag picks its own part, so no tag lies on another" {
+test "each corner of any tag picks its own part, and no tag lies on another or on a chalked number" {
   var plumbing = Plumbing(suppers[each(0, 7)].solution.staircase)
   left = each(0, 9, 19)
   for cell in [Cell(left, 2), Cell(left + 1, 2), Cell(left, 3), Cell(left + 1, 3)] {
@@ -20,6 +20,14 @@ test "each corner of any tag picks its own part, so no tag lies on another" {
   for cell, _ in plumbing.letters() {
     for corner in [Point(-14, -7), Point(14, -7), Point(-14, 7), Point(14, 7)] {
       expect cell_at(plumbing, tag_center(plumbing, cell) + corner) == cell
+    }
+
+    for column in left - 1..=left + 2 {
+      for row in 1..=4 {
+        apart = number_center(Cell(column, row)) - tag_center(plumbing, cell)
+        expect apart.x.abs() > 14.0 + number_size.x / 2.0
+          or apart.y.abs() > 7.0 + number_size.y / 2.0
+      }
     }
   }
 }

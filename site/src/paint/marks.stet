@@ -29,13 +29,26 @@ pub fn draw_ghost(pen: Pen, plumbing: Plumbing, cell: Cell, part: Part) {
   })
 }
 
+// The part is sketched too, unless the one that's there is of its kind and faces its way.
 pub fn draw_chalk(pen: Pen, plumbing: Plumbing, cell: Cell, part: Part) {
-  if plumbing.is_free(cell) { draw_ghost(pen, plumbing, cell, part) }
+  fitted = plumbing.part_at(cell)
+  if fitted?.kind() != part.kind() or fitted?.side() != part.side() {
+    draw_ghost(pen, plumbing, cell, part)
+  }
+
   at(pen, origin(cell), () => {
     square = "M-22 3 H22 V{if part.slope() is none { 51 } else { 26 }} H-22 Z"
     pen.set_line_dash([3, 5])
     brush.fill(pen, "rgb(255 255 255 / 0.08)", square)
     brush.stroke(pen, chalk, 1.5, square)
+  })
+}
+
+pub fn draw_number(pen: Pen, cell: Cell, setting: Int) {
+  at(pen, layout.number_center(cell), () => {
+    size = layout.number_size
+    brush.block(pen, "#bfe6ff", -size.x / 2.0, -size.y / 2.0, size.x, size.y, radius: 4)
+    brush.write(pen, brush.ink, 14, "{setting}", 0, 1)
   })
 }
 

@@ -125,6 +125,17 @@ pub fn Supper.faults(self, plumbing: Plumbing) -> List<Cell> {
   drawn.filter(cell => plumbing.part_at(cell) != @solution.part_at(cell)) + strays
 }
 
+// The number to chalk in a cell, which is the bend or the counterweight that's wanted there.
+pub fn Supper.wanted_setting(self, cell: Cell) -> Int? {
+  claim match @solution.parts.get(cell) {
+    some(:cup(bend)) => result == bend
+    some(:ladle(weight, _)) => result == weight
+    else => result is none
+  }
+
+  @solution.part_at(cell)?.setting()
+}
+
 fn Condition.part_at(self, cell: Cell, drawn: Part) -> Part? {
   match self {
     :bare => none

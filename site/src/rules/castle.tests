@@ -33,3 +33,10 @@ test "the lid goes on as the last bowl gets its first spoonful" {
   expect lid.bowl(8).arrival == lid.now
   expect moments.last()?.spoonfuls.size == lid.spoonfuls.size
 }
+
+test "the Library's four marks want 14, 8, 2 and 8" {
+  library = suppers[2]
+  numbers =
+    library.faults(library.as_found()).map(cell => (cell, library.wanted_setting(cell) else 0))
+  expect numbers == [(Cell(7, 1), 14), (Cell(3, 5), 8), (Cell(13, 5), 2), (Cell(14, 7), 8)]
+}

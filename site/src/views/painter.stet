@@ -50,7 +50,7 @@ pub fn paint_scene(canvas: HTMLCanvasElement) {
   }
 }
 
-// Tags are drawn last, so that no mark runs through them.
+// Tags and chalked numbers are drawn last, so that no mark runs through them.
 fn paint_frame(pen: brush.Pen, seconds: F64) {
   pen.clear_rect(0, 0, layout.width, layout.height)
   if @shows_pour and playback.replay is some(replay) {
@@ -63,6 +63,7 @@ fn paint_frame(pen: brush.Pen, seconds: F64) {
     paint_chalk(pen)
     paint_hand(pen)
     scene.draw_tags(pen, hand.preview)
+    paint_numbers(pen)
   }
 }
 
@@ -72,6 +73,12 @@ fn paint_chalk(pen: brush.Pen) {
       some(part) => marks.draw_chalk(pen, hand.preview, cell, part)
       none => marks.cross_out(pen, cell)
     }
+  }
+}
+
+fn paint_numbers(pen: brush.Pen) {
+  for cell in advice.chalked_cells {
+    if workshop.supper.wanted_setting(cell) is some(setting) { marks.draw_number(pen, cell, setting) }
   }
 }
 
