@@ -1,5 +1,5 @@
 // The outcome of a pour, and its charts.
-import test_tabs { css }
+import test_tabs { BrowserTab, css }
 import ./player { click_cell, mend_kitchen, open_game, pour_to_end }
 
 with test_tabs
@@ -88,4 +88,20 @@ test "a flood rescales a bowl's chart, and its serving line with it" {
   // The Queen stands under the spout. Her serving of 6 is a twentieth of what lands on her.
   expect tab.texts(css(".chart small"))[0] == "No soup, 120 on slippers"
   expect tab.attribute(css("li:first-child .mark"), "d") == "M0 23 H240"
+}
+
+// The Jester's cup is left out.
+fn nearly_mend_kitchen(tab: BrowserTab) {
+  click_cell(tab, 5, 5)
+  click_cell(tab, 11, 8)
+}
+
+test "the verdict gives all that's wrong for the Jester" {
+  tab = open_game()
+  nearly_mend_kitchen(tab)
+  pour_to_end(tab)
+  expect tab.texts(css(".outcome > *")) == [
+    "8 of 9 guests happy",
+    "The Jester got too little from Ladle Q, was served out of turn, and has flooded slippers.",
+  ]
 }
