@@ -135,3 +135,31 @@ test "a part is named alone just when it sent all of the soup" (
     expect_fair(report, report.complaint(guest), at_seat.filter(one => not one.is_spilled()))
   }
 }
+
+test "a verdict is about the first unhappy guest, and has each of their faults and no other" (
+  supper: SupperIndex,
+  meddling: Meddling,
+) {
+  set_time_limit(120s)
+  replay = Replay(meddled(supper, meddling))
+  report = final(replay)
+  serving = replay.plumbing.staircase.serving
+  var complaints = List<Text>()
+  for guest in 0..guest_count {
+    bowl = report.pour().bowl(guest)
+    ahead = if guest == 0 { none } else { report.pour().bowl(guest - 1).arrival }
+    is_early = bowl.arrival is some(tick) and ahead is some(previous) and tick <= previous
+    is_flooded = replay.on_slippers[guest].last() != 0
+    if bowl.level == serving and not is_early and not is_flooded { continue }
+    words = report.complaint(guest)
+    expect words.starts_with("The {guests.title(guest)}")
+    expect words.contains("no soup") == (bowl.level == 0)
+    expect words.contains("too little") == (0 < bowl.level < serving)
+    expect words.contains("too much") == (bowl.level > serving)
+    expect (words.contains("out of turn") or words.contains("should come after")) == is_early
+    expect words.contains("flooded") == is_flooded
+    complaints.push(words)
+  }
+
+  expect report.first_complaint() == complaints.first()
+}
