@@ -26,8 +26,10 @@ test "three cups serve the first supper" {
 test "the bowls' charts show whose slippers were flooded" {
   tab = open_game()
   pour_to_end(tab)
-  expect tab.texts(css(".outcome > *"))
-    == ["6 of 9 guests happy", "The Bishop got too little from Ladle J."]
+  expect tab.texts(css(".outcome > *")) == [
+    "6 of 9 guests happy",
+    "The Bishop got too little from Ladle J, was served out of turn, and has flooded slippers.",
+  ]
   tab.click("Bowl charts")
   expect tab.texts(css(".bad-tone b")) == ["3 Bishop", "6 Knight", "8 Jester"]
 

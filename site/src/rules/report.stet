@@ -157,7 +157,7 @@ fn describe(emptyings: [Int], level: Int) -> Text {
   "Sent {terms.join(" + ")}" + (if level > 0 { ", holds {level}" } else { "" })
 }
 
-// One sentence on the first guest in line who has a complaint.
+// One sentence on the first guest in line who has a complaint, with all that's wrong for them.
 pub fn Report.first_complaint(self) -> Text? {
   for guest in 0..guest_count {
     if @has_complaint(guest) { return @complaint(guest) }
@@ -170,14 +170,26 @@ fn Report.complaint(self, guest: Int) -> Text {
   service = @service(guest)
   who = guests.title(guest)
   from = @origin(verdict.served_by(@pour(), guest), verdict.soup_in_bowl(@pour(), guest))
-  match service.portion {
-    :waiting => "The {who} got no soup."
-    :too_little => "The {who} got too little{from}."
-    :too_much => "The {who} got too much{from}."
-    _ if service.is_out_of_turn =>
-      "The {who}'s soup{from} should come after the {guests.title(guest - 1)}'s."
-    else => "The {who}'s slippers are flooded."
+  (is_early, is_flooded) = (service.is_out_of_turn, service.on_slippers > 0)
+  amount: Text = match service.portion {
+    :waiting => "got no soup"
+    :too_little => "got too little{from}"
+    :too_much => "got too much{from}"
+    _ if is_early => {
+      turn = "The {who}'s soup{from} should come after the {guests.title(guest - 1)}'s"
+      return if is_flooded { "{turn}, and the {who}'s slippers are flooded." } else { "{turn}." }
+    }
+    else => return "The {who}'s slippers are flooded."
   }
+
+  "The {who} {amount}{other_faults(is_early, is_flooded)}."
+}
+
+table other_faults(is_early: Bool, is_flooded: Bool) -> Str {
+  true  | true  => ", was served out of turn, and has flooded slippers"
+  true  | false => ", and was served out of turn"
+  false | true  => ", and has flooded slippers"
+  false | false => ""
 }
 
 pub fn Report.happy_guests(self) -> Int {

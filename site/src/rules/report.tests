@@ -27,7 +27,8 @@ test "the charts name the cup that emptied early, and whose slippers it flooded"
   expect lines(report.guest_charts()[..2])
     == ["1 Queen: 3 of 4 at 1.9 s, 117 on slippers from Cup A", "2 King: No soup"]
   expect report.guest_charts()[0].spills.last() == 117
-  expect report.first_complaint() == "The Queen got too little from Cup A."
+  expect report.first_complaint()
+    == "The Queen got too little from Cup A, and has flooded slippers."
 }
 
 test "nobody complains of hunger until the pour is over" {
@@ -42,6 +43,15 @@ test "each other complaint has its own words" {
     (". . 5>", "The Queen got too much from Ladle A."),
     (". . U4\n. . >", "The Queen's slippers are flooded."),
     (". . 4>\n. . . > >\n. . 4>", "The King's soup from Ladle A should come after the Queen's."),
+    (". . > >", "The Queen got no soup, and has flooded slippers."),
+    (
+      ". . 3>\n. . . > >\n. . 4>",
+      "The King got too little from Ladle A, and was served out of turn.",
+    ),
+    (
+      ". . 5>\n. . . > > 1>\n. . 4>",
+      "The King's soup from Ladle A should come after the Queen's, and the King's slippers are flooded.",
+    ),
   )
   replay = Replay(bench(wall.lines()))
   expect final(replay).first_complaint() == complaint
