@@ -107,3 +107,16 @@ test "the verdict gives all that's wrong for the Jester" {
     "The Jester got too little from Ladle Q, was served out of turn, and has flooded slippers.",
   ]
 }
+
+fn shows_first_mark(tab: BrowserTab) -> Bool {
+  (list, chart) = (tab.bounding_box(css(".sheet")), tab.bounding_boxes(css(".bad-tone"))[0])
+  list.y <= chart.y and chart.y + chart.height <= list.y + list.height
+}
+
+test "Ladle Q's chart comes into view when the pour ends" {
+  tab = open_game()
+  tab.resize(1280, 800)
+  nearly_mend_kitchen(tab)
+  pour_to_end(tab)
+  expect tab.texts(css(".bad-tone b")) == ["Ladle Q"] and shows_first_mark(tab)
+}
