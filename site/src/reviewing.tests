@@ -1,5 +1,5 @@
 // The outcome of a pour, and its charts.
-import test_tabs { BrowserTab, css }
+import test_tabs { BrowserTab, css, wait }
 import ./player { click_cell, mend_kitchen, open_game, pour_to_end }
 
 with test_tabs
@@ -119,4 +119,44 @@ test "Ladle Q's chart comes into view when the pour ends" {
   nearly_mend_kitchen(tab)
   pour_to_end(tab)
   expect tab.texts(css(".bad-tone b")) == ["Ladle Q"] and shows_first_mark(tab)
+}
+
+test "either list shows its first marked chart in any window, and the page stays where it was" {
+  set_time_limit(240s)
+  (width, height) = each((1280, 800), (1100, 520), (390, 800))
+  (open_at_end, opened_later) =
+    each(("Cup charts", "Cup charts"), ("Bowl charts", "Bowl charts"), ("Plumb", "Cup charts"))
+  tab = open_game()
+  nearly_mend_kitchen(tab)
+  tab.resize(width, height)
+  tab.click("Pour")
+  tab.type("Time", "360")
+  tab.click(open_at_end)
+  tab.click("Go on")
+  title = tab.bounding_box(css("h1"))
+  wait(3s)
+  expect tab.is_visible("8 of 9 guests happy") and tab.bounding_box(css("h1")) == title
+  if opened_later != open_at_end { tab.click(opened_later) }
+  expect shows_first_mark(tab)
+}
+
+test "a list that's scrolled past its first mark comes back to it, and can then be scrolled away" {
+  tab = open_game()
+  tab.click("3. Library Stairs")
+  tab.click("Pour")
+  tab.scroll_by(css(".sheet"), 0, 2000)
+  tab.click("Skip to end")
+  expect tab.count(css(".bad-tone")) > 1 and shows_first_mark(tab)
+  tab.scroll_by(css(".sheet"), 0, 2000)
+  wait(1s)
+  expect not shows_first_mark(tab)
+}
+
+test "the tools aren't left scrolled to where the marked chart was" {
+  tab = open_game()
+  tab.resize(1100, 520)
+  nearly_mend_kitchen(tab)
+  pour_to_end(tab)
+  tab.click("Mop up")
+  expect tab.bounding_box(css(".sheet > p:first-child")).y >= tab.bounding_box(css(".sheet")).y
 }
