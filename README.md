@@ -26,7 +26,7 @@ Choose a part and click the wall. Click a part to adjust it, or drag it to move 
 - **Time** passes at 15 ticks a second, at the usual speed. The cauldron loses a spoonful every 4 ticks, and a spoonful takes 3 ticks to cross a cell.
 - **"In order"** goes by each bowl's first spoonful, and a tie is out of turn. A guest is out of turn only against the guest just ahead.
 - **A siphon stops** with its last spoonful, even if more lands on that tick.
-- **The verdict** speaks of the first unhappy guest, and gives all that's wrong for them: the amount, the turn and the slippers.
+- **The verdict** speaks of the first unhappy guest, and gives all that's wrong for them: the amount, the turn and the slippers. The first marked chart is then scrolled into view in the list that's open, or that's opened later. The page itself never scrolls, so in a narrow window, where the lists are shown whole, nothing moves.
 - **A cup or a ladle "emptied early"** if it served someone too little, or no later than the guest before.
 - **When two parts feed one guest,** or flood one pair of slippers, the charts name the one whose soup landed first, and add "and elsewhere". A tie goes to the soup that left the cauldron first, and if that soup was never in a cup or a ladle, no part is named.
 - A cup overflows past 20 spoonfuls, and a bowl past 10. Soup slops over a gutter that runs into stone or into one that slopes back.

@@ -1,4 +1,5 @@
 // The panel beside the picture.
+import browser
 import widgets/tabs
 import ../rules/castle { SupperIndex, suppers }
 import ../state/playback
@@ -10,7 +11,32 @@ import ./inspector { Inspector }
 import ./landings
 import ./toolbox { Toolbox }
 
+// This scrolls the list alone, where `scroll_into_view` would move the page too.
+fn show_first_mark() {
+  list = document.query_selector(".sheet") else return
+  chart = list.query_selector("li.bad-tone, li > .bad-tone") else return
+  (outer, inner) = (list.get_bounding_client_rect(), chart.get_bounding_client_rect())
+  if inner.top < outer.top or inner.bottom > outer.bottom {
+    list.scroll_by(top: inner.top - outer.top - (outer.height - inner.height) / 2.0)
+  }
+}
+
 pub view Panel() {
+  // The sheets share a scroll bar, and one shouldn't open where another's mark was.
+  task start_at_top {
+    restart on review.sheet
+
+    if document.query_selector(".sheet") is some(sheet) { sheet.scroll_top = 0 }
+  }
+
+  task follow_verdict {
+    run while playback.has_finished
+    restart on review.sheet
+
+    await next_draw()
+    show_first_mark()
+  }
+
   <aside>
     <h2>"The {workshop.supper.name} Stairs"</h2>
     <p class="order">
