@@ -1,7 +1,8 @@
 // Fitting, moving and removing parts.
-import test_tabs { BrowserTab, css }
+import test_tabs { BrowserTab, css, role }
 import ./player {
-  click_cell, color_at, drag, middle, mend_kitchen, open_game, point_at, pour_to_end, spare_cups,
+  click_cell, color_at, drag, middle, mend_kitchen, one_chance, open_game, point_at, pour_to_end,
+  spare_cups,
 }
 
 with test_tabs
@@ -42,6 +43,22 @@ test "erasing and starting over can be undone" {
   expect spare_cups(tab) == "3 left" and tab.is_disabled("Undo")
   tab.click("Redo")
   expect spare_cups(tab) == "5 left"
+}
+
+test "Start over asks first, unless it would change nothing, and leaves the chance alone" {
+  tab = open_game()
+  mend_kitchen(tab)
+  tab.click("Start over")
+  tab.click("Cancel")
+  expect spare_cups(tab) == "0 left"
+  tab.click("Start over")
+  expect tab.is_visible(role(:dialog))
+  tab.click("Put it back")
+  expect spare_cups(tab) == "3 left" and tab.is_visible(one_chance)
+  tab.click("Start over")
+  expect not tab.is_visible(role(:dialog))
+  tab.click("Undo")
+  expect spare_cups(tab) == "0 left"
 }
 
 test "a touch that's interrupted fits nothing" {
