@@ -13,7 +13,8 @@ import ./flow
 import ./layout
 import ./motion
 
-// Draws all but the tags. `time` is how far the pour has got, and `seconds` moves the fire, the steam and the guests.
+// Draws all but the tags. `time` is how far the pour has got, and `seconds` moves the fire, the
+// steam and the guests.
 pub fn draw(pen: Pen, replay: Replay, time: F64, seconds: F64) {
   plumbing = replay.plumbing
   pour = replay.at(motion.tick_at(time))

@@ -78,7 +78,9 @@ fn paint_chalk(pen: brush.Pen) {
 
 fn paint_numbers(pen: brush.Pen) {
   for cell in advice.chalked_cells {
-    if workshop.supper.wanted_setting(cell) is some(setting) { marks.draw_number(pen, cell, setting) }
+    if workshop.supper.wanted_setting(cell) is some(setting) {
+      marks.draw_number(pen, cell, setting)
+    }
   }
 }
 
