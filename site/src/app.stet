@@ -28,6 +28,9 @@ claim before advice.ask_for_chalk() {
   workshop.give_up_chance called or workshop.has_chance returned false
 }
 
+// Nobody's plumbing is put back as it was found without their agreeing to it.
+claim before workshop.start_over() { dialog.confirm returned true }
+
 view Page() {
   <div class="castle dark" on.keydown={keys.press(event)}>
     <header>

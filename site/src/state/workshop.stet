@@ -92,7 +92,13 @@ pub fn redo_change() {
   }
 }
 
-pub fn start_over() { change_to(@supper.as_found()) }
+pub fn start_over() {
+  // It never changes a star, a tick or a chance.
+  claim never uses Logbook.note_pour
+  claim never uses Logbook.forfeit
+
+  change_to(@supper.as_found())
+}
 
 pub fn call_plumber() {
   change_to(@supper.solution)
