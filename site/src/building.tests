@@ -36,6 +36,7 @@ test "erasing and starting over can be undone" {
   drag(tab, (0, 3), (3, 4))
   expect spare_cups(tab) == "5 left"
   tab.click("Start over")
+  tab.click("Put it back")
   expect spare_cups(tab) == "3 left"
   tab.click("Undo")
   expect spare_cups(tab) == "5 left"

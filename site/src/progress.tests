@@ -15,6 +15,7 @@ test "a perfect first pour earns a star, which outlasts a reload and a later mes
   tab.reload()
   expect spare_cups(tab) == "0 left"
   tab.click("Start over")
+  tab.click("Put it back")
   pour_to_end(tab)
   expect tab.is_visible("1. Kitchen Stairs, served on the first pour")
 }

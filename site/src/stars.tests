@@ -17,6 +17,7 @@ test "a perfect first pour that's mopped up keeps its star through a later mess"
   tab.click("Mop up")
   expect tab.is_visible("1. Kitchen Stairs, served on the first pour")
   tab.click("Start over")
+  tab.click("Put it back")
   pour_to_end(tab)
   expect awards(tab) == ["★"]
 }

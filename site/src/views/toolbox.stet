@@ -1,6 +1,7 @@
 // The box of parts, and the buttons that take changes back.
 import browser
 import icons { Icon }
+import widgets/dialog
 import ../paint/fittings
 import ../rules/grid { Cell }
 import ../rules/parts { Kind, Part }
@@ -21,6 +22,19 @@ fn paint_sample(canvas: HTMLCanvasElement, kind: Kind) {
   (x, y) = if part.slope() is none { (66, -26) } else { (42, 10) }
   pen.set_transform(2, 0, 0, 2, x, y)
   fittings.draw_empty(pen, workshop.plumbing, Cell(0, 0), part)
+}
+
+fn offer_fresh_start() {
+  if workshop.plumbing == workshop.supper.as_found() { return }
+  detail = "This puts the plumbing back as you found it. You can undo that until you reload or leave these stairs."
+  if await dialog.confirm(
+    "Start over?",
+    detail: detail,
+    accept: "Put it back",
+    is_destructive: true,
+  ) {
+    workshop.start_over()
+  }
 }
 
 pub view Toolbox() {
@@ -68,7 +82,7 @@ pub view Toolbox() {
     >
       <Icon name={icons.redo_2}/>"Redo"
     </button>
-    <button class="ghost small" disabled={workshop.is_locked} on.click={workshop.start_over()}>
+    <button class="ghost small" disabled={workshop.is_locked} on.click={await offer_fresh_start()}>
       "Start over"
     </button>
   </div>
