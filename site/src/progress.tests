@@ -131,3 +131,17 @@ test "the whole castle can be fed" {
   pour_to_end(tab)
   expect tab.is_visible("That's all nine staircases. Arise, Royal Plumber of Soup!")
 }
+
+const unreadable = "Your saved game couldn't be read, so you're starting afresh."
+
+test "a logbook that can't be read is reported, until there's a new one" {
+  tab = open_game()
+  click_cell(tab, 11, 8)
+  expect not tab.is_visible(unreadable)
+  tab.store(:local, "logbook", "garbage", is_heard: false)
+  tab.reload()
+  expect spare_cups(tab) == "3 left" and tab.is_visible(unreadable)
+  click_cell(tab, 5, 5)
+  tab.reload()
+  expect spare_cups(tab) == "2 left" and not tab.is_visible(unreadable)
+}
