@@ -1,6 +1,6 @@
 // Going between staircases, and what's remembered.
 import json
-import test_tabs { css }
+import test_tabs { css, wait }
 import ./player { click_cell, drag, mend_kitchen, open_game, pour_to_end, spare_cups }
 import ./rules/bench { late_flood }
 import ./rules/castle { suppers }
@@ -144,4 +144,23 @@ test "a logbook that can't be read is reported, until there's a new one" {
   click_cell(tab, 5, 5)
   tab.reload()
   expect spare_cups(tab) == "2 left" and not tab.is_visible(unreadable)
+}
+
+test "the notice comes just when saved text is unreadable, whenever it's found, and stays up" {
+  set_time_limit(240s)
+  (saved, is_damaged): (Text?, Bool) = each(
+    (none, false),
+    (some(json.encode(Logbook())), false),
+    (some(""), true),
+    (some(`{"last_opened":0,"entries":{"Kitch`), true),
+    (some(`{"last_opened":9}`), true),
+    (some(`{"entries":{"Kitchen":{"standing":"knighted"}}}`), true),
+  )
+  found_by = each("a reload", "the open page")
+  tab = open_game()
+  click_cell(tab, 5, 5)
+  tab.store(:local, "logbook", saved, is_heard: found_by == "the open page")
+  if found_by == "a reload" { tab.reload() }
+  wait(12s)
+  expect spare_cups(tab) == "3 left" and tab.is_visible(unreadable) == is_damaged
 }
