@@ -31,6 +31,7 @@ Choose a part and click the wall. Click a part to adjust it, or drag it to move 
 - **When two parts feed one guest,** or flood one pair of slippers, the charts name the one whose soup landed first, and add "and elsewhere". A tie goes to the soup that left the cauldron first, and if that soup was never in a cup or a ladle, no part is named.
 - A cup overflows past 20 spoonfuls, and a bowl past 10. Soup slops over a gutter that runs into stone or into one that slopes back.
 - **Start over** asks first whenever it would change the plumbing. Undo takes it back, until a reload or another staircase. It never changes a star, a tick or a chance.
+- **A saved game that can't be read** starts afresh, with a notice that stays until it's dismissed. A first visit gets none.
 - A browser that's killed may lose its latest saves.
 
 ## The rules that it keeps

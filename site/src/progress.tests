@@ -146,7 +146,7 @@ test "a logbook that can't be read is reported, until there's a new one" {
   expect spare_cups(tab) == "2 left" and not tab.is_visible(unreadable)
 }
 
-test "the notice comes just when saved text is unreadable, whenever it's found, and stays up" {
+test "the notice comes just when saved text is unreadable, and stays up" {
   set_time_limit(240s)
   (saved, is_damaged): (Text?, Bool) = each(
     (none, false),
@@ -156,11 +156,20 @@ test "the notice comes just when saved text is unreadable, whenever it's found, 
     (some(`{"last_opened":9}`), true),
     (some(`{"entries":{"Kitchen":{"standing":"knighted"}}}`), true),
   )
-  found_by = each("a reload", "the open page")
   tab = open_game()
   click_cell(tab, 5, 5)
-  tab.store(:local, "logbook", saved, is_heard: found_by == "the open page")
-  if found_by == "a reload" { tab.reload() }
+  tab.store(:local, "logbook", saved, is_heard: false)
+  tab.reload()
   wait(12s)
   expect spare_cups(tab) == "3 left" and tab.is_visible(unreadable) == is_damaged
+}
+
+test "a page that's open when the logbook is damaged loses nothing, and doesn't say that it has" {
+  tab = open_game()
+  click_cell(tab, 5, 5)
+  tab.store(:local, "logbook", "garbage")
+  expect spare_cups(tab) == "2 left" and not tab.is_visible(unreadable)
+  click_cell(tab, 11, 8)
+  tab.reload()
+  expect spare_cups(tab) == "1 left" and not tab.is_visible(unreadable)
 }

@@ -50,6 +50,13 @@ fn follow_other_tab() {
   if @logbook.value.plumbing(@supper) != @plumbing { load() }
 }
 
+// Only a page that's opening loses anything. One that's open keeps its logbook, and saves it again.
+task report_lost_logbook {
+  if not @logbook.is_unreadable { return }
+  notice = "Your saved game couldn't be read, so you're starting afresh."
+  toasts.show(notice, kind: :warning, duration: 0s)
+}
+
 fn save() {
   (index, latest) = (@supper_index, @plumbing)
   @logbook.change(it => it.keep(suppers[index], latest))
