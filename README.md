@@ -26,7 +26,7 @@ Choose a part and click the wall. Click a part to adjust it, or drag it to move 
 - **Time** passes at 15 ticks a second, at the usual speed. The cauldron loses a spoonful every 4 ticks, and a spoonful takes 3 ticks to cross a cell.
 - **"In order"** goes by each bowl's first spoonful, and a tie is out of turn. A guest is out of turn only against the guest just ahead.
 - **A siphon stops** with its last spoonful, even if more lands on that tick.
-- **The verdict** speaks of the first unhappy guest, and gives all that's wrong for them: the amount, the turn and the slippers. The first marked chart is then scrolled into view in the list that's open, or that's opened later. The page itself never scrolls, so in a narrow window, where the lists are shown whole, nothing moves.
+- **The verdict** speaks of the first unhappy guest, and gives all that's wrong for them: the amount, the turn and the slippers. The first marked chart is then scrolled into view in the list that's open, or that's opened later. The page itself isn't scrolled, so in a narrow window, where the lists are shown whole, nothing moves.
 - **A cup or a ladle "emptied early"** if it served someone too little, or no later than the guest before.
 - **When two parts feed one guest,** or flood one pair of slippers, the charts name the one whose soup landed first, and add "and elsewhere". A tie goes to the soup that left the cauldron first, and if that soup was never in a cup or a ladle, no part is named.
 - A cup overflows past 20 spoonfuls, and a bowl past 10. Soup slops over a gutter that runs into stone or into one that slopes back.
@@ -49,10 +49,13 @@ These are **proved** too, as far as each one says:
 - **A supper is judged by that ending alone** (`replay.stet`). It's served exactly when all nine guests have taken the set serving, in order, with no soup spilled at their seats. How long a guest waits before taking the bowl is only tested.
 - **"In order"** goes by the tick of each bowl's first spoonful. At a served supper, nobody ever had soup unless the guest before had some a tick earlier.
 - **The part that's blamed** is the last one to have held the soup that landed first, and it emptied early exactly when that serving was too small or out of turn (`verdict.stet`). How a tie is settled, and the charts' words, are only tested.
-- **Only a perfect first pour earns a star** (`logbook.stet`), where "first" means the first that the logbook is told of. Nothing that the logbook does takes a star away or gives a first chance back, and the master plumber is sent for only after you agree to it. When the page tells the logbook of a pour, or of the plumber, is only tested. Someone who edits or clears the browser's storage can have any stars that they like.
+- **The logbook gives a star exactly for a perfect first pour** whose chance hadn't been given up (`logbook.stet`). Nothing that it does takes a star or a tick away, or gives a first chance back. Someone who edits or clears the browser's storage can have any stars that they like.
+- **A pour is handed to the logbook before it's shown** (`app.stet`), and only pouring hands one over. That it's saved, and that its award is kept out of sight until the end, are only tested.
+- **A hint costs the chance only after a yes** to a question (`app.stet`). Asking for the plan gives the chance up first, unless the page finds that it has gone. What the question says, how the page finds that, and that having the answer built gives the chance up, are only tested.
+- **Start over, and having the answer built, happen only after a yes.** Start over never notes a pour or gives up a chance.
 - **The logbook keeps each staircase's plumbing** until it's given newer plumbing for that staircase. That the page saves each change, and reads it back, is only tested.
 - **Plumbing never has more parts than its box,** where plain gutters aren't counted.
-- **The cells to chalk** are exactly those that differ from the master plumber's drawing (`castle.stet`).
+- **The cells to chalk** are exactly those that differ from the master plumber's drawing, and the number to chalk is the bend or counterweight in that drawing (`castle.stet`).
 - **A picked part never has the chart of another kind of part** that was in its place (`report.stet`). That it has its own is only tested.
 
 The proofs say nothing about a call that panics, or about what's drawn.
@@ -63,7 +66,7 @@ The rest is **only tested**:
 
 - The way that soup goes from part to part, and when ladles swing back. Pours are compared tick by tick with a plain model (`model.tests`), on all nine staircases with generated changes.
 - The lock during a pour, which is a `tested claim` that page tests check after each event.
-- That all nine staircases can be solved, what the picture, the charts and the ledger show, that no tag hides another, editing, undo and saving.
+- That all nine staircases can be solved, what the picture, the charts and the ledger show, that no tag, mark or chalked number hides a tag, what the verdict says, which chart is scrolled into view, editing, undo, saving, and the notice of an unreadable game.
 - When sounds are due, though nobody has listened to them.
 
 ## The code

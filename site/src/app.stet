@@ -17,6 +17,7 @@ import ./views/stage { Stage }
 // No control can show a pour before the logbook has heard of it, so stopping one changes nothing.
 claim before playback.start(shown) { workshop.note_pour(shown) called }
 claim never uses playback.start except [workshop.pour_or_pause]
+claim never uses Logbook.note_pour except [workshop.pour_or_pause]
 
 // Nobody has the answer built, or loses their first chance to a hint, without agreeing to it.
 claim before workshop.call_plumber() { dialog.confirm returned true }
