@@ -16,6 +16,26 @@ Choose a part and click the wall. Click a part to adjust it, or drag it to move 
 - A **ladle** tips one scoop aside from the front of each stream, and lets the rest fall past.
 - A **gutter** carries soup sideways, and a **leaky** one drips every other spoonful.
 
+### Following a guest
+
+While soup is on the stairs, click a guest or their bowl to follow them. Their bowl chart does that too, and the verdict offers to follow its guest. Escape lets go, and so does **Let go**.
+
+- A guest's soup is what's in their bowl or on their slippers at the time shown, and its **trail** is every cell that it has passed through. The wall lights the trail, and dims the parts that are off it.
+- The cup charts narrow to the cups and ladles on the trail, from the top row down and then from left to right. Each says how many of the guest's spoonfuls came by it.
+- While the bowl is empty, the dotted routes to it are shown too, and their cups and ladles are listed. If there's no route, the list says so.
+- After a mop the list stays narrowed, but the wall isn't lit. Pouring again keeps the guest, and another staircase or a reload lets go. Until there's been a pour, nobody can be followed.
+
+### Reading the charts
+
+Each cup's or ladle's chart gives its surges and its **account**: how much reached it, and how much of that it sent, let past and holds. Overflow from a full cup is let past. Above the bowl charts is the **order** in which the guests have been served so far, by first spoonful. Both lists have a scale in seconds, and a line at the time shown.
+
+A chart shows every **mark** that its part has earned, and each names its guest, or the first in line if it fits several. The first three go to the part that's blamed for a bowl's first soup.
+
+- **Emptied early:** that guest got too little, or was served no later than the guest before.
+- **Sent too much:** that bowl has more than a serving.
+- **Late:** the next guest in line is out of turn.
+- **Never emptied:** the pour has ended, and the part holds soup, has sent none, and is on a dotted route to an empty bowl.
+
 ## Where the brief was silent
 
 - **"One chance"** means that nothing can be changed while soup is on its way, and that only a perfect first pour earns a star. You can always mop up and try again. A perfect pour after the chance has gone earns a tick.
@@ -27,7 +47,6 @@ Choose a part and click the wall. Click a part to adjust it, or drag it to move 
 - **"In order"** goes by each bowl's first spoonful, and a tie is out of turn. A guest is out of turn only against the guest just ahead.
 - **A siphon stops** with its last spoonful, even if more lands on that tick.
 - **The verdict** speaks of the first unhappy guest, and gives all that's wrong for them: the amount, the turn and the slippers. The first marked chart is then scrolled into view in the list that's open, or that's opened later. The page itself isn't scrolled, so in a narrow window, where the lists are shown whole, nothing moves.
-- **A cup or a ladle "emptied early"** if it served someone too little, or no later than the guest before.
 - **When two parts feed one guest,** or flood one pair of slippers, the charts name the one whose soup landed first, and add "and elsewhere". A tie goes to the soup that left the cauldron first, and if that soup was never in a cup or a ladle, no part is named.
 - A cup overflows past 20 spoonfuls, and a bowl past 10. Soup slops over a gutter that runs into stone or into one that slopes back.
 - **Start over** asks first whenever it would change the plumbing. Undo takes it back, until a reload or another staircase. It never changes a star, a tick or a chance.
