@@ -18,6 +18,8 @@ test "three cups serve the first supper" {
   tab.click("Skip to end")
   expect tab.is_visible("Supper is served!")
   expect tab.texts(css(".chart small"))[..2] == ["Sent 4 × 18, holds 4", "Sent 6, holds 2"]
+  expect tab.texts(css(".account"))[0] == "Reached 76 = sent 72 + let past 0 + holds 4"
+  expect tab.texts(css(".account"))[10] == "Reached 72 = sent 8 + let past 64 + holds 0"
 
   // The lid goes on after 76 spoonfuls, and none of them is lost.
   expect tab.texts(css(".ledger")) == ["76 boiled over = 76 in vessels + 0 on the way + 0 spilled"]
@@ -66,6 +68,7 @@ test "a gutter that takes a ladle's place doesn't take its chart" {
   pour_to_end(tab)
   click_cell(tab, 6, 4)
   expect tab.has_text(css(".inspector"), "Emptied early for the Bishop.")
+  expect tab.texts(css(".account")) == ["Reached 56 = sent 8 + let past 48 + holds 0"]
   tab.click("Remove")
   tab.click("Gutter")
   click_cell(tab, 6, 4)
@@ -77,6 +80,7 @@ test "winding back takes the charts back too" {
   pour_to_end(tab)
   tab.type("Time", "30")
   expect tab.texts(css(".chart small"))[..2] == ["Holds 7, and hasn't emptied", "Dry"]
+  expect tab.texts(css(".account"))[0] == "Reached 7 = sent 0 + let past 0 + holds 7"
   expect tab.count(css(".outcome")) == 0
 }
 

@@ -4,7 +4,7 @@ import ./bench { Meddling, meddled }
 import ./castle { SupperIndex, supper_count, suppers }
 import ./grid { Cell, Side }
 import ./plumbing { Plumbing }
-import ./pour { Pour }
+import ./pour { Account, Pour }
 
 data Tank { level: Int = 0, is_emptying: Bool = false, last_wet: Int = 0 }
 
@@ -16,7 +16,10 @@ type Model {
   due: Map<Int, List<Cell>> = Map(),
   tanks: Map<Cell, Tank> = Map(),
   puddles: Map<Cell, Int> = Map(),
-  leak_visits: Map<Cell, Int> = Map(),
+  // How much has come to each cell, been let out there, and been turned away.
+  visits: Map<Cell, Int> = Map(),
+  sent: Map<Cell, Int> = Map(),
+  refused: Map<Cell, Int> = Map(),
 }
 
 fn toward(cell: Cell, side: Side, down: Int = 0) -> Cell {
@@ -38,6 +41,11 @@ fn Model.send(edit self, cell: Cell) { @due.get_or_insert(@now + 3, []).push(cel
 fn Model.drop_from(edit self, cell: Cell) {
   below = Cell(cell.column, cell.row + 1)
   if @is_blocked(below) { @puddles.get_or_insert(cell, 0) += 1 } else { @send(below) }
+}
+
+fn Model.refuse(edit self, cell: Cell) {
+  @refused.get_or_insert(cell, 0) += 1
+  @drop_from(cell)
 }
 
 fn Model.slide(edit self, cell: Cell, side: Side) {
@@ -63,6 +71,7 @@ fn Model.let_out(edit self, cell: Cell) {
     @drop_from(cell)
   }
 
+  @sent.get_or_insert(cell, 0) += @tank(cell).level - tank.level
   @tanks[cell] = tank
 }
 
@@ -75,27 +84,22 @@ fn Model.fill(edit self, cell: Cell, empties_at: Int?) {
 
 fn Model.reach(edit self, cell: Cell) {
   tank = @tank(cell)
+  @visits.get_or_insert(cell, 0) += 1
   match @plumbing.parts.get(cell) {
-    some(:cup(bend)) => if tank.level < 20 { @fill(cell, bend) } else { @drop_from(cell) }
+    some(:cup(bend)) => if tank.level < 20 { @fill(cell, bend) } else { @refuse(cell) }
     some(:ladle(weight, _)) if not tank.is_emptying => @fill(cell, weight)
     some(:ladle(_, _)) => {
       @tanks[cell] = Tank { ..tank, last_wet: @now }
-      @drop_from(cell)
+      @refuse(cell)
     }
     some(:gutter(side)) => @slide(cell, side)
     some(:leaky(side)) => {
-      visits = @leak_visits.get(cell) else 0
-      @leak_visits[cell] = visits + 1
-      if visits % 2 == 0 { @drop_from(cell) } else { @slide(cell, side) }
+      if (@visits.get(cell) else 0) % 2 == 1 { @drop_from(cell) } else { @slide(cell, side) }
     }
     none => {
       is_bowl = @plumbing.staircase.seats.any(seat => seat.bowl == cell)
       is_taken = tank.level > 0 and @now - tank.last_wet >= 10
-      if is_bowl and not is_taken and tank.level < 10 {
-        @fill(cell, none)
-      } else {
-        @drop_from(cell)
-      }
+      if is_bowl and not is_taken and tank.level < 10 { @fill(cell, none) } else { @refuse(cell) }
     }
   }
 }
@@ -110,6 +114,14 @@ fn Model.step(edit self) {
   if not @has_lid and @now % 4 == 1 { @drop_from(spout) }
 }
 
+fn Model.account(self, cell: Cell) -> Account {
+  Account {
+    reached: @visits.get(cell) else 0,
+    sent: @sent.get(cell) else 0,
+    let_past: @refused.get(cell) else 0,
+  }
+}
+
 fn expect_agreement(plumbing: Plumbing) {
   var model = Model { plumbing }, pour = Pour(plumbing)
   while not pour.is_over() {
@@ -117,6 +129,7 @@ fn expect_agreement(plumbing: Plumbing) {
     pour.step(plumbing)
     levels = pour.vessels.map(vessel => vessel.level())
     expect levels == pour.vessel_cells.map(cell => model.tank(cell).level)
+    expect pour.accounts == pour.vessel_cells.map(cell => model.account(cell))
     expect pour.is_boiling == not model.has_lid
   }
 

@@ -16,6 +16,9 @@ import ./staircase { guest_count }
 import ./timing { gong, lull, ticks_per_cell, ticks_per_second, ticks_per_spoonful }
 import ./vessel { Vessel }
 
+// What has become of the soup that has reached a vessel. Its level is the rest.
+pub data Account { reached: Int = 0, sent: Int = 0, let_past: Int = 0 }
+
 pub type Pour {
   pub readonly now: Int = 0,
   pub readonly is_boiling: Bool = true,
@@ -24,6 +27,7 @@ pub type Pour {
   // The nine bowls in serving order, and then the cups and ladles in reading order.
   pub readonly vessels: List<Vessel> = [],
   pub readonly vessel_cells: List<Cell> = [],
+  pub readonly accounts: List<Account> = [],
   // The leaky gutters that dripped their last spoonful, and so will carry their next.
   dripped: Set<Cell> = Set(),
 }
@@ -33,6 +37,11 @@ pub type Pour {
   // A vessel's level is exactly the number of spoonfuls that are in it.
   claim every index in 0..@vessels.size {
     @vessels[index].level() == @spoonfuls.count(spoonful => spoonful.is_in(index))
+  }
+  // What has reached a vessel equals what it has sent, has let past and holds.
+  claim @accounts.size == @vessels.size
+  claim every index, account in @accounts {
+    account.reached == account.sent + account.let_past + @vessels[index].level()
   }
   // Soup that a vessel holds is where that vessel hangs.
   claim every spoonful in @spoonfuls {
@@ -84,7 +93,7 @@ pub fn Pour.new(plumbing: Plumbing) -> Pour {
     vessel_cells.push(cell)
   }
 
-  Pour { vessels, vessel_cells }
+  Pour { vessels, vessel_cells, accounts: List.filled(vessels.size, Account {}) }
 }
 
 spec fn is_made_from(vessel: Vessel, part: Part) -> Bool {
@@ -168,6 +177,7 @@ fn Pour.drain(edit self, vessel: Int, plumbing: Plumbing) {
   if not @vessels[vessel].tick() { return }
   oldest = @spoonfuls.find_where(spoonful => spoonful.is_in(vessel)) else never
   @spoonfuls[oldest].leave_vessel(vessel, plumbing, @now)
+  @accounts[vessel].sent += 1
 }
 
 fn Pour.move_soup(edit self, plumbing: Plumbing) {
@@ -194,9 +204,13 @@ fn Pour.arrive(edit self, index: Int, plumbing: Plumbing) {
   proved require 0 <= index < @spoonfuls.size and @spoonfuls[index].is_moving()
 
   cell = @spoonfuls[index].cell
-  if @vessel_cells.find(cell) is some(vessel) and @vessels[vessel].receive(@now) {
-    @spoonfuls[index].land(:held(vessel), @now)
-  } else if plumbing.part_at(cell) is some(:leaky(_)) and not @dripped.has(cell) {
+  if @vessel_cells.find(cell) is some(vessel) {
+    @accounts[vessel].reached += 1
+    if @vessels[vessel].receive(@now) { return @spoonfuls[index].land(:held(vessel), @now) }
+    @accounts[vessel].let_past += 1
+  }
+
+  if plumbing.part_at(cell) is some(:leaky(_)) and not @dripped.has(cell) {
     @dripped.add(cell)
     @spoonfuls[index].fall(plumbing, @now)
   } else {

@@ -2,7 +2,7 @@
 import ./grid { Cell }
 import ./guests
 import ./plumbing { Plumbing }
-import ./pour { Pour }
+import ./pour { Account, Pour }
 import ./replay { Replay }
 import ./spoonful { Spoonful }
 import ./staircase { guest_count }
@@ -16,6 +16,8 @@ pub data Chart {
   name: Text,
   note: Text,
   tone: Tone,
+  // For a cup or a ladle, what has become of the soup that reached it.
+  account: Text? = none,
   // The level at each tick so far, and the one at which the vessel empties or the guest is content.
   levels: List<Int>,
   mark: Int,
@@ -121,9 +123,16 @@ fn Report.part_chart(self, vessel: Int) -> Chart {
       history
     },
     tone: if victim is none { :plain } else { :bad },
+    account: @account(vessel),
     levels: @levels(vessel),
     mark: @replay.plumbing.part_at(cell)?.setting() else panic("a vessel has no setting"),
   }
+}
+
+fn Report.account(self, vessel: Int) -> Text {
+  Account { reached, sent, let_past } = @pour().accounts[vessel]
+  holds = @pour().vessels[vessel].level()
+  "Reached {reached} = sent {sent} + let past {let_past} + holds {holds}"
 }
 
 // How much left each time that the vessel emptied, counting a surge that's still going.

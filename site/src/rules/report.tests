@@ -19,6 +19,28 @@ test "a cup's chart climbs to its bend and falls to nothing" {
   expect lines(charts) == ["Cup A: Sent 2, holds 1"]
 }
 
+test "a ladle's account has what fell past it, and a full cup's has its overflow" {
+  ladle = Replay(bench([". . 3>"]))
+  expect final(ladle).part_charts()[0].account == "Reached 120 = sent 3 + let past 117 + holds 0"
+
+  // Two cups empty into a third together, and each of their three double surges overflows it by 4.
+  cup = Replay(bench([". . :>", ". . U18 U18", ". . . <", ". . U18"]))
+  expect final(cup).part_charts()[2].account == "Reached 120 = sent 108 + let past 12 + holds 0"
+}
+
+test "a part's surges add up to what its account says that it sent" (
+  supper: SupperIndex,
+  meddling: Meddling,
+  moment: u16,
+) {
+  set_time_limit(120s)
+  replay = Replay(meddled(supper, meddling))
+  report = Report { ..final(replay), tick: Int(moment) % replay.moments.size }
+  for vessel, account in report.pour().accounts {
+    if vessel >= guest_count { expect report.emptyings(vessel).sum() == account.sent }
+  }
+}
+
 test "the charts name the cup that emptied early, and whose slippers it flooded" {
   // The cup starts on tick 12, and lets out its first spoonful on 13, five cells from the bowl.
   replay = Replay(bench([". . U3", ". . >"]))

@@ -17,7 +17,7 @@ li { margin: 0 }
 }
 
 button.chart:hover b { text-decoration: underline }
-small { grid-column: 2; font-size: 12px; color: var(--muted-foreground) }
+small, .account { grid-column: 2; font-size: 12px; color: var(--muted-foreground) }
 .good-tone :is(b, small) { color: var(--good) }
 .bad-tone :is(b, small) { color: var(--bad) }
 

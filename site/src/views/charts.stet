@@ -70,6 +70,7 @@ view Row(chart: Chart) {
     <path class="mark" d="M0 {depth(chart.mark, @top)} H{chart_width}"/>
   </svg>
   <small>{chart.note}</small>
+  if chart.account is some(account) { <span class="account">{account}</span> }
 }
 
 // The outline of the area under a line that steps from level to level.
