@@ -27,6 +27,11 @@ pub fn altered(take plumbing: Plumbing, changes: [(Cell, Part?)]) -> Plumbing {
   plumbing
 }
 
+// The mended Kitchen, with one part changed.
+pub fn kitchen_with(column: Int, row: Int, part: Part) -> Plumbing {
+  altered(suppers[0].solution, [(Cell(column, row), part)])
+}
+
 // The Attic's drawing with one more cup. All is perfect from tick 154 to 162, and then that cup's
 // surge lands on the Nanny.
 pub fn late_flood() -> Plumbing { altered(suppers[7].solution, [(Cell(2, 4), :cup(6))]) }

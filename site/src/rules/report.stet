@@ -1,4 +1,5 @@
 // The level charts, and what they have to say. Nothing here looks beyond the tick that's given.
+import ./faults { Fault }
 import ./grid { Cell }
 import ./guests
 import ./plumbing { Plumbing }
@@ -112,21 +113,22 @@ pub fn Report.chart_at(self, cell: Cell) -> Chart? {
 
 fn Report.part_chart(self, vessel: Int) -> Chart {
   cell = @pour().vessel_cells[vessel]
-  victim = verdict.emptied_early_for(@pour(), @replay.plumbing.staircase, vessel)
+  marks = Fault.all.filter_map(fault => @mark(vessel, fault))
   history = describe(@emptyings(vessel), @pour().vessels[vessel].level())
   Chart {
     cell,
     name: @name(vessel),
-    note: if victim is some(guest) {
-      "Emptied early for the {guests.title(guest)}. {history}"
-    } else {
-      history
-    },
-    tone: if victim is none { :plain } else { :bad },
+    note: marks.join("") + history,
+    tone: if marks.is_empty() { :plain } else { :bad },
     account: @account(vessel),
     levels: @levels(vessel),
     mark: @replay.plumbing.part_at(cell)?.setting() else panic("a vessel has no setting"),
   }
+}
+
+fn Report.mark(self, vessel: Int, fault: Fault) -> Text? {
+  guest = try faults.victim(@pour(), @replay.plumbing, vessel, fault)
+  "{fault.title} for the {guests.title(guest)}. "
 }
 
 fn Report.account(self, vessel: Int) -> Text {

@@ -1,4 +1,4 @@
-import ./bench { Meddling, altered, bench, meddled }
+import ./bench { Meddling, altered, bench, kitchen_with, meddled }
 import ./castle { SupperIndex, suppers }
 import ./parts { Part }
 
@@ -113,8 +113,42 @@ test "a cup whose soup overtakes its ladle's scoop is the one that's marked as e
     (Cell(18, 8), none),
   ]
   replay = Replay(altered(suppers[2].solution, changes))
-  marked = final(replay).part_charts().filter(chart => chart.tone == :bad)
-  expect lines(marked) == ["Cup A: Emptied early for the Nanny. Sent 6 × 18, holds 12"]
+  expect marked(final(replay)) == [
+    "Cup A: Emptied early for the Nanny. Sent 6 × 18, holds 12",
+    "Cup I: Late for the Jester. Sent 8, holds 4",
+  ]
+}
+
+fn marked(report: Report) -> List<Text> {
+  lines(report.part_charts().filter(chart => chart.tone == :bad))
+}
+
+test "a chart shows all of its marks" {
+  expect marked(final(Replay(kitchen_with(1, 3, :cup(7))))) == [
+    "Cup B: Sent too much for the Queen. Late for the Queen. Sent 8",
+    "Cup C: Emptied early for the King. Sent 6, holds 2",
+  ]
+}
+
+test "a cup that never emptied is marked only when the pour has ended" {
+  replay = Replay(kitchen_with(5, 5, :cup(18)))
+  report = final(replay)
+  expect marked(report) == ["Cup D: Never emptied for the Bishop. Holds 12, and hasn't emptied"]
+  expect report.first_complaint() == "The Queen's slippers are flooded."
+  expect marked(Report { ..report, tick: report.tick - 1 }) == []
+}
+
+test "the Tower as it's found has an early cup and a late one, but not by 18 seconds" {
+  replay = Replay(suppers[4].as_found())
+  expect marked(final(replay)).map(line => Text(line.cut('.').0))
+    == ["Cup B: Emptied early for the Knight", "Cup J: Late for the Duchess"]
+  expect marked(Report { ..final(replay), tick: 270 }) == []
+}
+
+test "the same two cups are marked when the Duchess and the Knight tie" {
+  replay = Replay(altered(suppers[4].solution, [(Cell(1, 3), :cup(5))]))
+  expect marked(final(replay)).map(line => Text(line.cut('.').0))
+    == ["Cup B: Emptied early for the Knight", "Cup J: Late for the Duchess"]
 }
 
 test "any supper is either served, or has a complaint" (supper: SupperIndex, meddling: Meddling) {
@@ -124,7 +158,8 @@ test "any supper is either served, or has a complaint" (supper: SupperIndex, med
   expect replay.is_served() == (report.first_complaint() is none)
   expect replay.is_served() == (report.happy_guests() == 9)
   expect report.guest_charts().count(chart => chart.tone == :bad) == 9 - report.happy_guests()
-  expect report.part_charts().count(chart => chart.tone == :bad) <= 9 - report.happy_guests()
+  expect marked(report).count(line => line.contains("Emptied early")) <= 9 - report.happy_guests()
+  if replay.is_served() { expect marked(report) == [] }
 }
 
 test "the part that's named when soup first lands is still named at the end" (

@@ -18,6 +18,20 @@ pub fn hops(plumbing: Plumbing) -> List<(Cell, Cell)> {
   found
 }
 
+// The hops of every route from the spout to a guest's bowl.
+pub fn to_bowl(plumbing: Plumbing, guest: Int) -> List<(Cell, Cell)> {
+  all = hops(plumbing)
+  var waiting: List<Cell> = [plumbing.staircase.seats[guest].bowl]
+  var upstream = Set.of(waiting)
+  while waiting.pop() is some(cell) {
+    for (from, to) in all {
+      if to == cell and upstream.add(from) { waiting.push(from) }
+    }
+  }
+
+  all.filter(hop => upstream.has(hop.1))
+}
+
 // Only a sound gutter with somewhere to go keeps all of its soup from falling.
 fn ways_out(plumbing: Plumbing, cell: Cell) -> List<Cell> {
   var ways = List<Cell>()

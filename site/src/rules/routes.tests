@@ -1,5 +1,5 @@
-import ./bench { bench }
-import ./castle { supper_count, suppers }
+import ./bench { Meddling, bench, meddled }
+import ./castle { SupperIndex, supper_count, suppers }
 import ./pour { record }
 
 fn hops_taken(plumbing: Plumbing) -> Set<(Cell, Cell)> {
@@ -23,4 +23,19 @@ test "soup never leaves the routes" {
   plumbing = each(supper.solution, supper.as_found())
   routes = hops(plumbing)
   for hop in hops_taken(plumbing) { expect routes.has(hop) }
+}
+
+fn can_reach(plumbing: Plumbing, from: Cell, goal: Cell) -> Bool {
+  from == goal or ways_out(plumbing, from).any(next => can_reach(plumbing, next, goal))
+}
+
+test "the routes to a bowl are just the hops from which it can be reached" (
+  supper: SupperIndex,
+  meddling: Meddling,
+) {
+  plumbing = meddled(supper, meddling)
+  for guest, seat in plumbing.staircase.seats {
+    leading = hops(plumbing).filter(hop => can_reach(plumbing, hop.1, seat.bowl))
+    expect to_bowl(plumbing, guest) == leading
+  }
 }

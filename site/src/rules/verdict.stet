@@ -48,7 +48,7 @@ fn portion(bowl: Bowl, serving: Int) -> Portion {
   if bowl.level < serving { :too_little } else { :just_right }
 }
 
-fn is_out_of_turn(pour: Pour, guest: Int) -> Bool {
+pub fn is_out_of_turn(pour: Pour, guest: Int) -> Bool {
   guest > 0 and came_no_later(pour.bowl(guest), pour.bowl(guest - 1))
 }
 
@@ -132,6 +132,8 @@ pub fn emptied_early_for(pour: Pour, staircase: Staircase, vessel: Int) -> Int? 
     none => every guest in 0..9 { not was_early(pour, staircase, vessel, guest) }
   }
 
+  claim every guest in 0..(result else 0) { not was_early(pour, staircase, vessel, guest) }
+
   for guest in 0..guest_count {
     is_short = portion(pour.bowl(guest), staircase.serving) == :too_little
     if not is_short and not is_out_of_turn(pour, guest) { continue }
@@ -141,7 +143,7 @@ pub fn emptied_early_for(pour: Pour, staircase: Staircase, vessel: Int) -> Int? 
   none
 }
 
-spec fn was_early(pour: Pour, staircase: Staircase, vessel: Int, guest: Int) -> Bool {
+pub spec fn was_early(pour: Pour, staircase: Staircase, vessel: Int, guest: Int) -> Bool {
   if guest < 0 or guest >= 9 or served_by(pour, guest) != vessel { return false }
   bowl = pour.bowl(guest)
   tick = bowl.arrival else return false
