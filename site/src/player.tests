@@ -51,5 +51,13 @@ pub fn mend_kitchen(tab: BrowserTab) {
   for (column, row) in [(5, 5), (11, 8), (15, 10)] { click_cell(tab, column, row) }
 }
 
+pub fn set_bend(tab: BrowserTab, column: Int, row: Int, bend: Int) {
+  click_cell(tab, column, row)
+  tab.type("Bend", "{bend}")
+}
+
+// The bowl charts have to be open.
+pub fn order(tab: BrowserTab) -> Text { tab.texts(css(".turn")).join("; ") }
+
 // The stars and ticks on the staircases' buttons.
 pub fn awards(tab: BrowserTab) -> List<Text> { tab.texts(css("nav span")) }

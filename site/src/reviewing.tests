@@ -1,6 +1,6 @@
 // The outcome of a pour, and its charts.
 import test_tabs { BrowserTab, css, wait }
-import ./player { click_cell, mend_kitchen, open_game, pour_to_end }
+import ./player { click_cell, mend_kitchen, open_game, order, pour_to_end, set_bend }
 
 with test_tabs
 
@@ -95,6 +95,37 @@ test "a flood rescales a bowl's chart, and its serving line with it" {
   // The Queen stands under the spout. Her serving of 6 is a twentieth of what lands on her.
   expect tab.texts(css(".chart small"))[0] == "No soup, 120 on slippers"
   expect tab.attribute(css("li:first-child .mark"), "d") == "M0 23 H240"
+}
+
+test "the Tower's order and marks are those of the time shown" {
+  tab = open_game()
+  tab.click("5. Tower Stairs")
+  pour_to_end(tab)
+  expect tab.texts(css(".bad-tone b")) == ["Cup B", "Cup J"]
+  tab.click("Bowl charts")
+  expect order(tab) == "6; 1; 7; 2; 8; 3; 9; 4; 5"
+  tab.type("Time", "0")
+  expect order(tab) == "" and tab.is_visible("Nobody has any soup.")
+  tab.type("Time", "270")
+  expect order(tab) == "6; 1; 7; 2; 8"
+  tab.click("Cup charts")
+  expect tab.count(css(".bad-tone")) == 0
+}
+
+test "guests who tie are shown together" {
+  set_time_limit(120s)
+  tab = open_game()
+  tab.click("5. Tower Stairs")
+  tab.click("Ask the cook")
+  tab.click("Chalk a plan on the wall")
+  tab.click("Chalk it")
+  tab.click("Have it built for me")
+  tab.click("Build it")
+  set_bend(tab, 1, 3, 5)
+  pour_to_end(tab)
+  expect tab.texts(css(".bad-tone b")) == ["Cup B", "Cup J"]
+  tab.click("Bowl charts")
+  expect order(tab) == "1; 2; 3; 4; 5 and 6 together; 7; 8; 9"
 }
 
 // The Jester's cup is left out.

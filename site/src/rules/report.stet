@@ -8,6 +8,7 @@ import ./replay { Replay }
 import ./spoonful { Spoonful }
 import ./staircase { guest_count }
 import ./timing { in_seconds }
+import ./turns { Turn }
 import ./verdict { Service }
 
 pub type Tone = plain | good | bad
@@ -52,6 +53,8 @@ fn Report.levels(self, vessel: Int) -> List<Int> {
 pub fn Report.guest_charts(self) -> List<Chart> {
   List.filled_by(guest_count, guest => @guest_chart(guest))
 }
+
+pub fn Report.order(self) -> List<Turn> { turns.so_far(@pour()) }
 
 fn Report.guest_chart(self, guest: Int) -> Chart {
   service = @service(guest)

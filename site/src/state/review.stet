@@ -1,6 +1,7 @@
 // What the panel says about the latest pour.
 import ../rules/grid { Cell }
 import ../rules/report { Chart, Report }
+import ../rules/turns { Turn }
 import ./hand
 import ./playback
 import ./workshop
@@ -16,6 +17,7 @@ pub var sheet = Sheet.plumb
 data Findings {
   guest_charts: List<Chart> = [],
   part_charts: List<Chart> = [],
+  order: List<Turn> = [],
   complaint: Text? = none,
   happy_guests: Int = 0,
 }
@@ -28,6 +30,7 @@ live findings = if playback.replay is some(replay) {
 
 pub live guest_charts = @findings.guest_charts
 pub live part_charts = @findings.part_charts
+pub live order = @findings.order
 pub live complaint = @findings.complaint
 pub live happy_guests = @findings.happy_guests
 
@@ -41,6 +44,7 @@ fn find(report: Report) -> Findings {
   Findings {
     guest_charts: report.guest_charts(),
     part_charts: report.part_charts(),
+    order: report.order(),
     complaint: report.first_complaint(),
     happy_guests: report.happy_guests(),
   }

@@ -30,3 +30,7 @@ svg { width: 100%; height: 26px; border-radius: 3px; background: #141019 }
 .key-level::before { content: "■ "; color: var(--soup) }
 .key-mark::before { content: "- - "; color: #f6e9cf }
 .key-spill::before { content: "■ "; color: #e8386f }
+
+.turns { display: grid; gap: 4px; font-size: 13px; line-height: 22px }
+.turns ol { display: flex; flex-wrap: wrap; gap: 4px; margin: 0; padding: 0; list-style: none }
+.turn { padding: 0 8px; border-radius: 4px; background: #f6e9cf; color: #241a22; font-weight: 700 }

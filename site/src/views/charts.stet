@@ -8,11 +8,25 @@ const chart_width = 240.0
 const chart_height = 24.0
 
 pub view BowlCharts() {
+  if playback.replay is not none { <Order/> }
   <ChartList>
     for chart in review.guest_charts {
       <li class="chart {chart.tone.name}-tone"><Row chart={chart}/></li>
     }
   </ChartList>
+}
+
+view Order() {
+  <div class="turns">
+    <b id="turns-title">"Order served"</b>
+    if review.order.is_empty() {
+      <p class="muted">"Nobody has any soup."</p>
+    } else {
+      <ol aria-labelledby="turns-title">
+        for turn in review.order { <li class="turn">{turn.label()}</li> }
+      </ol>
+    }
+  </div>
 }
 
 pub view PartCharts() {

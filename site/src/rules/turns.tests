@@ -1,0 +1,29 @@
+import ./bench { altered, kitchen_with }
+import ./castle { suppers }
+import ./grid { Cell }
+import ./plumbing { Plumbing }
+import ./replay { Replay }
+
+fn order(plumbing: Plumbing, tick: Int? = none) -> Text {
+  replay = Replay(plumbing)
+  so_far(replay.at(tick else replay.last_tick())).map(turn => turn.label()).join("; ")
+}
+
+expect Turn { tick: 7, guests: [0, 3, 8] }.label() == "1, 4 and 9 together"
+
+test "the order goes by first spoonfuls, whatever the place cards say" {
+  expect order(kitchen_with(1, 3, :cup(7))) == "2; 3; 4; 5; 6; 7; 1; 8; 9"
+  expect order(suppers[4].as_found()) == "6; 1; 7; 2; 8; 3; 9; 4; 5"
+}
+
+test "guests whose bowls are empty, or empty so far, are left out" {
+  expect order(kitchen_with(5, 5, :cup(18))) == "1; 2; 4; 5; 6; 7; 8; 9"
+  expect order(suppers[0].solution, tick: 0) == ""
+  expect order(suppers[0].solution, tick: 240) == "1; 2; 3"
+  expect order(suppers[4].as_found(), tick: 270) == "6; 1; 7; 2; 8"
+}
+
+test "guests who tie share a turn" {
+  tower = altered(suppers[4].solution, [(Cell(1, 3), :cup(5))])
+  expect order(tower) == "1; 2; 3; 4; 5 and 6 together; 7; 8; 9"
+}
