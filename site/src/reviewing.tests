@@ -128,6 +128,23 @@ test "guests who tie are shown together" {
   expect order(tab) == "1; 2; 3; 4; 5 and 6 together; 7; 8; 9"
 }
 
+fn center(tab: BrowserTab, selector: Str, index: Int) -> F64 {
+  box = tab.bounding_boxes(css(selector))[index]
+  box.x + box.width / 2.0
+}
+
+test "each list has a scale in seconds, and every chart has a line at the time shown" {
+  tab = open_game()
+  tab.click("Pour")
+  tab.click(each("Cup charts", "Bowl charts"))
+  expect tab.texts(css(".scale span")) == ["0 s", "5 s", "10 s", "15 s", "20 s", "25 s"]
+  expect tab.count(css(".now")) == tab.count(css(".chart"))
+  for (tick, label) in [(75, 1), (300, 4)] {
+    tab.type("Time", "{tick}")
+    expect (center(tab, ".now", 8) - center(tab, ".scale span", label)).abs() < 1.0
+  }
+}
+
 // The Jester's cup is left out.
 fn nearly_mend_kitchen(tab: BrowserTab) {
   click_cell(tab, 5, 5)
@@ -146,7 +163,10 @@ test "the verdict gives all that's wrong for the Jester" {
 
 fn shows_first_mark(tab: BrowserTab) -> Bool {
   (list, chart) = (tab.bounding_box(css(".sheet")), tab.bounding_boxes(css(".bad-tone"))[0])
-  list.y <= chart.y and chart.y + chart.height <= list.y + list.height
+  scale = tab.bounding_box(css(".scale"))
+  list.y <= scale.y
+    and scale.y + scale.height <= chart.y
+    and chart.y + chart.height <= list.y + list.height
 }
 
 test "the first marked chart comes into view when the pour ends, though it's only late" {

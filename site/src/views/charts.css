@@ -18,6 +18,7 @@ li { margin: 0 }
 
 button.chart:hover b { text-decoration: underline }
 small, .account { grid-column: 2; font-size: 12px; color: var(--muted-foreground) }
+.account { font-size: 11px }
 .good-tone :is(b, small) { color: var(--good) }
 .bad-tone :is(b, small) { color: var(--bad) }
 
@@ -25,6 +26,12 @@ svg { width: 100%; height: 26px; border-radius: 3px; background: #141019 }
 .level { fill: var(--soup) }
 .spill { fill: #e8386f; opacity: 0.75 }
 .mark { stroke: #f6e9cf; stroke-width: 0.7; stroke-dasharray: 3 3 }
+.now { stroke: #bfe6ff; stroke-width: 1.5; vector-effect: non-scaling-stroke }
+
+/* The scale lines up with the pictures, and stays in view while they scroll under it. */
+.scale { position: sticky; top: -6px; height: 22px; border-left: 78px solid transparent; background: var(--panel) }
+.scale span { position: absolute; top: 2px; translate: -50%; font-size: 11px; line-height: 14px; white-space: nowrap; color: var(--muted-foreground) }
+.scale span::after { content: ""; position: absolute; top: 100%; left: 50%; height: 4px; border-left: 1px solid }
 
 .key { display: flex; justify-content: end; gap: 12px; font-size: 12px; color: var(--muted-foreground) }
 .key-level::before { content: "■ "; color: var(--soup) }

@@ -1,5 +1,6 @@
 // The level charts of the latest pour.
 import ../rules/report { Chart }
+import ../rules/timing { ticks_per_second }
 import ../state/hand
 import ../state/playback
 import ../state/review
@@ -61,9 +62,30 @@ view ChartList(children: view()) {
         <span class="key-mark">"bend or counterweight"</span>
       }
     </p>
-    <ul>children()</ul>
+    <div>
+      <Scale/>
+      <ul>children()</ul>
+    </div>
   }
 }
+
+view Scale() {
+  <div class="scale" aria-hidden="true">
+    for second in scale_seconds(playback.last_tick) {
+      left = across(second * ticks_per_second, playback.last_tick)
+      <span style.left="{100.0 * left / chart_width}%">"{second} s"</span>
+    }
+  </div>
+}
+
+// A longer pour has wider steps, so that there are at most seven labels.
+fn scale_seconds(last_tick: Int) -> List<Int> {
+  seconds = last_tick / ticks_per_second
+  step = 5 * (1 + seconds / 35)
+  List.filled_by(1 + seconds / step, index => index * step)
+}
+
+expect scale_seconds(374) == [0, 5, 10, 15, 20] and scale_seconds(525) == [0, 10, 20, 30]
 
 // The picked part's chart, to look at while adjusting it.
 pub view PickedChart() {
@@ -82,6 +104,7 @@ view Row(chart: Chart) {
     <path class="level" d={area(chart.levels, @top, playback.last_tick)}/>
     <path class="spill" d={area(chart.spills, @top, playback.last_tick)}/>
     <path class="mark" d="M0 {depth(chart.mark, @top)} H{chart_width}"/>
+    <path class="now" d="M{across(playback.tick, playback.last_tick)} 0 V{chart_height}"/>
   </svg>
   <small>{chart.note}</small>
   if chart.account is some(account) { <span class="account">{account}</span> }

@@ -16,7 +16,7 @@ p { margin: 0 }
 /* Beside the picture, the panel is as tall as that is, and scrolls by itself. */
 @media (min-width: 1031px) {
   aside { contain: size }
-  .sheet { overflow-y: auto; scrollbar-width: thin; margin: 0 -14px; padding: 6px 14px 4px }
+  .sheet { overflow-y: auto; scrollbar-width: thin; scroll-padding-top: 22px; margin: 0 -14px; padding: 6px 14px 4px }
 }
 
 .outcome { display: grid; gap: 2px; margin-top: 4px; padding: 8px 12px; border-radius: 8px; background: #47202a }

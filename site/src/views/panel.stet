@@ -15,8 +15,9 @@ import ./toolbox { Toolbox }
 fn show_first_mark() {
   list = document.query_selector(".sheet") else return
   chart = list.query_selector("li.bad-tone, li > .bad-tone") else return
+  scale = list.query_selector(".scale") else return
   (outer, inner) = (list.get_bounding_client_rect(), chart.get_bounding_client_rect())
-  if inner.top < outer.top or inner.bottom > outer.bottom {
+  if inner.top < scale.get_bounding_client_rect().bottom or inner.bottom > outer.bottom {
     list.scroll_by(top: inner.top - outer.top - (outer.height - inner.height) / 2.0)
   }
 }
