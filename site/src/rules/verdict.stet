@@ -37,7 +37,7 @@ pub fn on_slippers(pour: Pour, seat: Seat) -> Int {
   pour.spoonfuls.count(spoonful => floods(spoonful, seat))
 }
 
-fn floods(spoonful: Spoonful, seat: Seat) -> Bool {
+pub fn floods(spoonful: Spoonful, seat: Seat) -> Bool {
   spoonful.is_spilled() and seat.covers(spoonful.cell)
 }
 
@@ -121,7 +121,7 @@ spec fn sent_first(sender: Int?, landed: [Spoonful]) -> Bool {
   }
 }
 
-spec fn lies_at(spoonful: Spoonful, seat: Seat) -> Bool {
+pub spec fn lies_at(spoonful: Spoonful, seat: Seat) -> Bool {
   spoonful.whereabouts == :spilled and (spoonful.cell == seat.bowl or spoonful.cell == seat.guest)
 }
 
