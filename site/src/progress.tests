@@ -55,7 +55,7 @@ test "stopping a pour while it looks perfect wins nothing" {
   expect tab.count(css(".good-tone")) == 9 and tab.count(css(".outcome")) == 0
   tab.click("Skip to end")
   expect tab.texts(css(".outcome > *"))
-    == ["8 of 9 guests happy", "The Nanny's slippers are flooded."]
+    == ["8 of 9 guests happy", "The Nanny's slippers are flooded.", "Follow the Nanny"]
   expect tab.is_visible("8. Attic Stairs")
 }
 

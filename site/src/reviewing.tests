@@ -31,6 +31,7 @@ test "the bowls' charts show whose slippers were flooded" {
   expect tab.texts(css(".outcome > *")) == [
     "6 of 9 guests happy",
     "The Bishop got too little from Ladle J, was served out of turn, and has flooded slippers.",
+    "Follow the Bishop",
   ]
   tab.click("Bowl charts")
   expect tab.texts(css(".bad-tone b")) == ["3 Bishop", "6 Knight", "8 Jester"]
@@ -158,6 +159,7 @@ test "the verdict gives all that's wrong for the Jester" {
   expect tab.texts(css(".outcome > *")) == [
     "8 of 9 guests happy",
     "The Jester got too little from Ladle Q, was served out of turn, and has flooded slippers.",
+    "Follow the Jester",
   ]
 }
 

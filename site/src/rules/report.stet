@@ -8,6 +8,7 @@ import ./replay { Replay }
 import ./spoonful { Spoonful }
 import ./staircase { guest_count }
 import ./timing { in_seconds }
+import ./trail { Trail }
 import ./turns { Turn }
 import ./verdict { Service }
 
@@ -20,6 +21,8 @@ pub data Chart {
   tone: Tone,
   // For a cup or a ladle, what has become of the soup that reached it.
   account: Text? = none,
+  // And how much of the followed guest's soup came by it.
+  share: Text? = none,
   // The level at each tick so far, and the one at which the vessel empties or the guest is content.
   levels: List<Int>,
   mark: Int,
@@ -103,6 +106,18 @@ pub fn Report.part_charts(self) -> List<Chart> {
     .sorted_by(chart => chart.name[..])
 }
 
+// The charts of the cups and ladles that are shown with a trail, in reading order.
+pub fn Report.charts_along(self, trail: Trail) -> List<Chart> {
+  var charts = List<Chart>()
+  for vessel, cell in @pour().vessel_cells {
+    if vessel < guest_count or not trail.shows(cell) { continue }
+    share = "{trail.count(cell)} of the {guests.title(trail.guest)}'s spoonfuls came by"
+    charts.push(Chart { ..@part_chart(vessel), share })
+  }
+
+  charts
+}
+
 // The chart of the part that's in this cell now, if it has one.
 pub fn Report.chart_at(self, cell: Cell) -> Chart? {
   // No part is shown what one of another kind did in its place.
@@ -171,14 +186,16 @@ fn describe(emptyings: [Int], level: Int) -> Text {
   "Sent {terms.join(" + ")}" + (if level > 0 { ", holds {level}" } else { "" })
 }
 
-// One sentence on the first guest in line who has a complaint, with all that's wrong for them.
-pub fn Report.first_complaint(self) -> Text? {
+pub fn Report.first_unhappy(self) -> Int? {
   for guest in 0..guest_count {
-    if @has_complaint(guest) { return @complaint(guest) }
+    if @has_complaint(guest) { return guest }
   }
 
   none
 }
+
+// One sentence on the first guest in line who has a complaint, with all that's wrong for them.
+pub fn Report.first_complaint(self) -> Text? { @complaint(try @first_unhappy()) }
 
 fn Report.complaint(self, guest: Int) -> Text {
   service = @service(guest)

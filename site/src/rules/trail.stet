@@ -8,6 +8,7 @@ import ./staircase { Staircase }
 import ./verdict
 
 pub type Trail {
+  pub readonly guest: Int,
   // The cells that each spoonful has passed through, and that any of them has.
   paths: List<List<Cell>>,
   pub readonly cells: Set<Cell>,
@@ -38,6 +39,7 @@ pub fn Trail.new(replay: Replay, tick: Int, guest: Int) -> Trail {
 
   is_empty = so_far[tick].bowl(guest).level == 0
   Trail {
+    guest,
     paths,
     cells: Set.of(paths.flat_map(cells => cells)),
     routes: if is_empty { routes.to_bowl(replay.plumbing, guest) } else { none },

@@ -20,7 +20,7 @@ pub live commands: List<Command<Action>> = [
   Command { id: :adjust(-1), label: "Turn the part down", keys: "[" },
   Command { id: :flip, label: "Flip the part", keys: "f" },
   Command { id: :remove, label: "Remove the part", keys: "x" },
-  Command { id: :let_go, label: "Let go", keys: "escape" },
+  Command { id: :let_go, label: "Let go of a part or a guest", keys: "escape" },
   Command { id: :undo, label: "Undo", keys: "mod+z" },
   Command { id: :redo, label: "Redo", keys: "mod+shift+z" },
 ]
@@ -42,7 +42,10 @@ pub fn press(event: KeyEvent) {
     :remove => hand.remove_selected()
     :undo => workshop.undo_change()
     :redo => workshop.redo_change()
-    :let_go => hand.select(none)
+    :let_go => {
+      hand.select(none)
+      playback.let_go()
+    }
   }
 }
 

@@ -18,6 +18,11 @@ pub var speed = Speed.normal
 // The latest pour. It's kept after the stairs are mopped, for its charts.
 pub var replay: Replay? = none
 
+// The guest whose soup is being followed. They're kept from one pour to the next.
+pub var followed: Int? = none
+
+tested claim @followed is none or @replay is not none
+
 // How far it has been played, in ticks.
 pub var time = 0.0
 
@@ -55,7 +60,12 @@ pub fn mop_up() {
 pub fn forget() {
   mop_up()
   @replay = none
+  let_go()
 }
+
+pub fn follow(guest: Int) { @followed = guest }
+
+pub fn let_go() { @followed = none }
 
 pub fn set_speed(chosen: Speed) { @speed = chosen }
 

@@ -1,6 +1,7 @@
 // What the panel says about the latest pour.
 import ../rules/grid { Cell }
 import ../rules/report { Chart, Report }
+import ../rules/trail { Trail }
 import ../rules/turns { Turn }
 import ./hand
 import ./playback
@@ -18,12 +19,19 @@ data Findings {
   guest_charts: List<Chart> = [],
   part_charts: List<Chart> = [],
   order: List<Turn> = [],
+  first_unhappy: Int? = none,
   complaint: Text? = none,
   happy_guests: Int = 0,
 }
 
+pub live trail: Trail? = if playback.replay is some(replay) and playback.followed is some(guest) {
+  Trail(replay, playback.tick, guest)
+} else {
+  none
+}
+
 live findings = if playback.replay is some(replay) {
-  find(Report { replay, tick: playback.tick, current: workshop.plumbing })
+  find(Report { replay, tick: playback.tick, current: workshop.plumbing }, @trail)
 } else {
   Findings {}
 }
@@ -31,6 +39,7 @@ live findings = if playback.replay is some(replay) {
 pub live guest_charts = @findings.guest_charts
 pub live part_charts = @findings.part_charts
 pub live order = @findings.order
+pub live first_unhappy = @findings.first_unhappy
 pub live complaint = @findings.complaint
 pub live happy_guests = @findings.happy_guests
 
@@ -40,11 +49,12 @@ pub live picked_chart = if playback.replay is some(replay) and hand.selected is 
   none
 }
 
-fn find(report: Report) -> Findings {
+fn find(report: Report, followed: Trail?) -> Findings {
   Findings {
     guest_charts: report.guest_charts(),
-    part_charts: report.part_charts(),
+    part_charts: followed.map(along => report.charts_along(along)) else report.part_charts(),
     order: report.order(),
+    first_unhappy: report.first_unhappy(),
     complaint: report.first_complaint(),
     happy_guests: report.happy_guests(),
   }
@@ -55,6 +65,11 @@ pub fn open(chosen: Sheet) { @sheet = chosen }
 pub fn inspect(cell: Cell) {
   hand.select(cell)
   @sheet = :plumb
+}
+
+pub fn follow(guest: Int) {
+  playback.follow(guest)
+  @sheet = :parts
 }
 
 // The charts come up when the soup starts, and the tools when it's mopped up.

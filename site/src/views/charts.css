@@ -17,8 +17,9 @@ li { margin: 0 }
 }
 
 button.chart:hover b { text-decoration: underline }
-small, .account { grid-column: 2; font-size: 12px; color: var(--muted-foreground) }
+small, .account, .share { grid-column: 2; font-size: 12px; color: var(--muted-foreground) }
 .account { font-size: 11px }
+.share, .routes { color: var(--gold) }
 .good-tone :is(b, small) { color: var(--good) }
 .bad-tone :is(b, small) { color: var(--bad) }
 

@@ -1,4 +1,5 @@
 // The level charts of the latest pour.
+import ../rules/guests
 import ../rules/report { Chart }
 import ../rules/timing { ticks_per_second }
 import ../state/hand
@@ -11,8 +12,16 @@ const chart_height = 24.0
 pub view BowlCharts() {
   if playback.replay is not none { <Order/> }
   <ChartList>
-    for chart in review.guest_charts {
-      <li class="chart {chart.tone.name}-tone"><Row chart={chart}/></li>
+    for guest, chart in review.guest_charts {
+      <li>
+        <button
+          class="plain chart {chart.tone.name}-tone"
+          title="Follow the {guests.title(guest)}"
+          on.click={review.follow(guest)}
+        >
+          <Row chart={chart}/>
+        </button>
+      </li>
     }
   </ChartList>
 }
@@ -31,8 +40,26 @@ view Order() {
 }
 
 pub view PartCharts() {
+  if review.trail is some(trail) and trail.routes is not none {
+    who = guests.title(trail.guest)
+    <p class="routes">
+      if trail.is_cut_off() {
+        "No route leads to the {who}'s bowl."
+      } else {
+        "The {who}'s bowl is empty, so the routes to it are included."
+      }
+    </p>
+  }
   <ChartList>
-    if review.part_charts.is_empty() { <li class="muted">"No cups or ladles were fitted."</li> }
+    if review.part_charts.is_empty() {
+      <li class="muted">
+        if playback.followed is none {
+          "No cups or ladles were fitted."
+        } else {
+          "No cups or ladles are on this trail."
+        }
+      </li>
+    }
     for chart in review.part_charts {
       <li>
         <button
@@ -106,6 +133,7 @@ view Row(chart: Chart) {
     <path class="mark" d="M0 {depth(chart.mark, @top)} H{chart_width}"/>
     <path class="now" d="M{across(playback.tick, playback.last_tick)} 0 V{chart_height}"/>
   </svg>
+  if chart.share is some(share) { <span class="share">{share}</span> }
   <small>{chart.note}</small>
   if chart.account is some(account) { <span class="account">{account}</span> }
 }

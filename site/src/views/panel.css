@@ -23,4 +23,8 @@ p { margin: 0 }
 .outcome strong { font: 700 18px var(--font-heading); color: var(--bad) }
 .outcome.served { background: #203d2a }
 .outcome.served strong { color: var(--good) }
-.outcome button { margin: 6px 0 4px; background: var(--good); color: #14261a; font-weight: 700 }
+.outcome button { margin: 6px 0 4px; background: var(--bad); color: #2b1015; font-weight: 700 }
+.outcome.served button { background: var(--good); color: #14261a }
+
+.following { display: flex; align-items: center; justify-content: space-between; padding: 4px 4px 4px 12px; border-radius: 8px; background: var(--well); color: var(--gold) }
+.following button { background: #433a54 }

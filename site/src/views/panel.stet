@@ -2,6 +2,7 @@
 import browser
 import widgets/tabs
 import ../rules/castle { SupperIndex, suppers }
+import ../rules/guests
 import ../state/playback
 import ../state/review { Sheet }
 import ../state/workshop
@@ -14,7 +15,7 @@ import ./toolbox { Toolbox }
 // This scrolls the list alone, where `scroll_into_view` would move the page too.
 fn show_first_mark() {
   list = document.query_selector(".sheet") else return
-  chart = list.query_selector("li.bad-tone, li > .bad-tone") else return
+  chart = list.query_selector("li > .bad-tone") else return
   scale = list.query_selector(".scale") else return
   (outer, inner) = (list.get_bounding_client_rect(), chart.get_bounding_client_rect())
   if inner.top < scale.get_bounding_client_rect().bottom or inner.bottom > outer.bottom {
@@ -25,14 +26,14 @@ fn show_first_mark() {
 pub view Panel() {
   // The sheets share a scroll bar, and one shouldn't open where another's mark was.
   task start_at_top {
-    restart on review.sheet
+    restart on review.sheet, playback.followed
 
     if document.query_selector(".sheet") is some(sheet) { sheet.scroll_top = 0 }
   }
 
   task follow_verdict {
     run while playback.has_finished
-    restart on review.sheet
+    restart on review.sheet, playback.followed
 
     await next_draw()
     show_first_mark()
@@ -46,6 +47,14 @@ pub view Panel() {
     </p>
     <div role="status">
       if playback.has_finished { <Outcome/> }
+    </div>
+    <div aria-live="polite" tabindex="-1">
+      if playback.followed is some(guest) {
+        <p class="following">
+          <b>"Following the {guests.title(guest)}"</b>
+          <button class="small" on.click={playback.let_go()}>"Let go"</button>
+        </p>
+      }
     </div>
     <tabs.Tabs
       id="sheets"
@@ -84,6 +93,11 @@ view Outcome() {
     <div class="outcome">
       <strong>"{@tense}{review.happy_guests} of 9 guests happy"</strong>
       <p>{review.complaint else ""}</p>
+      if review.first_unhappy is some(guest) {
+        <button class="small" on.click={review.follow(guest)}>
+          "Follow the {guests.title(guest)}"
+        </button>
+      }
     </div>
   }
 }

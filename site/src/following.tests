@@ -1,0 +1,130 @@
+// Following a guest's soup back up the wall.
+import test_tabs { BrowserTab, css }
+import ./player { awards, click_cell, mend_kitchen, open_game, order, pour_to_end, set_bend }
+
+with test_tabs
+
+fn mended_kitchen() -> BrowserTab {
+  tab = open_game()
+  mend_kitchen(tab)
+  tab
+}
+
+fn followed(tab: BrowserTab) -> List<Text> { tab.texts(css(".following b")) }
+
+// Each chart's name, and how many of the guest's spoonfuls it says came by.
+fn listed(tab: BrowserTab) -> Text {
+  counts = tab.texts(css(".share")).map(share => Text(share.cut(' ').0))
+  names = tab.texts(css(".chart b"))
+  List.filled_by(names.size, index => "{names[index]} {counts[index]}").join(", ")
+}
+
+fn follow_by_chart(tab: BrowserTab, name: Str) {
+  tab.click("Bowl charts")
+  tab.click(css(".chart b", text: name))
+}
+
+test "the verdict's guest stays followed through a mop and a pour, until the stairs are left" {
+  set_time_limit(120s)
+  tab = mended_kitchen()
+  set_bend(tab, 1, 3, 7)
+  pour_to_end(tab)
+  expect tab.texts(css(".bad-tone b")) == ["Cup B", "Cup C"]
+  tab.click("Bowl charts")
+  expect order(tab) == "2; 3; 4; 5; 6; 7; 1; 8; 9" and followed(tab) == []
+  tab.click("Follow the Queen")
+  expect followed(tab) == ["Following the Queen"] and listed(tab) == "Cup A 8, Ladle K 8, Cup B 8"
+  expect tab.texts(css(".share"))[0] == "8 of the Queen's spoonfuls came by"
+  tab.click("Mop up")
+  tab.click("Cup charts")
+  expect tab.is_visible("Last pour:") and listed(tab) == "Cup A 8, Ladle K 8, Cup B 8"
+  set_bend(tab, 1, 3, 6)
+  pour_to_end(tab)
+  expect followed(tab) == ["Following the Queen"] and listed(tab) == "Cup A 6, Ladle K 6, Cup B 6"
+  tab.click("2. Scullery Stairs")
+  tab.click("1. Kitchen Stairs, served")
+  expect followed(tab) == []
+  pour_to_end(tab)
+  expect followed(tab) == [] and tab.count(css(".chart")) == 19
+}
+
+test "an empty bowl lists the parts on its routes, and the one that never emptied" {
+  set_time_limit(120s)
+  tab = mended_kitchen()
+  set_bend(tab, 5, 5, 18)
+  pour_to_end(tab)
+  expect tab.is_visible("The Queen's slippers are flooded.")
+  expect tab.texts(css(".bad-tone b")) == ["Cup D"]
+  expect tab.texts(css(".bad-tone .account")) == ["Reached 12 = sent 0 + let past 0 + holds 12"]
+  follow_by_chart(tab, "3 Bishop")
+  expect listed(tab) == "Cup A 0, Ladle K 0, Ladle L 0, Ladle M 0, Cup D 0"
+  expect tab.is_visible("The Bishop's bowl is empty, so the routes to it are included.")
+  expect tab.has_text(css(".bad-tone small"), "Never emptied for the Bishop.")
+  tab.press_in("Time", "left")
+  expect tab.count(css(".bad-tone")) == 0 and tab.count(css(".chart")) == 5
+}
+
+test "soup on the slippers is followed too, and a bowl that's cut off says so" {
+  set_time_limit(120s)
+  tab = mended_kitchen()
+  tab.click("Gutter")
+  click_cell(tab, 3, 5)
+  tab.click("Flip")
+  pour_to_end(tab)
+  tab.click("Bowl charts")
+  expect tab.texts(css(".chart small"))[0]
+    == "6 of 6 at 14.5 s, 18 on slippers from Cup C and elsewhere"
+  follow_by_chart(tab, "1 Queen")
+  expect listed(tab) == "Cup A 24, Ladle K 24, Cup B 12, Ladle L 12, Cup C 12"
+  expect tab.count(css(".routes")) == 0
+  follow_by_chart(tab, "2 King")
+  expect followed(tab) == ["Following the King"] and listed(tab) == ""
+  expect tab.is_visible("No route leads to the King's bowl.")
+}
+
+test "the keyboard follows a guest in a paused pour, which stays paused, locked and unrewarded" {
+  set_time_limit(120s)
+  tab = mended_kitchen()
+  tab.press("p")
+  tab.press("p")
+  (time, saved) = (tab.value("Time"), tab.stored(:local, "logbook"))
+  tab.focus("Cup charts")
+  tab.press("right")
+  expect tab.is_visible("Nobody has any soup.")
+  for key in ["tab", "tab", "enter"] { tab.press(key) }
+  expect followed(tab) == ["Following the Queen"] and listed(tab) == "Cup A 0, Ladle K 0, Cup B 0"
+  expect tab.is_visible("Go on") and tab.value("Time") == time and awards(tab) == []
+  tab.press("x")
+  expect tab.is_visible("The soup's on its way! Mop up before you change the plumbing.")
+  expect tab.stored(:local, "logbook") == saved
+  tab.press_in("Skip to end", "enter")
+  expect listed(tab) == "Cup A 6, Ladle K 6, Cup B 6" and awards(tab) == ["★"]
+}
+
+type Release = escape | button | reload | other_tab
+
+test "a guest is let go by Escape, the button, a reload, or another tab's plumbing" {
+  set_time_limit(120s)
+  tab = open_game()
+  pour_to_end(tab)
+  follow_by_chart(tab, "2 King")
+  expect followed(tab) == ["Following the King"]
+  match each(Release.all) {
+    :escape => tab.press("escape")
+    :button => tab.click("Let go")
+    :reload => tab.reload()
+    :other_tab => click_cell(open_game(), 9, 2)
+  }
+
+  expect followed(tab) == []
+}
+
+test "a guest can be followed from the last pour's charts, but not before there's been a pour" {
+  tab = open_game()
+  tab.click("Bowl charts")
+  expect tab.count(css(".chart")) == 0
+  pour_to_end(tab)
+  tab.click("Mop up")
+  follow_by_chart(tab, "3 Bishop")
+  expect listed(tab) == "Cup A 8, Ladle H 8, Ladle I 8, Ladle J 8"
+}
