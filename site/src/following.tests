@@ -1,6 +1,8 @@
 // Following a guest's soup back up the wall.
-import test_tabs { BrowserTab, css }
-import ./player { awards, click_cell, mend_kitchen, open_game, order, pour_to_end, set_bend }
+import test_tabs { BrowserTab, css, open_blank_tab, wait }
+import ./player {
+  awards, click_cell, color_at, mend_kitchen, middle, open_game, order, pour_to_end, set_bend,
+}
 
 with test_tabs
 
@@ -127,4 +129,90 @@ test "a guest can be followed from the last pour's charts, but not before there'
   tab.click("Mop up")
   follow_by_chart(tab, "3 Bishop")
   expect listed(tab) == "Cup A 8, Ladle H 8, Ladle I 8, Ladle J 8"
+}
+
+test "the Bishop can be clicked once there's soup, and Escape brings back every chart" {
+  set_time_limit(120s)
+  tab = mended_kitchen()
+  click_cell(tab, 6, 7)
+  expect followed(tab) == []
+  pour_to_end(tab)
+  tab.click("Plumb")
+  click_cell(tab, 6, 7)
+  expect listed(tab) == "Cup A 6, Ladle K 6, Ladle L 6, Ladle M 6, Cup D 6"
+  expect tab.texts(css(".account")) == [
+    "Reached 76 = sent 72 + let past 0 + holds 4",
+    "Reached 72 = sent 8 + let past 64 + holds 0",
+    "Reached 64 = sent 8 + let past 56 + holds 0",
+    "Reached 56 = sent 8 + let past 48 + holds 0",
+    "Reached 8 = sent 6 + let past 0 + holds 2",
+  ]
+  tab.press("escape")
+  expect tab.count(css(".chart")) == 19 and tab.count(css(".share")) == 0
+  expect tab.count(css(".bad-tone")) == 0 and awards(tab) == ["★"]
+}
+
+test "winding back takes a trail back, and another guest's bowl takes over" {
+  set_time_limit(120s)
+  tab = mended_kitchen()
+  pour_to_end(tab)
+  click_cell(tab, 6, 7)
+  tab.type("Time", "240")
+  expect listed(tab) == "Cup A 2, Ladle K 2, Ladle L 2, Ladle M 2, Cup D 2"
+  expect tab.texts(css(".account"))[4] == "Reached 6 = sent 6 + let past 0 + holds 0"
+  tab.click("Bowl charts")
+  expect order(tab) == "1; 2; 3"
+  click_cell(tab, 7, 8)
+  expect followed(tab) == ["Following the Wizard"]
+  expect listed(tab) == "Cup A 0, Ladle K 0, Ladle L 0, Ladle M 0, Ladle N 0, Cup E 0"
+  expect tab.texts(css(".account"))[4..]
+    == ["Reached 28 = sent 6 + let past 22 + holds 0", "Reached 4 = sent 0 + let past 0 + holds 4"]
+  expect tab.count(css(".bad-tone")) == 0
+}
+
+test "clicking a guest's hat changes nothing that's saved or poured, whatever tool is held" {
+  set_time_limit(120s)
+  tab = open_game()
+  tab.click(each("Siphon cup", "Gutter", "Erase"))
+  pour_to_end(tab)
+  saved = tab.stored(:local, "logbook")
+  (x, y) = middle(tab, 6, 7)
+  tab.point_at(css("#wall"), x, y * 370.0 / 405.0)
+  tab.pointer_down()
+  tab.pointer_up()
+  expect followed(tab) == ["Following the Bishop"]
+  expect tab.is_visible("Pour again") and tab.stored(:local, "logbook") == saved
+}
+
+test "Enter on the wall follows a guest while the pour plays on" {
+  set_time_limit(120s)
+  tab = open_game()
+  tab.click("Pour")
+  tab.focus(css("#wall"))
+  for key in "down down down down enter".words() { tab.press(key) }
+  expect followed(tab) == ["Following the Queen"] and listed(tab) == "Cup A 0, Ladle H 0, Cup B 0"
+
+  // This is on the cursor's frame.
+  expect color_at(tab, 150, 290) != "#000000"
+  tab.click("3×")
+  wait(6s)
+  expect tab.is_visible("Pause") and listed(tab) == "Cup A 6, Ladle H 6, Cup B 6"
+}
+
+test "a tap follows a guest on a phone, and another lets go" {
+  set_time_limit(120s)
+  tab = open_blank_tab()
+  tab.add_touch_screen()
+  tab.resize(390, 800)
+  tab.visit("/")
+  tab.set_frame_rate(4)
+  pour_to_end(tab)
+  (x, y) = middle(tab, 4, 6)
+  tab.finger_down(css("#wall"), x, y)
+  tab.finger_up()
+  expect followed(tab) == ["Following the King"]
+  expect listed(tab) == "Cup A 6, Ladle H 6, Ladle I 6, Cup C 6"
+  expect not tab.overflows_horizontally(css("html"))
+  tab.tap("Let go")
+  expect followed(tab) == [] and tab.count(css(".chart")) == 16
 }

@@ -57,6 +57,19 @@ pub fn cell_at(plumbing: Plumbing, point: Point) -> Cell {
   Cell(column, row)
 }
 
+// This also gives a guest their place card, and their hat unless it's behind a part.
+pub fn cell_or_guest_at(plumbing: Plumbing, point: Point) -> Cell {
+  cell = cell_at(plumbing, point)
+  if plumbing.parts.has(cell) { return cell }
+  for seat in plumbing.staircase.seats {
+    offset = point - origin(seat.guest)
+    is_on_hat = offset.x.abs() <= 19.0 and -16.0 <= offset.y <= 0.0
+    if is_on_hat or seat.covers(Cell(cell.column, cell.row - 1)) { return seat.guest }
+  }
+
+  cell
+}
+
 // A run of gutters of any length slopes down by this much, to the depth at which all else is fed.
 const gutter_fall = 8.0
 const usual_depth = 10.0

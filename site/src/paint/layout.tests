@@ -1,4 +1,4 @@
-import ../rules/bench { bench }
+import ../rules/bench { altered, bench }
 import ../rules/castle { suppers }
 import ../rules/parts { Part }
 
@@ -30,4 +30,12 @@ test "each corner of any tag picks its own part, and no tag lies on another or o
       }
     }
   }
+}
+
+test "the Bishop's mitre and place card are his, unless a part hangs in front" {
+  (kitchen, mitre) = (suppers[0].solution, Point(325, 370))
+  expect cell_at(kitchen, mitre) == Cell(6, 6) and cell_or_guest_at(kitchen, mitre) == Cell(6, 7)
+  expect cell_or_guest_at(kitchen, Point(280, 450)) == Cell(6, 7)
+  expect cell_or_guest_at(kitchen, Point(325, 355)) == Cell(6, 6)
+  expect cell_or_guest_at(altered(kitchen, [(Cell(6, 6), :gutter(:left))]), mitre) == Cell(6, 6)
 }

@@ -39,6 +39,9 @@ pub fn Staircase.is_solid(self, cell: Cell) -> Bool {
   cell.row >= floor or (1 <= from_spout <= 2 and cell.row <= @spout.row + 1)
 }
 
+// The guest who is in this cell, or whose bowl is.
+pub fn Staircase.guest_at(self, cell: Cell) -> Int? { @seats.find_where(seat => seat.covers(cell)) }
+
 pub fn Staircase.has_room_at(self, cell: Cell) -> Bool {
   cell.row > @spout.row and not @is_solid(cell) and not @seats.any(seat => seat.covers(cell))
 }

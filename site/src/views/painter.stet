@@ -13,6 +13,8 @@ import ../state/hand
 import ../state/playback
 import ../state/workshop
 
+const cursor_color = "rgb(255 255 255 / 0.35)"
+
 live dry_stairs = Replay.dry(hand.preview)
 live hops = routes.hops(hand.preview)
 
@@ -90,11 +92,13 @@ fn paint_hand(pen: brush.Pen) {
   }
 
   cursor = hand.cursor else return
-  if workshop.is_locked { return }
+
+  // Nothing can be hung in a pour, but the keyboard still has to find its way to a guest.
+  if workshop.is_locked { return marks.draw_frame(pen, cursor_color, cursor, cursor) }
   match hand.tool {
     :eraser => marks.draw_frame(pen, "#ff7a6b", hand.drag?.from else cursor, cursor)
     :part(kind) => {
-      marks.draw_frame(pen, "rgb(255 255 255 / 0.35)", cursor, cursor)
+      marks.draw_frame(pen, cursor_color, cursor, cursor)
       if hand.drag is none and hand.preview.is_free(cursor) and hand.preview.spare(kind) != 0 {
         marks.draw_ghost(pen, hand.preview, cursor, hand.new_part(kind))
       }

@@ -4,12 +4,24 @@ import ../paint/layout { Point }
 import ../rules/grid { Cell }
 import ../state/hand
 import ../state/keys
+import ../state/playback
 import ../state/review
 import ../state/workshop
 import ./painter { paint_backdrop, paint_scene }
 
+// Guests can be clicked only while there's soup on the stairs.
+fn guest_at(cell: Cell) -> Int? {
+  if playback.phase == :dry { none } else { workshop.plumbing.staircase.guest_at(cell) }
+}
+
 fn cell_under(event: PointerEvent) -> Cell {
-  layout.cell_at(workshop.plumbing, Point(event.x, event.y) * (layout.width / event.width))
+  point = Point(event.x, event.y) * (layout.width / event.width)
+  is_plumbing = playback.phase == :dry or (hand.drag is some(drag) and guest_at(drag.from) is none)
+  if is_plumbing {
+    layout.cell_at(workshop.plumbing, point)
+  } else {
+    layout.cell_or_guest_at(workshop.plumbing, point)
+  }
 }
 
 // A second finger means a pinch, so it calls off what the first had begun.
@@ -18,11 +30,16 @@ fn press(event: PointerEvent) {
   if hand.drag is none { hand.press(cell_under(event)) } else { hand.cancel_drag() }
 }
 
-// Working on the wall brings the tools back, in place of the charts.
+// A click on a guest follows them. Working on the wall brings the tools back, in place of the charts.
 fn release() {
-  if hand.drag is none { return }
-  hand.release()
-  review.open(:plumb)
+  stroke = hand.drag else return
+  if guest_at(stroke.from) is some(guest) and guest_at(stroke.to) == guest {
+    hand.cancel_drag()
+    review.follow(guest)
+  } else {
+    hand.release()
+    review.open(:plumb)
+  }
 }
 
 pub view Stage() {
@@ -35,7 +52,7 @@ pub view Stage() {
         id="wall"
         role="application"
         tabindex="0"
-        aria-label="The stairs. The arrow keys move, and Enter hangs or picks a part."
+        aria-label="The stairs. The arrow keys move, and Enter hangs or picks a part, or follows a guest."
         on.mount={await paint_scene(element)}
         on.pointerdown={press(event)}
         on.pointermove={hand.point_at(cell_under(event))}
