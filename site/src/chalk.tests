@@ -60,7 +60,7 @@ fn cluttered() -> Plumbing {
   altered(suppers[6].as_found(), changes)
 }
 
-type Mark = chalk | picked_frame | picked_frame_in_pour | new_part | eraser_frame
+type Mark = chalk | picked_frame | picked_frame_in_pour | new_part | eraser_frame | trail
 
 test "no kind of mark is drawn over a tag, however it hangs" {
   set_time_limit(240s)
@@ -73,12 +73,13 @@ test "no kind of mark is drawn over a tag, however it hangs" {
   cells = plumbing.parts.keys()
   tags = cells.map(cell => layout.tag_center(plumbing, cell))
   before = tags.map(tag => look_at(tab, tag, 13))
-  if mark == :picked_frame_in_pour { pour_to_end(tab) }
+  if mark is :picked_frame_in_pour | :trail { pour_to_end(tab) }
+  if mark == :trail { tab.click("Follow the Queen") }
   if mark == :chalk { chalk_plan(tab) }
   if mark == :eraser_frame { tab.click("Erase") }
   for index, cell in cells {
     match mark {
-      :chalk => {}
+      :chalk | :trail => {}
       :picked_frame | :picked_frame_in_pour => click_cell(tab, cell.column, cell.row)
       :new_part => point_at(tab, cell.column - 1, cell.row)
       :eraser_frame => point_at(tab, cell.column, cell.row)

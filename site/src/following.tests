@@ -216,3 +216,74 @@ test "a tap follows a guest on a phone, and another lets go" {
   tab.tap("Let go")
   expect followed(tab) == [] and tab.count(css(".chart")) == 16
 }
+
+fn opacity_at(tab: BrowserTab, x: F64, y: F64) -> Int {
+  scale = tab.bounding_box(css("#wall")).width / 1050.0
+  tab.color_at(css("#wall"), x * scale, y * scale).a
+}
+
+// Looks for the light alone, near the edges of each cell in the Kitchen's upper left.
+fn lit_cells(tab: BrowserTab) -> Text {
+  wait(300ms)
+  scale = tab.bounding_box(css("#wall")).width / 1050.0
+  var cells = List<Text>()
+  for row in 1..=8 {
+    for column in 0..=8 {
+      is_lit = [(6, 6), (44, 6), (6, 40), (30, 44)].any(((x, y)) => {
+        (across, down) = (F64(50 * column + x) * scale, F64(30 + 50 * row + y) * scale)
+        color = tab.color_at(css("#wall"), across, down)
+        color.r == 255 and 222 <= color.g <= 230 and color.a == 66
+      })
+
+      if is_lit { cells.push("{column},{row}") }
+    }
+  }
+
+  cells.join(" ")
+}
+
+test "the wall lights the Bishop's trail and dims the rest, until he's let go" {
+  set_time_limit(240s)
+  tab = mended_kitchen()
+  pour_to_end(tab)
+  wait(10s)
+  click_cell(tab, 6, 7)
+  expect lit_cells(tab) == "2,1 2,2 2,3 3,3 4,3 4,4 5,4 6,4 5,5 5,6 5,7"
+
+  // These are the soup in his cup and in the Wizard's, and then a gutter that's past his ladle.
+  expect opacity_at(tab, 284, 323) == 255 and opacity_at(tab, 384, 373) < 128
+  expect opacity_at(tab, 375, 294) < 128
+  tab.press("escape")
+  expect lit_cells(tab) == ""
+  expect opacity_at(tab, 384, 373) == 255 and opacity_at(tab, 375, 294) == 255
+}
+
+test "a gutter that floods the Queen is lit, until the stairs are mopped" {
+  set_time_limit(240s)
+  tab = mended_kitchen()
+  tab.click("Gutter")
+  click_cell(tab, 3, 5)
+  tab.click("Flip")
+  pour_to_end(tab)
+  click_cell(tab, 2, 5)
+  expect lit_cells(tab) == "2,1 2,2 1,3 2,3 3,3 4,3 1,4 3,4 1,5 2,5 3,5"
+  tab.click("Mop up")
+  expect lit_cells(tab) == "" and followed(tab) == ["Following the Queen"]
+  expect opacity_at(tab, 375, 294) == 255
+}
+
+test "only the routes to the followed guest's bowl are dotted, and only while it's empty" {
+  set_time_limit(240s)
+  (dot, nothing) = ("#b06a28", "#000000")
+  tab = mended_kitchen()
+  tab.click("Pour")
+  tab.type("Time", "200")
+
+  // These are under the Wizard's cup and under the Duchess's.
+  expect color_at(tab, 375, 415) == nothing
+  click_cell(tab, 8, 8)
+  expect color_at(tab, 375, 415) == dot and color_at(tab, 475, 465) == nothing
+  expect lit_cells(tab) == ""
+  tab.type("Time", "340")
+  expect color_at(tab, 375, 415) != dot and lit_cells(tab).ends_with("7,6 7,7 7,8")
+}

@@ -3,12 +3,14 @@ import browser
 import ../rules/grid { Cell }
 import ../rules/parts { Part }
 import ../rules/plumbing { Plumbing }
+import ../rules/trail { Trail }
 import ./brush { Pen, at }
 import ./fittings
 import ./layout { Point, cell_size, origin }
 import ./motion
 
 const chalk = "rgb(255 255 255 / 0.8)"
+const lamplight = "rgb(255 226 150 / 0.26)"
 
 // Outlines the block of cells that has these two at its corners.
 pub fn draw_frame(pen: Pen, color: Str, corner: Cell, opposite: Cell) {
@@ -54,6 +56,16 @@ pub fn draw_number(pen: Pen, cell: Cell, setting: Int) {
 
 pub fn cross_out(pen: Pen, cell: Cell) {
   at(pen, origin(cell), () => brush.stroke(pen, chalk, 2, "M-14 6 l28 28 M14 6 l-28 28"))
+}
+
+// Lights each cell that a guest's soup has been in, and dots the routes to an empty bowl.
+pub fn draw_trail(pen: Pen, plumbing: Plumbing, trail: Trail) {
+  for cell in trail.cells {
+    top = origin(cell)
+    brush.block(pen, lamplight, top.x - 24.0, top.y + 1.0, 48, 48, radius: 7)
+  }
+
+  if trail.routes is some(hops) { draw_routes(pen, plumbing, hops) }
 }
 
 // Dots the way that the soup will go. Gutters show their own.

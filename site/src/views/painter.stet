@@ -11,6 +11,7 @@ import ../rules/routes
 import ../state/advice
 import ../state/hand
 import ../state/playback
+import ../state/review
 import ../state/workshop
 
 const cursor_color = "rgb(255 255 255 / 0.35)"
@@ -56,7 +57,8 @@ pub fn paint_scene(canvas: HTMLCanvasElement) {
 fn paint_frame(pen: brush.Pen, seconds: F64) {
   pen.clear_rect(0, 0, layout.width, layout.height)
   if @shows_pour and playback.replay is some(replay) {
-    scene.draw(pen, replay, playback.time, seconds)
+    if review.trail is some(trail) { marks.draw_trail(pen, replay.plumbing, trail) }
+    scene.draw(pen, replay, playback.time, seconds, trail: review.trail)
     paint_hand(pen)
     scene.draw_tags(pen, replay.plumbing)
   } else {

@@ -30,7 +30,8 @@ fn press(event: PointerEvent) {
   if hand.drag is none { hand.press(cell_under(event)) } else { hand.cancel_drag() }
 }
 
-// A click on a guest follows them. Working on the wall brings the tools back, in place of the charts.
+// A click on a guest follows them. Working on the wall brings the tools back, in place of the
+// charts.
 fn release() {
   stroke = hand.drag else return
   if guest_at(stroke.from) is some(guest) and guest_at(stroke.to) == guest {
