@@ -63,3 +63,11 @@ test "the rules open and close, and keys don't reach the stairs behind them" {
   press_all(tab, "p escape")
   expect not tab.is_visible(role(:dialog)) and tab.is_disabled("Mop up")
 }
+
+test "the rules explain following and each mark" {
+  tab = open_game()
+  tab.click("How to play")
+  for words in ["Follow a guest", "emptied early", "sent too much", "late", "never emptied"] {
+    expect tab.texts(css(".help b")).has(words)
+  }
+}

@@ -14,7 +14,7 @@ pub view Help() {
   if @is_open {
     <dialog.Dialog class="help" aria-label="How to play" on.close={@is_open = false}>
       <div class="columns">
-        <section class="wide"><Rules/></section>
+        <section class="wide"><Rules/><Clues/></section>
         <section>
           <h2>"Keys"</h2>
           <p>"On the wall, the arrows move and Enter clicks. Hold Enter to drag."</p>
@@ -57,5 +57,32 @@ view Rules() {
     <b>"The cauldron"</b>
     " never runs out. The cook gets the lid on once every bowl has some soup, or gives up after "
     "{gong / ticks_per_second} seconds. What's on its way by then still lands."
+  </p>
+}
+
+view Clues() {
+  <h2>"Find out what went wrong"</h2>
+  <p>
+    <b>"Follow a guest"</b>
+    " by clicking them, their bowl or their bowl chart once you've poured. The wall lights the "
+    "trail of the soup that's in their bowl or on their slippers, and the cup charts narrow to the "
+    "parts that it came by. While the bowl is empty, the routes to it are dotted and listed too. "
+    "Escape lets go."
+  </p>
+  <p>
+    <b>"The charts"</b>
+    " say how much reached each cup and ladle, and how much of that it sent, let past and holds. "
+    "Above the bowl charts is the order in which the guests have really been served."
+  </p>
+  <p>
+    "The part that sent a guest's first soup is marked "
+    <b>"emptied early"</b>
+    " if they got too little or were served out of turn, "
+    <b>"sent too much"</b>
+    " if they got more than a serving, and "
+    <b>"late"</b>
+    " if the next guest in line is out of turn. At the end, a part is marked "
+    <b>"never emptied"</b>
+    " if it holds soup, has sent none, and is on a route to an empty bowl."
   </p>
 }
