@@ -22,7 +22,8 @@ pub fn Trail.new(replay: Replay, tick: Int, guest: Int) -> Trail {
   // It's just where their soup has been, by the moments up to this tick and no others.
   spec past = replay.moments[..tick + 1]
   claim every cell: Cell {
-    result.count(cell) == came_by(past, replay.plumbing.staircase, guest, cell)
+    result.count(cell)
+      == came_by(past, replay.plumbing.staircase, guest, cell, past[tick].spoonfuls.size)
   }
 
   claim every cell: Cell { result.cells.has(cell) == (result.count(cell) > 0) }
@@ -30,10 +31,18 @@ pub fn Trail.new(replay: Replay, tick: Int, guest: Int) -> Trail {
 
   so_far = replay.moments[..tick + 1]
   staircase = replay.plumbing.staircase
-  var paths = List<List<Cell>>()
+  var paths = List<List<Cell>>(), lit = Set<Cell>()
   for index, spoonful in so_far[tick].spoonfuls {
+    invariant every cell: Cell {
+      paths.count(cells => cells.has(cell)) == came_by(past, staircase, guest, cell, index)
+    }
+
+    invariant every cell: Cell { lit.has(cell) == paths.any(cells => cells.has(cell)) }
+
     if spoonful.is_in(guest) or verdict.floods(spoonful, staircase.seats[guest]) {
-      paths.push(path(so_far, staircase.spout, index))
+      visited = path(so_far, staircase.spout, index)
+      for cell in visited { lit.add(cell) }
+      paths.push(visited)
     }
   }
 
@@ -41,14 +50,20 @@ pub fn Trail.new(replay: Replay, tick: Int, guest: Int) -> Trail {
   Trail {
     guest,
     paths,
-    cells: Set.of(paths.flat_map(cells => cells)),
+    cells: lit,
     routes: if is_empty { routes.to_bowl(replay.plumbing, guest) } else { none },
   }
 }
 
 fn path(so_far: [Pour], spout: Cell, index: Int) -> List<Cell> {
+  claim every cell: Cell { result.has(cell) == has_been_in(so_far, spout, index, cell) }
+
   var cells: List<Cell> = [spout]
-  for moment in so_far {
+  for tick, moment in so_far {
+    invariant every cell: Cell {
+      cells.has(cell) == has_been_in(so_far[..tick], spout, index, cell)
+    }
+
     spoonful = moment.spoonfuls.get(index) else continue
     if cells.last() != spoonful.cell { cells.push(spoonful.cell) }
   }
@@ -66,9 +81,11 @@ pub fn Trail.shows(self, cell: Cell) -> Bool {
 
 pub fn Trail.is_cut_off(self) -> Bool { @routes is some(hops) and hops.is_empty() }
 
-spec fn came_by(past: [Pour], staircase: Staircase, guest: Int, cell: Cell) -> Int {
+// Of the first `amount` spoonfuls to boil over, how many are the guest's and have been in this
+// cell.
+spec fn came_by(past: [Pour], staircase: Staircase, guest: Int, cell: Cell, amount: Int) -> Int {
   soup = past[past.size - 1].spoonfuls
-  range_list(0, soup.size).count(index => {
+  range_list(0, amount).count(index => {
     is_theirs(soup[index], staircase, guest) and has_been_in(past, staircase.spout, index, cell)
   })
 }

@@ -21,7 +21,13 @@ pub fn so_far(pour: Pour) -> List<Turn> {
 
   line = List.filled_by(guest_count, guest => guest)
   var turns = List<Turn>()
-  for tick in line.filter_map(guest => pour.bowl(guest).arrival).sorted() {
+  ticks = line.filter_map(guest => pour.bowl(guest).arrival).sorted()
+  for at, tick in ticks {
+    invariant if at == 0 { turns.is_empty() } else { turns.last()?.tick == ticks[at - 1] }
+    invariant every done in ticks[..at] {
+      any turn in turns { turn.tick == done }
+    }
+
     if turns.last()?.tick == tick { continue }
     turns.push(Turn { tick, guests: line.filter(guest => pour.bowl(guest).arrival == tick) })
   }

@@ -68,6 +68,15 @@ pub fn inspect(cell: Cell) {
 }
 
 pub fn follow(guest: Int) {
+  // Following edits no plumbing, leaves the pour alone, and saves no star, tick or chance.
+  claim never uses workshop.change_to
+  claim never uses workshop.pour_or_pause
+  claim never uses playback.mop_up
+  claim never uses playback.pause
+  claim never uses playback.resume
+  claim never uses playback.wind_to
+  claim never uses Storage
+
   playback.follow(guest)
   @sheet = :parts
 }
