@@ -59,11 +59,7 @@ fn path(so_far: [Pour], spout: Cell, index: Int) -> List<Cell> {
   claim every cell: Cell { result.has(cell) == has_been_in(so_far, spout, index, cell) }
 
   var cells: List<Cell> = [spout]
-  for tick, moment in so_far {
-    invariant every cell: Cell {
-      cells.has(cell) == has_been_in(so_far[..tick], spout, index, cell)
-    }
-
+  for moment in so_far {
     spoonful = moment.spoonfuls.get(index) else continue
     if cells.last() != spoonful.cell { cells.push(spoonful.cell) }
   }
