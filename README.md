@@ -48,6 +48,10 @@ A chart shows every **mark** that its part has earned, and each names its guest,
 - **A siphon stops** with its last spoonful, even if more lands on that tick.
 - **The verdict** speaks of the first unhappy guest, and gives all that's wrong for them: the amount, the turn and the slippers. The first marked chart is then scrolled into view in the list that's open, or that's opened later. The page itself isn't scrolled, so in a narrow window, where the lists are shown whole, nothing moves.
 - **When two parts feed one guest,** or flood one pair of slippers, the charts name the one whose soup landed first, and add "and elsewhere". A tie goes to the soup that left the cauldron first, and if that soup was never in a cup or a ladle, no part is named.
+- **Soup that meets** is told apart by when it left the cauldron. The earliest leaves a cup or a ladle first, and goes first among spoonfuls that reach a cell together. That decides whose trail is whose.
+- **A guest can be clicked** on their hat or place card too, unless a part hangs in front. After a mop the wall is for plumbing again, but the last pour's bowl charts and verdict still follow a guest. Another tab's change to the plumbing lets go, since it takes the pour away.
+- **Parts on the routes to an empty bowl** aren't dimmed, and aren't lit until that guest's soup has come by them.
+- **The charts' scale** spans the whole pour, as the time slider does. After a mop they stay at the time that was last shown.
 - A cup overflows past 20 spoonfuls, and a bowl past 10. Soup slops over a gutter that runs into stone or into one that slopes back.
 - **Start over** asks first whenever it would change the plumbing. Undo takes it back, until a reload or another staircase. It never changes a star, a tick or a chance.
 - **A saved game that can't be read** starts afresh, with a notice that stays until it's dismissed. A first visit gets none.
@@ -68,6 +72,11 @@ These are **proved** too, as far as each one says:
 - **A supper is judged by that ending alone** (`replay.stet`). It's served exactly when all nine guests have taken the set serving, in order, with no soup spilled at their seats. How long a guest waits before taking the bowl is only tested.
 - **"In order"** goes by the tick of each bowl's first spoonful. At a served supper, nobody ever had soup unless the guest before had some a tick earlier.
 - **The part that's blamed** is the last one to have held the soup that landed first, and it emptied early exactly when that serving was too small or out of turn (`verdict.stet`). How a tie is settled, and the charts' words, are only tested.
+- **A guest's trail and its counts are exactly where their soup has been** (`trail.stet`), at every tick, by the moments up to that tick and no later ones. Finding the routes to an empty bowl, and which parts are then listed, are only tested.
+- **What reached each cup or ladle equals what it sent, let past and holds** (`pour.stet`), at every tick. That each of the first three numbers counts what its label says is only tested.
+- **A part has a mark exactly when its rule fits some guest,** and the mark names the first of them (`faults.stet`). A served supper has none. Whether a part is on a route, and whether it has sent any, are only tested.
+- **The order** has every guest who has soup and no other, by the tick of their first spoonful, with ties together (`turns.stet`). Accounts, marks and the order are each worked out from a single moment of the pour. That it's the moment that's shown is only tested.
+- **Choosing a guest to follow** never edits the plumbing, never starts, pauses, winds or mops a pour, and saves nothing, so no star, tick or chance changes (`review.stet`). That a click on a guest does no more than that is only tested, and so is letting go.
 - **The logbook gives a star exactly for a perfect first pour** whose chance hadn't been given up (`logbook.stet`). Nothing that it does takes a star or a tick away, or gives a first chance back. Someone who edits or clears the browser's storage can have any stars that they like.
 - **A pour is handed to the logbook before it's shown** (`app.stet`), and only pouring hands one over. That it's saved, and that its award is kept out of sight until the end, are only tested.
 - **A hint costs the chance only after a yes** to a question (`app.stet`). Asking for the plan gives the chance up first, unless the page finds that it has gone. What the question says, how the page finds that, and that having the answer built gives the chance up, are only tested.
@@ -83,9 +92,9 @@ It's **checked at run time** that a pour is noted for the staircase that it was 
 
 The rest is **only tested**:
 
-- The way that soup goes from part to part, and when ladles swing back. Pours are compared tick by tick with a plain model (`model.tests`), on all nine staircases with generated changes.
-- The lock during a pour, which is a `tested claim` that page tests check after each event.
-- That all nine staircases can be solved, what the picture, the charts and the ledger show, that no tag, mark or chalked number hides a tag, what the verdict says, which chart is scrolled into view, editing, undo, saving, and the notice of an unreadable game.
+- The way that soup goes from part to part, and when ladles swing back. Pours are compared tick by tick with a plain model (`model.tests`), on all nine staircases with generated changes. Accounts and trails are compared with it too.
+- The lock during a pour, and that nobody is followed without one. Each is a `tested claim` that page tests check after each event.
+- That all nine staircases can be solved, what the picture, the charts and the ledger show, what's lit and dimmed, that no tag, mark, trail or chalked number hides a tag, what the verdict says, which chart is scrolled into view, editing, undo, saving, and the notice of an unreadable game.
 - When sounds are due, though nobody has listened to them.
 
 ## The code
