@@ -16,6 +16,14 @@ Choose a part and click the wall. Click a part to adjust it, or drag it to move 
 - A **ladle** tips one scoop aside from the front of each stream, and lets the rest fall past.
 - A **gutter** carries soup sideways, and a **leaky** one drips every other spoonful.
 
+### Stepping between servings
+
+While soup is on the stairs, the time slider has a **notch** at each tick when a bowl gets its first spoonful. Guests who tie share one. It's a red triangle if any of its guests is unhappy, and otherwise a pale line. Pointing at it gives who and when, as in "3 Bishop, 15.9 s".
+
+- **Previous serving**, or the `,` key, winds to the last notch before the time shown, or else to the start, where it's off.
+- **Next serving**, or the `.` key, winds to the first notch after the time shown, or else to the end, where it's off.
+- Each acts as dragging the slider there does, so it pauses a pour that's playing. Both are off while the stairs are dry.
+
 ### Following a guest
 
 While soup is on the stairs, click a guest or their bowl to follow them. Their bowl chart does that too, and the verdict offers to follow its guest. Escape lets go, and so does **Let go**.
@@ -33,7 +41,7 @@ A chart shows every **mark** that its part has earned, and each names its guest,
 
 - **Emptied early:** that guest got too little, or was served no later than the guest before.
 - **Sent too much:** that bowl has more than a serving.
-- **Late:** the next guest in line is out of turn.
+- **Late:** the next guest in line is out of turn, and has at least a serving in their bowl.
 - **Never emptied:** the pour has ended, and the part holds soup, has sent none, and is on a dotted route to an empty bowl.
 
 ## Where the brief was silent
@@ -52,6 +60,7 @@ A chart shows every **mark** that its part has earned, and each names its guest,
 - **A guest can be clicked** on their hat or place card too, unless a part hangs in front. After a mop the wall is for plumbing again, but the last pour's bowl charts and verdict still follow a guest. Another tab's change to the plumbing lets go, since it takes the pour away.
 - **Parts on the routes to an empty bowl** aren't dimmed, and aren't lit until that guest's soup has come by them.
 - **The charts' scale** spans the whole pour, as the time slider does. After a mop they stay at the time that was last shown.
+- **Notches** are all there from the start of a pour, but their colors don't give its ending away. Until it first reaches its end, a notch is red only if one of its guests is unhappy at the time shown. After that they go by the ending, and stay red when the pour is wound back. A guest who never gets soup has no notch.
 - A cup overflows past 20 spoonfuls, and a bowl past 10. Soup slops over a gutter that runs into stone or into one that slopes back.
 - **Start over** asks first whenever it would change the plumbing. Undo takes it back, until a reload or another staircase. It never changes a star, a tick or a chance.
 - **A saved game that can't be read** starts afresh, with a notice that stays until it's dismissed. A first visit gets none.
