@@ -53,9 +53,8 @@ test "the cup that emptied early is named, and its chart leads to its bend" {
   click_cell(tab, 5, 5)
   tab.type("Bend", "4")
   pour_to_end(tab)
-  expect tab.texts(css(".bad-tone b")) == ["Cup C", "Cup D"]
-  expect tab.texts(css(".bad-tone small"))
-    == ["Late for the King. Sent 6, holds 2", "Emptied early for the Bishop. Sent 2 × 4"]
+  expect tab.texts(css(".bad-tone b")) == ["Cup D"]
+  expect tab.texts(css(".bad-tone small")) == ["Emptied early for the Bishop. Sent 2 × 4"]
   tab.click(css(".bad-tone b", text: "Cup D"))
   slider = tab.bounding_box("Bend")
   tab.type("Bend", "6")
@@ -174,10 +173,14 @@ fn shows_first_mark(tab: BrowserTab) -> Bool {
 test "the first marked chart comes into view when the pour ends, though it's only late" {
   tab = open_game()
   tab.resize(1280, 800)
-  nearly_mend_kitchen(tab)
+  mend_kitchen(tab)
+
+  // With larger scoops, the Jester has a whole serving before the Minstrel has any.
+  click_cell(tab, 16, 9)
+  tab.type("Counterweight", "3")
   pour_to_end(tab)
-  expect tab.texts(css(".bad-tone b")) == ["Cup H", "Ladle Q"] and shows_first_mark(tab)
-  expect tab.texts(css(".bad-tone small"))[0] == "Late for the Minstrel. Sent 6, holds 2"
+  expect tab.texts(css(".bad-tone b")) == ["Cup H", "Cup I"] and shows_first_mark(tab)
+  expect tab.texts(css(".bad-tone small"))[0] == "Late for the Minstrel. Sent 2 × 6"
   expect tab.bounding_boxes(css(".chart"))[0].y < tab.bounding_box(css(".sheet")).y
 }
 

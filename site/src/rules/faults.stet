@@ -29,7 +29,9 @@ pub fn victim(pour: Pour, plumbing: Plumbing, vessel: Int, fault: Fault) -> Int?
     :too_much => first_guest(guest => {
       pour.bowl(guest).level > staircase.serving and served_by(pour, guest) == vessel
     })
-    :late => first_guest(guest => is_overtaken(pour, guest) and served_by(pour, guest) == vessel)
+    :late => first_guest(guest => {
+      is_overtaken(pour, staircase.serving, guest) and served_by(pour, guest) == vessel
+    })
     :never_emptied => if is_stuck(pour, vessel) {
       first_guest(guest => pour.bowl(guest).level == 0 and leads_to(pour, plumbing, vessel, guest))
     } else {
@@ -46,8 +48,10 @@ fn first_guest(is_wanted: fn(Int) -> Bool) -> Int? {
   none
 }
 
-fn is_overtaken(pour: Pour, guest: Int) -> Bool {
-  guest + 1 < guest_count and verdict.is_out_of_turn(pour, guest + 1)
+// If the next guest has less than a serving, their soup was early, and this one's wasn't late.
+fn is_overtaken(pour: Pour, serving: Int, guest: Int) -> Bool {
+  next = guest + 1
+  next < guest_count and verdict.is_out_of_turn(pour, next) and pour.bowl(next).level >= serving
 }
 
 fn is_stuck(pour: Pour, vessel: Int) -> Bool {
@@ -68,6 +72,7 @@ spec fn fits(pour: Pour, plumbing: Plumbing, vessel: Int, fault: Fault, guest: I
       and bowl.arrival is some(tick)
       and pour.bowl(guest + 1).arrival is some(next)
       and next <= tick
+      and pour.bowl(guest + 1).level >= plumbing.staircase.serving
     :never_emptied => has_settled(pour)
       and pour.vessels[vessel].level() > 0
       and pour.accounts[vessel].sent == 0

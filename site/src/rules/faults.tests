@@ -30,6 +30,12 @@ test "when the King is served first, his part is early and the Queen's is late" 
   expect final_marks(bench([". . 4>", ". . . > >", ". . 4>"])) == [(9, :early, 1), (10, :late, 0)]
 }
 
+test "the Queen's part is late only if the King has at least a serving" {
+  (kings_ladle, is_late) = each((". . 3>", false), (". . 4>", true), (". . 5>", true))
+  marks = final_marks(bench([kings_ladle, ". . . > >", ". . 4>"]))
+  expect marks.has((9, :early, 1)) and marks.has((10, :late, 0)) == is_late
+}
+
 test "a part that never emptied is marked for the first empty bowl that it leads to" {
   // The ladle's one scoop stays in the cup, whose routes end in the first two bowls.
   expect final_marks(bench([". . 3>", ". . . U9", ". . . :> >"])) == [(10, :never_emptied, 0)]
@@ -65,7 +71,9 @@ test "every mark has an unhappy guest behind it, and none is taken back" (
   last_marks = marks_at(ending, plumbing)
   for (_, fault, guest) in last_marks {
     unhappy = if fault == :late { guest + 1 } else { guest }
-    expect not verdict.service(ending, plumbing.staircase, unhappy).is_perfect()
+    service = verdict.service(ending, plumbing.staircase, unhappy)
+    expect not service.is_perfect()
+    if fault == :late { expect service.portion is :just_right | :too_much }
   }
 
   for (vessel, fault, _) in marks_at(moments[Int(moment) % (moments.size - 1)], plumbing) {

@@ -130,6 +130,14 @@ test "a chart shows all of its marks" {
   ]
 }
 
+test "in the Kitchen as it's found, only the three ladles that have no cups are marked" {
+  expect marked(final(Replay(suppers[0].as_found()))) == [
+    "Ladle J: Emptied early for the Bishop. Sent 4 × 2",
+    "Ladle M: Emptied early for the Knight. Sent 4 × 2",
+    "Ladle O: Emptied early for the Jester. Sent 4 × 2",
+  ]
+}
+
 test "a cup that never emptied is marked only when the pour has ended" {
   replay = Replay(kitchen_with(5, 5, :cup(18)))
   report = final(replay)
@@ -149,6 +157,15 @@ test "the same two cups are marked when the Duchess and the Knight tie" {
   replay = Replay(altered(suppers[4].solution, [(Cell(1, 3), :cup(5))]))
   expect marked(final(replay)).map(line => Text(line.cut('.').0))
     == ["Cup B: Emptied early for the Knight", "Cup J: Late for the Duchess"]
+}
+
+test "that cup isn't late until the Knight's bowl has filled to a serving" {
+  replay = Replay(altered(suppers[4].solution, [(Cell(1, 3), :cup(5))]))
+  serving = replay.plumbing.staircase.serving
+  full = replay.moments.find_where(moment => moment.bowl(5).level == serving)
+    else panic("he got too little")
+  expect marked(Report { ..final(replay), tick: full - 1 }).size == 1
+  expect marked(Report { ..final(replay), tick: full })[1].starts_with("Cup J: Late")
 }
 
 test "any supper is either served, or has a complaint" (supper: SupperIndex, meddling: Meddling) {

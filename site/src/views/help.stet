@@ -81,7 +81,8 @@ view Clues() {
     <b>"sent too much"</b>
     " if they got more than a serving, and "
     <b>"late"</b>
-    " if the next guest in line is out of turn. At the end, a part is marked "
+    " if the next guest in line is out of turn and has at least a serving. At the end, a part is "
+    "marked "
     <b>"never emptied"</b>
     " if it holds soup, has sent none, and is on a route to an empty bowl."
   </p>
