@@ -13,3 +13,5 @@ pub table Guest | title: Str {
 }
 
 pub fn title(guest: Int) -> Str { Guest.all[guest].title }
+
+pub fn place_card(guest: Int) -> Text { "{guest + 1} {title(guest)}" }

@@ -63,7 +63,7 @@ fn Report.guest_chart(self, guest: Int) -> Chart {
   service = @service(guest)
   Chart {
     cell: @pour().vessel_cells[guest],
-    name: "{guest + 1} {guests.title(guest)}",
+    name: guests.place_card(guest),
     note: @guest_note(guest),
     tone: if service.is_perfect() { :good } else if @has_complaint(guest) { :bad } else { :plain },
     levels: @levels(guest),

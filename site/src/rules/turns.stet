@@ -37,7 +37,11 @@ pub fn so_far(pour: Pour) -> List<Turn> {
 
 // Guests go by the numbers on their place cards, as in "5 and 6 together".
 pub fn Turn.label(self) -> Text {
-  numbers = @guests.map(guest => "{guest + 1}")
-  last = numbers.size - 1
-  if last == 0 { numbers[0] } else { "{numbers[..last].join(", ")} and {numbers[last]} together" }
+  numbers = listed(@guests.map(guest => "{guest + 1}"))
+  if @guests.size == 1 { numbers } else { "{numbers} together" }
+}
+
+pub fn listed(names: [Text]) -> Text {
+  last = names.size - 1
+  if last == 0 { names[0] } else { "{names[..last].join(", ")} and {names[last]}" }
 }

@@ -1,0 +1,63 @@
+import ./bench { Meddling, altered, kitchen_with, meddled }
+import ./castle { SupperIndex, suppers }
+import ./grid { Cell }
+import ./plumbing { Plumbing }
+import ./report { Report }
+
+// Each notch's tick, with a "!" if it's red.
+fn ticks(plumbing: Plumbing, judged_at: Int? = none) -> Text {
+  replay = Replay(plumbing)
+  along(replay, judged_at else replay.last_tick())
+    .map(notch => "{notch.tick}{if notch.is_unhappy { "!" } else { "" }}")
+    .join(" ")
+}
+
+expect Notch { tick: 239, guests: [2], is_unhappy: false }.label() == "3 Bishop, 15.9 s"
+
+expect Notch { tick: 30, guests: [0, 3, 8], is_unhappy: true }.label()
+  == "1 Queen, 4 Wizard and 9 Nanny, 2.0 s"
+
+test "there's a notch for each first spoonful, and the unhappy guests' are red" {
+  expect ticks(suppers[0].solution) == "217 228 239 250 261 272 283 294 305"
+  expect ticks(kitchen_with(1, 3, :cup(7))) == "228! 239 250 261 272 283 288! 294 305"
+  expect ticks(suppers[0].as_found()) == "93! 126! 148! 217 228 250 261 283 305"
+  expect ticks(suppers[8].as_found()) == ""
+}
+
+test "guests who tie share a notch, which is red though only one of them is unhappy" {
+  tower = altered(suppers[4].solution, [(Cell(1, 3), :cup(5))])
+  expect ticks(tower) == "194 217 240 263 275! 296 319 342"
+  expect along(Replay(tower), 0)[4].label() == "5 Duchess and 6 Knight, 18.3 s"
+}
+
+test "a notch isn't red until its guest is unhappy" {
+  // The King is out of turn once the Queen has soup, and her seventh spoonful is one too many.
+  kitchen = kitchen_with(1, 3, :cup(7))
+  expect ticks(kitchen, judged_at: 287) == "228 239 250 261 272 283 288 294 305"
+  expect ticks(kitchen, judged_at: 293) == "228! 239 250 261 272 283 288 294 305"
+  expect ticks(kitchen, judged_at: 294) == "228! 239 250 261 272 283 288! 294 305"
+}
+
+test "the notches agree with the bowl charts, whatever the plumbing" (
+  supper: SupperIndex,
+  meddling: Meddling,
+  moment: u16,
+) {
+  set_time_limit(120s)
+  replay = Replay(meddled(supper, meddling))
+  whole = Report { replay, tick: replay.last_tick(), current: replay.plumbing }
+  firsts = whole.guest_charts().map(chart => chart.levels.find_where(level => level > 0))
+  for tick in [Int(moment) % replay.moments.size, replay.last_tick()] {
+    charts = Report { ..whole, tick }.guest_charts()
+    var expected = List<Notch>()
+    for at in 0..replay.moments.size {
+      served = List.filled_by(9, guest => guest).filter(guest => firsts[guest] == at)
+      is_unhappy = served.any(guest => charts[guest].tone == :bad)
+      if not served.is_empty() {
+        expected.push(Notch { tick: at, guests: served, is_unhappy })
+      }
+    }
+
+    expect along(replay, tick) == expected
+  }
+}
