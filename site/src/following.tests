@@ -1,16 +1,10 @@
 // Following a guest's soup back up the wall.
 import test_tabs { BrowserTab, css, open_blank_tab, wait }
 import ./player {
-  awards, click_cell, color_at, mend_kitchen, middle, open_game, order, pour_to_end, set_bend,
+  awards, click_cell, color_at, mended_kitchen, middle, open_game, order, pour_to_end, set_bend,
 }
 
 with test_tabs
-
-fn mended_kitchen() -> BrowserTab {
-  tab = open_game()
-  mend_kitchen(tab)
-  tab
-}
 
 fn followed(tab: BrowserTab) -> List<Text> { tab.texts(css(".following b")) }
 

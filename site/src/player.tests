@@ -51,6 +51,25 @@ pub fn mend_kitchen(tab: BrowserTab) {
   for (column, row) in [(5, 5), (11, 8), (15, 10)] { click_cell(tab, column, row) }
 }
 
+pub fn mended_kitchen() -> BrowserTab {
+  tab = open_game()
+  mend_kitchen(tab)
+  tab
+}
+
+// The Tower as it's drawn, but with the Knight's cup set so that he ties with the Duchess.
+pub fn tied_tower() -> BrowserTab {
+  tab = open_game()
+  tab.click("5. Tower Stairs")
+  tab.click("Ask the cook")
+  tab.click("Chalk a plan on the wall")
+  tab.click("Chalk it")
+  tab.click("Have it built for me")
+  tab.click("Build it")
+  set_bend(tab, 1, 3, 5)
+  tab
+}
+
 pub fn set_bend(tab: BrowserTab, column: Int, row: Int, bend: Int) {
   click_cell(tab, column, row)
   tab.type("Bend", "{bend}")

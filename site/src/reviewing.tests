@@ -1,6 +1,6 @@
 // The outcome of a pour, and its charts.
 import test_tabs { BrowserTab, css, wait }
-import ./player { click_cell, mend_kitchen, open_game, order, pour_to_end, set_bend }
+import ./player { click_cell, mend_kitchen, open_game, order, pour_to_end, tied_tower }
 
 with test_tabs
 
@@ -114,14 +114,7 @@ test "the Tower's order and marks are those of the time shown" {
 
 test "guests who tie are shown together" {
   set_time_limit(120s)
-  tab = open_game()
-  tab.click("5. Tower Stairs")
-  tab.click("Ask the cook")
-  tab.click("Chalk a plan on the wall")
-  tab.click("Chalk it")
-  tab.click("Have it built for me")
-  tab.click("Build it")
-  set_bend(tab, 1, 3, 5)
+  tab = tied_tower()
   pour_to_end(tab)
   expect tab.texts(css(".bad-tone b")) == ["Cup B", "Cup J"]
   tab.click("Bowl charts")

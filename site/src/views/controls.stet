@@ -2,6 +2,7 @@
 import icons { Icon }
 import ../rules/timing { in_seconds }
 import ../state/playback { Speed }
+import ../state/servings
 import ../state/workshop
 
 pub view Controls() {
@@ -21,16 +22,19 @@ pub view Controls() {
       <Icon name={icons.brush_cleaning}/>"Mop up"
     </button>
     <div class="timeline">
-      <input
-        type="range"
-        aria-label="Time"
-        aria-valuetext={@clock}
-        min="0"
-        max={playback.last_tick}
-        disabled={@is_dry}
-        value={playback.shown_tick}
-        on.input={playback.wind_to(value)}
-      />
+      <div class="slider">
+        <input
+          type="range"
+          aria-label="Time"
+          aria-valuetext={@clock}
+          min="0"
+          max={playback.last_tick}
+          disabled={@is_dry}
+          value={playback.shown_tick}
+          on.input={playback.wind_to(value)}
+        />
+        <Notches/>
+      </div>
       <span class="clock">{@clock}</span>
     </div>
     <button
@@ -49,6 +53,25 @@ pub view Controls() {
     </div>
   </div>
 }
+
+view Notches() {
+  <div class="notches">
+    for index, notch in servings.shown {
+      gap = notch.tick - (servings.shown.get(index - 1)?.tick else 0)
+      <span
+        class="notch"
+        class.unhappy={notch.is_unhappy}
+        role="img"
+        aria-label={notch.label()}
+        data-tip={notch.label()}
+        style.--at="{percent(notch.tick)}%"
+        style.--gap="{percent(gap)}%"
+      ></span>
+    }
+  </div>
+}
+
+fn percent(ticks: Int) -> F64 { 100.0 * F64(ticks) / F64(playback.last_tick) }
 
 pub view Ledger() {
   live ledger = playback.ledger
