@@ -1,8 +1,14 @@
 // The notches on the time slider, and stepping between them.
-import test_tabs { BrowserTab, css, role, wait }
-import ./player { mended_kitchen, open_game, pour_to_end, set_bend, tied_tower }
+import test_tabs { BrowserTab, css, open_blank_tab, role, wait }
+import ./player {
+  awards, click_cell, mended_kitchen, open_game, point_at, pour_to_end, spare_cups, set_bend,
+  tied_tower,
+}
 
 with test_tabs
+
+const previous = "Previous serving"
+const next = "Next serving"
 
 // The tick that the slider's thumb is at when it's above each of these notches. A notch is drawn
 // 6 pixels in from the right of its box.
@@ -18,23 +24,40 @@ fn ticks(tab: BrowserTab, selector: Str = ".notch") -> List<Int> {
 
 fn red_ticks(tab: BrowserTab) -> List<Int> { ticks(tab, ".unhappy") }
 
-// Points at where the notch is drawn, counting from 1.
-fn tip(tab: BrowserTab, number: Int) -> List<Text> {
+// Points at where the notch is drawn, counting from 1, or `aside` pixels to the right of that.
+fn tip(tab: BrowserTab, number: Int, aside: F64 = 0) -> List<Text> {
   notch = css(".notch:nth-child({number})")
-  tab.point_at(notch, tab.bounding_box(notch).width - 6.0, 4)
+  tab.point_at(notch, tab.bounding_box(notch).width - 6.0 + aside, 4)
   wait(1s)
   tab.texts(role(:tooltip))
 }
 
-test "the mended Kitchen has nine notches, just while there's soup on the stairs" {
+fn expect_dead_keys(tab: BrowserTab) {
+  screen = tab.screen()
+  for key in [",", "."] {
+    tab.press(key)
+    expect tab.screen() == screen
+  }
+}
+
+// Clicks a button, and returns the tick that's shown then.
+fn after(tab: BrowserTab, button: Str) -> Text {
+  tab.click(button)
+  tab.value("Time")
+}
+
+test "the mended Kitchen has nine notches and can be stepped through, just while there's soup on the stairs" {
   set_time_limit(120s)
   tab = mended_kitchen()
-  expect ticks(tab) == []
+  expect ticks(tab) == [] and tab.is_disabled(previous) and tab.is_disabled(next)
+  expect_dead_keys(tab)
   pour_to_end(tab)
   expect ticks(tab) == [217, 228, 239, 250, 261, 272, 283, 294, 305] and red_ticks(tab) == []
   expect tip(tab, 3) == ["3 Bishop, 15.9 s"]
+  expect tab.is_enabled(previous) and tab.is_disabled(next)
   tab.click("Mop up")
-  expect ticks(tab) == []
+  expect ticks(tab) == [] and tab.is_disabled(previous) and tab.is_disabled(next)
+  expect_dead_keys(tab)
 }
 
 test "a bend that's too high gives the King and the Queen red notches" {
@@ -76,6 +99,8 @@ test "the Duchess and the Knight share a notch when they tie" {
   expect ticks(tab).size == 8 and red_ticks(tab) == [275]
   expect tip(tab, 5) == ["5 Duchess and 6 Knight, 18.3 s"]
   expect tab.texts(css(".bad-tone small"))[1].starts_with("Late for the Duchess.")
+  tab.type("Time", "263")
+  expect after(tab, next) == "275" and after(tab, next) == "296"
 }
 
 test "notches that are a tick apart can each be pointed at" {
@@ -86,12 +111,8 @@ test "notches that are a tick apart can each be pointed at" {
   expect ticks(tab)[4..6] == [275, 276]
 
   // They're under a pixel apart, so each is pointed at from its own side.
-  tab.point_at(css(".notch:nth-child(5)"), 4, 4)
-  wait(1s)
-  expect tab.texts(role(:tooltip)) == ["5 Duchess, 18.3 s"]
-  tab.hover(css(".notch:nth-child(6)"))
-  wait(1s)
-  expect tab.texts(role(:tooltip)) == ["6 Knight, 18.4 s"]
+  expect tip(tab, 5, aside: -1) == ["5 Duchess, 18.3 s"]
+  expect tip(tab, 6, aside: 1) == ["6 Knight, 18.4 s"]
 }
 
 test "the slider can be pressed just above a notch, and dragged along the rest" {
@@ -107,4 +128,91 @@ test "the slider can be pressed just above a notch, and dragged along the rest" 
   tab.point_at("Time", across[8], slider.height + 4.0)
   tab.pointer_up()
   expect tab.value("Time") == "305"
+}
+
+test "stepping keeps the followed guest, the star and all that's saved" {
+  set_time_limit(120s)
+  tab = mended_kitchen()
+  pour_to_end(tab)
+  click_cell(tab, 6, 7)
+  saved = tab.stored(:local, "logbook")
+  expect after(tab, previous) == "305" and tab.texts(css(".clock")) == ["20.3 s"]
+  expect after(tab, previous) == "294" and tab.texts(css(".clock")) == ["19.6 s"]
+  tab.type("Time", "240")
+  expect after(tab, previous) == "239" and after(tab, next) == "250"
+  tab.type("Time", "217")
+  expect after(tab, previous) == "0" and tab.is_disabled(previous) and tab.is_enabled(next)
+  expect tab.is_visible("Following the Bishop") and awards(tab) == ["★"]
+  expect tab.stored(:local, "logbook") == saved
+}
+
+test "the . key pauses a pour at each serving in turn, and the star waits for the end" {
+  set_time_limit(120s)
+  tab = mended_kitchen()
+  tab.click("Pour")
+  tab.press(".")
+  wait(1s)
+  expect tab.is_visible("Go on") and tab.value("Time") == "217"
+  expect tab.texts(css(".clock")) == ["14.5 s"]
+  tab.click("Bowl charts")
+  expect tab.texts(css(".chart small"))[0] == "1 of 6 at 14.5 s"
+  tab.press("x")
+  expect tab.is_visible("The soup's on its way! Mop up before you change the plumbing.")
+  for _ in 0..8 { tab.press(".") }
+  expect tab.value("Time") == "305" and awards(tab) == []
+  tab.press(".")
+  expect tab.value("Time") == "375" and tab.is_visible("Supper is served!") and awards(tab) == ["★"]
+}
+
+test "with no notches, a step goes from one end to the other" {
+  set_time_limit(120s)
+  tab = open_game()
+  tab.click("9. Grand Stairs")
+  pour_to_end(tab)
+  expect tab.value("Time") == "498" and ticks(tab) == []
+  expect after(tab, previous) == "0" and after(tab, next) == "498"
+}
+
+test "the keys work from the slider, from the wall, and from a button that has just gone off" {
+  set_time_limit(120s)
+  tab = open_game()
+  pour_to_end(tab)
+  tab.press_in("Time", ",")
+  expect tab.value("Time") == "305"
+  tab.press_in(css("#wall"), ",")
+  expect tab.value("Time") == "283"
+  tab.type("Time", "93")
+  expect after(tab, previous) == "0"
+  tab.press(".")
+  expect tab.value("Time") == "93"
+}
+
+test "a key that's off doesn't call off a drag" {
+  set_time_limit(120s)
+  tab = open_game()
+  point_at(tab, 5, 5)
+  tab.pointer_down()
+  tab.press(each(",", "."))
+  tab.pointer_up()
+  expect spare_cups(tab) == "2 left"
+}
+
+test "the notches and both buttons fit on a phone" {
+  set_time_limit(120s)
+  tab = open_blank_tab()
+  tab.add_touch_screen()
+  tab.resize(each(320, 390), 800)
+  tab.visit("/")
+  tab.set_frame_rate(4)
+  pour_to_end(tab)
+  expect not tab.overflows_horizontally(css("html")) and red_ticks(tab) == [93, 126, 148]
+  controls = tab.bounding_boxes(css(".controls :is(button, input), .ledger"))
+  for notch in tab.bounding_boxes(css(".notch")) {
+    expect not controls.any(control => control.overlaps(notch))
+  }
+
+  tab.tap(previous)
+  expect tab.value("Time") == "305"
+  tab.tap(next)
+  expect tab.value("Time") == "375"
 }

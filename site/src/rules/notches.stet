@@ -21,3 +21,16 @@ pub fn along(replay: Replay, judged_at: Int) -> List<Notch> {
 pub fn Notch.label(self) -> Text {
   "{turns.listed(@guests.map(guest => guests.place_card(guest)))}, {in_seconds(@tick)}"
 }
+
+pub type Step = previous | next
+
+// Where a step from this tick winds to, or none if it's already at that end of the pour.
+pub fn goal(replay: Replay, tick: Int, step: Step) -> Int? {
+  last_tick = replay.last_tick()
+  served = turns.so_far(replay.at(last_tick))
+  match step {
+    :previous if tick > 0 => served.last_where(turn => turn.tick < tick)?.tick else 0
+    :next if tick < last_tick => served.first_where(turn => turn.tick > tick)?.tick else last_tick
+    else => none
+  }
+}

@@ -38,6 +38,15 @@ test "a notch isn't red until its guest is unhappy" {
   expect ticks(kitchen, judged_at: 294) == "228! 239 250 261 272 283 288! 294 305"
 }
 
+test "a step goes to the nearest notch that's past the time shown, or else to an end" {
+  replay = Replay(suppers[0].solution)
+  from = [0, 1, 217, 218, 239, 240, 305, 374, 375]
+  expect from.map(tick => goal(replay, tick, :previous))
+    == [none, 0, 0, 217, 228, 239, 294, 305, 305]
+  expect from.map(tick => goal(replay, tick, :next))
+    == [217, 217, 228, 228, 250, 250, 375, 375, none]
+}
+
 test "the notches agree with the bowl charts, whatever the plumbing" (
   supper: SupperIndex,
   meddling: Meddling,

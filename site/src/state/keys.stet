@@ -1,16 +1,20 @@
 // The keyboard's shortcuts.
 import widgets/shortcuts { Command }
 import ../rules/grid { Cell }
+import ../rules/notches { Step }
 import ./hand { Tool }
 import ./playback
 import ./review
+import ./servings
 import ./workshop
 
-pub type Action = pour | mop_up | hold(Tool) | adjust(Int) | flip | remove | undo | redo | let_go
+pub type Action = pour | mop_up | step(Step) | hold(Tool) | adjust(Int) | flip | remove | undo | redo | let_go
 
 pub live commands: List<Command<Action>> = [
   Command { id: :pour, label: "Pour, or pause", keys: "p" },
   Command { id: :mop_up, label: "Mop up", keys: "m" },
+  Command { id: :step(:previous), label: "Previous serving", keys: "," },
+  Command { id: :step(:next), label: "Next serving", keys: "." },
   Command { id: :hold(:part(:cup)), label: "Siphon cup", keys: "1" },
   Command { id: :hold(:part(:ladle)), label: "Ladle", keys: "2" },
   Command { id: :hold(:part(:gutter)), label: "Gutter", keys: "3" },
@@ -29,10 +33,12 @@ var listener = shortcuts.Listener()
 
 pub fn press(event: KeyEvent) {
   chosen = @listener.press(event, @commands) else return
+  if chosen is :step(step) and not servings.can_take(step) { return }
   hand.cancel_drag()
   match chosen {
     :pour => workshop.pour_or_pause()
     :mop_up => playback.mop_up()
+    :step(step) => servings.take_step(step)
     :hold(tool) => {
       hand.take_tool(tool)
       review.open(:plumb)

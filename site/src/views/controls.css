@@ -6,6 +6,7 @@
 .slider { position: relative; flex: 1; min-width: 0 }
 .slider input { display: block; width: 100% }
 .clock { width: 3.2em; text-align: right; font-variant-numeric: tabular-nums }
+.steps { display: flex; gap: 4px }
 
 /* The notches hang clear of the slider, so they never catch a drag. Its thumb is 16px wide. */
 .notches { position: absolute; top: 100%; inset-inline: 8px }
@@ -35,8 +36,7 @@
 
 @media (max-width: 700px) {
   .controls { justify-content: space-between; gap: 4px }
-  .primary { min-width: 128px }
-  .timeline, .ghost { order: 1 }
+  .timeline { flex-basis: 100%; margin-bottom: 10px }
   .ledger { display: flex; justify-content: space-between; font-size: 13px }
   .ledger span { margin: 0 }
   .ledger b { display: block; text-align: center }

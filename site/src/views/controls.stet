@@ -1,5 +1,6 @@
 // The bar under the picture, which starts a pour, winds it, and accounts for the soup.
 import icons { Icon }
+import ../rules/notches { Step }
 import ../rules/timing { in_seconds }
 import ../state/playback { Speed }
 import ../state/servings
@@ -37,6 +38,10 @@ pub view Controls() {
       </div>
       <span class="clock">{@clock}</span>
     </div>
+    <div class="steps">
+      <StepButton step={:previous} label="Previous serving" keys="," icon={icons.step_back}/>
+      <StepButton step={:next} label="Next serving" keys="." icon={icons.step_forward}/>
+    </div>
     <button
       class="ghost"
       disabled={@is_dry or playback.phase == :over}
@@ -52,6 +57,19 @@ pub view Controls() {
       }
     </div>
   </div>
+}
+
+view StepButton(step: Step, label: Str, keys: Str, icon: icons.Drawing) {
+  <button
+    class="icon small"
+    aria-label={label}
+    data-tip={label}
+    data-tip-keys={keys}
+    disabled={not servings.can_take(step)}
+    on.click={servings.take_step(step)}
+  >
+    <Icon name={icon}/>
+  </button>
 }
 
 view Notches() {
