@@ -71,3 +71,14 @@ test "the rules explain following and each mark" {
     expect tab.texts(css(".help b")).has(words)
   }
 }
+
+test "the rules explain the notches, and list the keys that step between them" {
+  tab = open_game()
+  tab.click("How to play")
+  for words in ["Notches", "Previous serving", "Next serving"] {
+    expect tab.texts(css(".help b")).has(words)
+  }
+
+  keys = tab.texts(css("dl.shortcuts dt, dl.shortcuts dd")).join(" ")
+  expect keys.contains("Previous serving , Next serving .")
+}

@@ -63,6 +63,15 @@ view Rules() {
 view Clues() {
   <h2>"Find out what went wrong"</h2>
   <p>
+    <b>"Notches"</b>
+    " on the time slider show when each bowl gets its first spoonful. A red triangle has an unhappy "
+    "guest, and pointing at a notch gives who and when. "
+    <b>"Previous serving"</b>
+    " and "
+    <b>"Next serving"</b>
+    ", the two small buttons by the slider, pause the pour and step between them."
+  </p>
+  <p>
     <b>"Follow a guest"</b>
     " by clicking them, their bowl or their bowl chart once you've poured. The wall lights the "
     "trail of the soup that's in their bowl or on their slippers, and the cup charts narrow to the "
