@@ -60,7 +60,7 @@ A chart shows every **mark** that its part has earned, and each names its guest,
 - **A guest can be clicked** on their hat or place card too, unless a part hangs in front. After a mop the wall is for plumbing again, but the last pour's bowl charts and verdict still follow a guest. Another tab's change to the plumbing lets go, since it takes the pour away.
 - **Parts on the routes to an empty bowl** aren't dimmed, and aren't lit until that guest's soup has come by them.
 - **The charts' scale** spans the whole pour, as the time slider does. After a mop they stay at the time that was last shown.
-- **Notches** are all there from the start of a pour, but their colors don't give its ending away. Until it first reaches its end, a notch is red only if one of its guests is unhappy at the time shown. After that they go by the ending, and stay red when the pour is wound back. A guest who never gets soup has no notch.
+- **Notches** are all there from the start of a pour, but their colors don't give its ending away. Until it first reaches its end, a notch is red only if one of its guests is unhappy at the time shown. After that they go by the ending, and stay red when the pour is wound back. A guest who never gets soup has no notch. They hang just under the slider, and pressing one does nothing.
 - A cup overflows past 20 spoonfuls, and a bowl past 10. Soup slops over a gutter that runs into stone or into one that slopes back.
 - **Start over** asks first whenever it would change the plumbing. Undo takes it back, until a reload or another staircase. It never changes a star, a tick or a chance.
 - **A saved game that can't be read** starts afresh, with a notice that stays until it's dismissed. A first visit gets none.
@@ -85,6 +85,9 @@ These are **proved** too, as far as each one says:
 - **What reached each cup or ladle equals what it sent, let past and holds** (`pour.stet`), at every tick. That each of the first three numbers counts what its label says is only tested.
 - **A part has a mark exactly when its rule fits some guest,** and the mark names the first of them (`faults.stet`). A served supper has none. Whether a part is on a route, and whether it has sent any, are only tested.
 - **The order** has every guest who has soup and no other, by the tick of their first spoonful, with ties together (`turns.stet`). Accounts, marks and the order are each worked out from a single moment of the pour. That it's the moment that's shown is only tested.
+- **A notch is at exactly the tick of a bowl's first spoonful** (`notches.stet`). Each such tick has one, with just the guests who were first served then. By the ending, it's red exactly when one of them is unhappy. Its color before the end has been reached, its words and where it's drawn are only tested.
+- **A step goes to the nearest such tick** in its direction, or else to the start or the end, and there's none just when it's already at that end. That the page steps from the time shown and then shows that tick, and that dry stairs have no notches or steps, are only tested.
+- **Taking a step** never changes the plumbing or who is followed, and saves nothing, so no star, tick or chance changes (`servings.stet`). That the buttons and keys do no more than that is only tested.
 - **Choosing a guest to follow** never edits the plumbing, never starts, pauses, winds or mops a pour, and saves nothing, so no star, tick or chance changes (`review.stet`). That a click on a guest does no more than that is only tested, and so is letting go.
 - **The logbook gives a star exactly for a perfect first pour** whose chance hadn't been given up (`logbook.stet`). Nothing that it does takes a star or a tick away, or gives a first chance back. Someone who edits or clears the browser's storage can have any stars that they like.
 - **A pour is handed to the logbook before it's shown** (`app.stet`), and only pouring hands one over. That it's saved, and that its award is kept out of sight until the end, are only tested.

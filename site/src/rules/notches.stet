@@ -1,5 +1,6 @@
 // The ticks at which bowls get their first spoonfuls, to notch on the time slider and step between.
 import ./guests
+import ./pour { has_soup }
 import ./replay { Replay }
 import ./timing { in_seconds }
 import ./turns
@@ -7,8 +8,41 @@ import ./verdict
 
 pub data Notch { key tick: Int, guests: List<Int>, is_unhappy: Bool }
 
+// This goes by the bowl's levels, and not by the tick that it noted.
+spec fn is_first_spoonful(replay: Replay, guest: Int, tick: Int) -> Bool {
+  0 <= guest < 9
+    and 0 < tick < replay.moments.size
+    and has_soup(replay.moments[tick], guest)
+    and not has_soup(replay.moments[tick - 1], guest)
+}
+
+spec fn is_serving(replay: Replay, tick: Int) -> Bool {
+  any guest in 0..9 { is_first_spoonful(replay, guest, tick) }
+}
+
 // The notches of the whole pour. Their guests are judged as they are at `judged_at`.
 pub fn along(replay: Replay, judged_at: Int) -> List<Notch> {
+  // Each serving has one notch, with just the guests whose first spoonfuls came on its tick.
+  claim every index in 1..result.size { result[index - 1].tick < result[index].tick }
+  claim every tick: Int {
+    (any notch in result { notch.tick == tick }) == is_serving(replay, tick)
+  }
+
+  claim every notch in result {
+    every guest: Int {
+      notch.guests.has(guest) == is_first_spoonful(replay, guest, notch.tick)
+    }
+  }
+
+  // By the ending, it's red exactly when one of them falls short of a perfect supper.
+  claim if judged_at == replay.last_tick() {
+    every notch in result {
+      notch.is_unhappy == any guest in notch.guests {
+        not verdict.service(replay.at(judged_at), replay.plumbing.staircase, guest).is_perfect()
+      }
+    }
+  }
+
   (moment, staircase) = (replay.at(judged_at), replay.plumbing.staircase)
   turns.so_far(replay.at(replay.last_tick())).map(turn => Notch {
     tick: turn.tick,
@@ -26,6 +60,21 @@ pub type Step = previous | next
 
 // Where a step from this tick winds to, or none if it's already at that end of the pour.
 pub fn goal(replay: Replay, tick: Int, step: Step) -> Int? {
+  spec end = replay.moments.size - 1
+  claim (result is none) == (if step == :previous { tick <= 0 } else { tick >= end })
+
+  // It goes the right way, to a serving or to that end, and passes no serving.
+  claim if result is some(to) {
+    match step {
+      :previous => to < tick and (to == 0 or is_serving(replay, to))
+      :next => tick < to and (to == end or is_serving(replay, to))
+    }
+  }
+
+  claim if result is some(to) {
+    every between in min(tick, to) + 1..max(tick, to) { not is_serving(replay, between) }
+  }
+
   last_tick = replay.last_tick()
   served = turns.so_far(replay.at(last_tick))
   match step {

@@ -8,7 +8,17 @@ import ./review
 import ./servings
 import ./workshop
 
-pub type Action = pour | mop_up | step(Step) | hold(Tool) | adjust(Int) | flip | remove | undo | redo | let_go
+pub type Action =
+  | pour
+  | mop_up
+  | step(Step)
+  | hold(Tool)
+  | adjust(Int)
+  | flip
+  | remove
+  | undo
+  | redo
+  | let_go
 
 pub live commands: List<Command<Action>> = [
   Command { id: :pour, label: "Pour, or pause", keys: "p" },
