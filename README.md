@@ -74,29 +74,40 @@ Soup is counted in whole spoonfuls, and each one is followed from the cauldron. 
 - **Every spoonful is in a vessel, on its way or spilled, and the totals match exactly.** Each vessel's level is the number of spoonfuls in it, and each of the ledger's four numbers counts what its label says. None vanishes, and soup that's spilled or in a bowl stays there.
 - **Soup never ends up higher than it started.** No spoonful ever moves to a higher row of the wall, even by way of a vessel. Heights within a row, such as the climb inside a siphon, are only drawn.
 
-These are **proved** too, as far as each one says:
+These are **proved** too, as far as each one says. They share one gap: that the page applies each rule to the right pour, time and guest, and shows the result in the right words, is only tested.
+
+The pour and the verdict:
 
 - **The lid** goes on as soon as every bowl has soup, or at 32 seconds, and stays on. Until then a spoonful comes on every fourth tick, and after it none does.
 - **Every pour ends** (`settling.stet`), just when the lid is on, the last drop has landed and every vessel is at rest.
-- **A supper is judged by that ending alone** (`replay.stet`). It's served exactly when all nine guests have taken the set serving, in order, with no soup spilled at their seats. How long a guest waits before taking the bowl is only tested.
-- **"In order"** goes by the tick of each bowl's first spoonful. At a served supper, nobody ever had soup unless the guest before had some a tick earlier.
-- **The part that's blamed** is the last one to have held the soup that landed first, and it emptied early exactly when that serving was too small or out of turn (`verdict.stet`). How a tie is settled, and the charts' words, are only tested.
-- **A guest's trail and its counts are exactly where their soup has been** (`trail.stet`), at every tick, by the moments up to that tick and no later ones. Finding the routes to an empty bowl, and which parts are then listed, are only tested.
-- **What reached each cup or ladle equals what it sent, let past and holds** (`pour.stet`), at every tick. That each of the first three numbers counts what its label says is only tested.
-- **A part has a mark exactly when its rule fits some guest,** and the mark names the first of them (`faults.stet`). A served supper has none. Whether a part is on a route, and whether it has sent any, are only tested.
-- **The order** has every guest who has soup and no other, by the tick of their first spoonful, with ties together (`turns.stet`). Accounts, marks and the order are each worked out from a single moment of the pour. That it's the moment that's shown is only tested.
-- **A notch is at exactly the tick of a bowl's first spoonful** (`notches.stet`). Each such tick has one, with just the guests who were first served then. By the ending, it's red exactly when one of them is unhappy. Its color before the end has been reached, its words and where it's drawn are only tested.
-- **A step goes to the nearest such tick** in its direction, or else to the start or the end, and there's none just when it's already at that end. That the page steps from the time shown and then shows that tick, and that dry stairs have no notches or steps, are only tested.
-- **Taking a step** never changes the plumbing or who is followed, and saves nothing, so no star, tick or chance changes (`servings.stet`). That the buttons and keys do no more than that is only tested.
-- **Choosing a guest to follow** never edits the plumbing, never starts, pauses, winds or mops a pour, and saves nothing, so no star, tick or chance changes (`review.stet`). That a click on a guest does no more than that is only tested, and so is letting go.
-- **The logbook gives a star exactly for a perfect first pour** whose chance hadn't been given up (`logbook.stet`). Nothing that it does takes a star or a tick away, or gives a first chance back. Someone who edits or clears the browser's storage can have any stars that they like.
-- **A pour is handed to the logbook before it's shown** (`app.stet`), and only pouring hands one over. That it's saved, and that its award is kept out of sight until the end, are only tested.
-- **A hint costs the chance only after a yes** to a question (`app.stet`). Asking for the plan gives the chance up first, unless the page finds that it has gone. What the question says, how the page finds that, and that having the answer built gives the chance up, are only tested.
-- **Start over, and having the answer built, happen only after a yes.** Start over never notes a pour or gives up a chance.
+- **A supper is judged by that ending alone** (`replay.stet`). It's served exactly when all nine guests have taken the set serving, in order, with no soup spilled at their seats. How long a guest waits before taking the bowl, and which guests are unhappy at a failed supper, are only tested.
+- **"In order"** goes by the tick of each bowl's first spoonful. At a served supper, each guest had soup at least a tick before the next.
+
+The charts and the time slider:
+
+- **The part that's blamed** is the last one to have held the soup that landed first, and it emptied early exactly when that serving was too small or out of turn (`verdict.stet`). How a tie is settled is only tested.
+- **A guest's trail and its counts are exactly where their soup has been** up to that tick (`trail.stet`). Finding the routes to an empty bowl, and which parts are then listed, are only tested.
+- **What reached each cup or ladle equals what it sent, let past and holds** (`pour.stet`), at every tick. That "reached", "sent" and "let past" each count the right spoonfuls is only tested.
+- **A part has a mark exactly when the mark's rule fits some guest,** and the mark names the first of them (`faults.stet`). A served supper has none. Whether a part is on a route, and whether it has sent any soup, are only tested.
+- **The order** has every guest who has soup and no other, by the tick of their first spoonful, with ties together (`turns.stet`).
+- **A picked part never shows the chart of another kind of part** that hung in its place (`report.stet`). That it shows its own is only tested.
+- **There's one notch at each tick when a bowl gets its first spoonful, and no other** (`notches.stet`). It has just the guests who were first served then. By the ending, it's red exactly when one of them is unhappy. Finding who's unhappy, and its color before the end, are only tested.
+- **A step goes to the nearest notch** in its direction, or else to the start or the end. It's off just when the pour is already at that end. That dry stairs have no notches or steps is only tested.
+
+Stars and plumbing:
+
+- **The logbook gives a star exactly for a perfect first pour** whose chance hadn't been given up (`logbook.stet`). It never takes a star or a tick away, or gives a first chance back. Someone who edits or clears the browser's storage can have any stars that they like.
 - **The logbook keeps each staircase's plumbing** until it's given newer plumbing for that staircase. That the page saves each change, and reads it back, is only tested.
-- **Plumbing never has more parts than its box,** where plain gutters aren't counted.
+- **Plumbing never has more parts than its box holds.** Plain gutters aren't counted.
 - **The cells to chalk** are exactly those that differ from the master plumber's drawing, and the number to chalk is the bend or counterweight in that drawing (`castle.stet`).
-- **A picked part never has the chart of another kind of part** that was in its place (`report.stet`). That it has its own is only tested.
+
+What the page does when you act. That each button, key or click does its own job, and no more, is only tested:
+
+- **Stepping** never changes the plumbing, who is followed, or any star, tick or chance that's saved (`servings.stet`).
+- **Following a guest** never changes the plumbing, or any star, tick or chance that's saved (`review.stet`). That it never pauses, winds or mops the pour is only tested, and so is letting go.
+- **Only pouring can earn a star or a tick** (`app.stet`). No pour is shown until the page has run the code that notes it. That this code really writes every pour in the logbook is only tested, and so is hiding the award until the end.
+- **A hint costs the chance only after a yes** to a question (`app.stet`). That chalking the plan or having the answer built really uses up that staircase's chance is only tested, and so is what the question says.
+- **Start over, and having the answer built, happen only after a yes.** Start over never earns a star or a tick, or costs a chance.
 
 The proofs say nothing about a call that panics, or about what's drawn.
 
