@@ -48,3 +48,44 @@ In a scratch copy I planted five slips together, and `stet prove` still passed. 
 - Following a guest dries the stairs.
 - A guest is judged by another guest's slippers, so the wrong notch is red.
 - The trail is always the ending's, whatever time is shown.
+
+## 2027-01-08, a second review, of 4f2a425
+
+The code is as it was, so the three bugs above still stand. I looked elsewhere, and found three more. None is a wrong pour, verdict or star, and nothing panicked. All was seen in the built page, in Chromium, starting with nothing saved. Touch and high contrast were emulated.
+
+### Bugs, worst first
+
+**4. A double click on a dialog's button also edits the wall behind it.**
+
+- Input: a window of 1920 × 1000. On the Grand Stairs, ask the cook, chalk the plan, and choose "Have it built for me". Double-click "Build it", and pour to the end.
+- Right: the answer is built and the supper is served, as after a single click. The player never clicked the wall. A double click on "Back to the stairs" rightly doesn't press a Pour button that lies behind it.
+- Seen: an extra cup hangs at (16, 8), and the master plumber's answer gets "8 of 9 guests happy".
+- The other questions do it too, here at 1280 × 800. Mend the Kitchen, press Start over, and double-click "Put it back": a stray cup hangs at (18, 8), and is still there after a reload. One Undo takes away that cup, and doesn't bring the player's three back. In the Library, take Erase, ask the cook, choose to chalk the plan, and double-click "Cancel": Cup I at (16, 8) is erased, though Cancel should cost nothing.
+
+**5. In high contrast, the notches can't be seen.**
+
+- Input: turn on forced colors, as Windows' contrast themes do (in DevTools, Rendering, "Emulate CSS media feature forced-colors"). Pour the Kitchen as found, to the end.
+- Right: nine notches, three of them triangles. The ticket has them differ in shape as well as color "so that the bad ones stand out".
+- Seen: none shows. They're white on white in the light theme, and black on black in the dark one. The slider, the buttons, the wall and the charts can all be seen.
+
+**6. After the browser's graphics restart, the stairs vanish.**
+
+- Input: open the Kitchen with the GPU drawing the canvas, and restart Chromium's GPU process, as a driver's reset does. I used the DevTools protocol's `Browser.crashGpuProcess`, with SwiftShader as the GPU.
+- Right: the whole picture comes back, since the browser restores both canvases. The player has to see where the stone is, to know where parts can hang and where soup will land.
+- Seen: the parts and guests come back, and float on black, with no stairs or wall. Editing, pouring and mopping don't bring those back. Going to another staircase does. No work is lost.
+
+### For the owner to decide
+
+I saw both of these, and count neither as a bug.
+
+- **The last pour's charts and blame stay with the cell, and not with the cup.** README.md says that a picked part's showing its own chart is only tested, and it doesn't hold for a part that's been moved. Mend the Kitchen, set Cup B at (1, 3) to 7, and pour to the end. Drag that cup to (1, 4): its tag still says B, but it has no chart, and the Queen "got too much from Old part". Drag the top cup to (1, 3): now she "got too much from Cup A", and that sound cup of 14 shows B's chart, with "Sent too much" and "Late".
+- **On a phone, refusals pile up over the controls.** At 390 × 664, pause a pour and tap four empty cells. Three copies of "Mop up before you change the plumbing" cover most of Mop up and Go on. They can be dismissed, and a single one leaves Mop up clear.
+
+### What I tried, and found right
+
+- 200 random clicks, drags and keys on each of the nine staircases, with drags interrupted by keys. Undoing everything, redoing everything and reloading each gave the right picture, pixel for pixel.
+- The speed at 1× and 3×, and the tick and pitch of each bowl's note and the lid's, also after a skip, a step back and muting. I read the notes from the audio calls, and didn't listen.
+- Saved games that were cut short, empty, of the wrong shape or out of range, storage that's blocked, and a frozen tab that wakes after another has earned a star.
+- The first marked chart is in view after pouring each staircase as found, in both lists and while following, in three sizes of window.
+- Earning the Kitchen's star by keyboard alone, and on a phone with the stairs enlarged. Pinching the wall, and clicking outside How to play, change no plumbing. Ctrl+P doesn't pour, and holding Enter doesn't agree to the chalk.
+- A 53-second pour with all 22 of the Grand Stairs' cups and ladles on the wall kept time at 3×, with the processor slowed four times.
