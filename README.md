@@ -63,6 +63,7 @@ A chart shows every **mark** that its part has earned, and each names its guest,
 - **Notches** are all there from the start of a pour, but their colors don't give its ending away. Until it first reaches its end, a notch is red only if one of its guests is unhappy at the time shown. After that they go by the ending, and stay red when the pour is wound back. A guest who never gets soup has no notch. They hang just under the slider, and pressing one does nothing.
 - A cup overflows past 20 spoonfuls, and a bowl past 10. Soup slops over a gutter that runs into stone or into one that slopes back.
 - **Start over** asks first whenever it would change the plumbing. Undo takes it back, until a reload or another staircase. It never changes a star, a tick or a chance.
+- **A double click or tap** that closes a dialog or a notice, or enlarges the stairs, does just what a single one does. A press is its second half if it comes within half a second, and within 8 pixels of the first, or 32 for a finger. Quick clicks on the wall itself all count.
 - **A saved game that can't be read** starts afresh, with a notice that stays until it's dismissed. A first visit gets none.
 - A browser that's killed may lose its latest saves.
 

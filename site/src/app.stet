@@ -11,6 +11,7 @@ import ./views/controls { Controls, Ledger }
 import ./views/help { Help }
 import ./views/landings { Landings }
 import ./views/panel { Panel }
+import ./views/presses
 import ./views/sound { SoundSwitch }
 import ./views/stage { Stage }
 
@@ -33,7 +34,7 @@ claim before advice.ask_for_chalk() {
 claim before workshop.start_over() { dialog.confirm returned true }
 
 view Page() {
-  <div class="castle dark" on.keydown={keys.press(event)}>
+  <div class="castle dark" on.mount={presses.watch()} on.keydown={keys.press(event)}>
     <header>
       <h1>"Soup Down " <em>"Nine"</em> " Staircases"</h1>
       <Landings/>
