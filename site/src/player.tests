@@ -1,12 +1,21 @@
 // What a player does with the picture. Positions are in its own units, where it's 1050 across, a
 // cell is 50 square, and row 0 starts 30 down.
-import test_tabs { BrowserTab, css, open_tab, wait }
+import test_tabs { BrowserTab, css, open_blank_tab, open_tab, wait }
 
 pub const one_chance = "One chance for a ★: get the first pour right."
 
 // Few frames keep the tests quick.
 pub fn open_game() -> BrowserTab {
   tab = open_tab("/")
+  tab.set_frame_rate(4)
+  tab
+}
+
+pub fn open_on_touch_screen(width: Int, height: Int) -> BrowserTab {
+  tab = open_blank_tab()
+  tab.add_touch_screen()
+  tab.resize(width, height)
+  tab.visit("/")
   tab.set_frame_rate(4)
   tab
 }
@@ -43,6 +52,12 @@ pub fn drag(tab: BrowserTab, from: (Int, Int), to: (Int, Int)) {
 
 pub fn click_cell(tab: BrowserTab, column: Int, row: Int) {
   drag(tab, (column, row), (column, row))
+}
+
+pub fn tap_cell(tab: BrowserTab, column: Int, row: Int) {
+  (x, y) = middle(tab, column, row)
+  tab.finger_down(css("#wall"), x, y)
+  tab.finger_up()
 }
 
 pub fn spare_cups(tab: BrowserTab) -> Text { tab.texts(css("#spare-cup")).join("") }
