@@ -1,6 +1,6 @@
 // Scrolling by touch, on screens of all shapes.
-import test_tabs { BrowserTab, css }
-import ./player { awards, open_on_touch_screen, spare_cups, tap_cell }
+import test_tabs { BrowserTab, css, wait }
+import ./player { awards, middle, open_on_touch_screen, spare_cups, tap_cell }
 
 with test_tabs
 
@@ -31,4 +31,75 @@ test "on a phone that's sideways, swipes up the wall reach Pour, and taps earn t
   tab.tap("Pour")
   tab.tap("Skip to end")
   expect awards(tab) == ["★"]
+}
+
+fn saved(tab: BrowserTab) -> Text? { tab.stored(:local, "logbook") }
+
+fn page_top(tab: BrowserTab) -> F64 { tab.bounding_box(css("html")).y }
+
+// The window changes shape while the page is open, as it does when a phone is turned.
+test "a swipe on the wall scrolls wherever Pour is off the screen, and is a drag elsewhere" {
+  set_time_limit(240s)
+  width = each(320, 390, 667, 701, 844, 1024, 1031, 1366)
+  tab = open_on_touch_screen(width, 1200)
+  tab.tap("7. Gallery Stairs")
+  tab.tap("Gutter")
+  for height in [320, 430, 560, 664, 768, 1024] {
+    tab.resize(width, height)
+    tab.hover(css("h1"))
+    tab.scroll_by(css("h1"), 0, -100)
+    wait(300ms)
+    (fits, before) = (shows_pour(tab, height), saved(tab))
+    swipe(tab, css("#wall"), middle(tab, 12, 2), (-90, 0))
+    expect (saved(tab) != before) == fits
+    if fits { tab.press("ctrl+z") }
+    before_upward = saved(tab)
+    swipe(tab, css("#wall"), middle(tab, 12, 3), (0, -35))
+    expect (saved(tab) != before_upward) == fits and (page_top(tab) == 0.0) == fits
+    if fits { tab.press("ctrl+z") }
+  }
+}
+
+test "a swipe that scrolls changes nothing, whatever it starts on" {
+  set_time_limit(240s)
+  (width, height) = each((844, 390), (390, 400))
+  tab = open_on_touch_screen(width, height)
+  tap_cell(tab, 5, 5)
+  tab.tap("Erase")
+  before = saved(tab)
+  for target in [css("#wall"), "Bend", "Remove", "Undo", "Start over", "Pour"] {
+    tab.hover(target)
+    (box, top) = (tab.bounding_box(target), page_top(tab))
+    swipe(tab, target, (box.width * 0.8, box.height / 2.0), (0, if top < -60.0 { 60 } else { -60 }))
+    expect page_top(tab) != top and saved(tab) == before and tab.value("Bend") == "6"
+  }
+
+  tab.tap("Undo")
+  expect tab.is_disabled("Undo")
+}
+
+test "where swipes scroll, a finger can still lay gutters either way, and set and erase parts" {
+  set_time_limit(120s)
+  tab = open_on_touch_screen(844, 390)
+  tab.tap("Gutter")
+  tap_cell(tab, 12, 2)
+  expect tab.is_visible("Carries soup to the right.")
+  tab.tap("Flip")
+  tap_cell(tab, 11, 2)
+  expect tab.is_visible("Carries soup to the left.")
+  tap_cell(tab, 1, 3)
+  slider = tab.bounding_box("Bend")
+  swipe(tab, "Bend", (slider.width / 2.0, slider.height / 2.0), (slider.width / 2.0, 0))
+  expect tab.has_text(css(".inspector"), "until it has 18 spoonfuls")
+  tab.finger_down("Bend", 8, slider.height / 2.0)
+  tab.finger_up()
+  expect tab.has_text(css(".inspector"), "until it has 1 spoonful,")
+  for bend in ["18", "6"] {
+    tab.tap("Undo")
+    expect tab.value("Bend") == bend
+  }
+
+  tab.tap("Erase")
+  tap_cell(tab, 1, 3)
+  expect spare_cups(tab) == "4 left"
 }
