@@ -23,7 +23,8 @@ test "on a phone that's sideways, swipes up the wall reach Pour, and taps earn t
   for _ in 0..3 {
     if shows_pour(tab, height) { break }
     wall = tab.bounding_box(css("#wall"))
-    swipe(tab, css("#wall"), (wall.width * 0.7, F64(height) - 40.0 - wall.y), (0, -150))
+    lowest = min(wall.height, F64(height) - wall.y)
+    swipe(tab, css("#wall"), (wall.width * 0.7, lowest - 40.0), (0, -150))
   }
 
   expect shows_pour(tab, height) and spare_cups(tab) == "3 left" and tab.is_disabled("Undo")
@@ -70,7 +71,13 @@ test "a swipe that scrolls changes nothing, whatever it starts on" {
   for target in [css("#wall"), "Bend", "Remove", "Undo", "Start over", "Pour"] {
     tab.hover(target)
     (box, top) = (tab.bounding_box(target), page_top(tab))
-    swipe(tab, target, (box.width * 0.8, box.height / 2.0), (0, if top < -60.0 { 60 } else { -60 }))
+    has_room_to_go_down = top < -60.0 and box.y + box.height / 2.0 + 60.0 < F64(height)
+    swipe(
+      tab,
+      target,
+      (box.width * 0.8, box.height / 2.0),
+      (0, if has_room_to_go_down { 60 } else { -60 }),
+    )
     expect page_top(tab) != top and saved(tab) == before and tab.value("Bend") == "6"
   }
 

@@ -11,7 +11,7 @@ pub view Controls() {
   live clock = in_seconds(playback.shown_tick)
 
   <div class="controls">
-    <button class="primary" on.click={workshop.pour_or_pause()}>
+    <button id="pour" class="primary" on.click={workshop.pour_or_pause()}>
       match playback.phase {
         :dry => { <Icon name={icons.flame}/> "Pour" }
         :pouring => { <Icon name={icons.pause}/> "Pause" }

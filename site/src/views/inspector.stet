@@ -11,7 +11,7 @@ import ./charts { PickedChart }
 table instructions(tool: Tool) -> Str {
   :part(:cup)    => "Click the wall to hang a cup. Click any part to adjust it, or drag it to move it."
   :part(:ladle)  => "Click the wall to hang a ladle. Click any part to adjust it, or drag it to move it."
-  :part(:gutter) => "Drag along the wall to lay a gutter. It slopes the way that you drag."
+  :part(:gutter) => "Drag along the wall to lay a gutter. It slopes the way that you drag. Or tap for one, and flip it."
   :part(:leaky)  => "Click the wall to hang a leaky gutter, which splits a stream in half."
   :eraser        => "Click a part, or drag over several, to put them back in the box."
 }

@@ -2,6 +2,7 @@
 .layers { position: relative; aspect-ratio: 1050 / 760 }
 canvas { position: absolute; inset: 0; width: 100%; height: 100% }
 #wall { cursor: pointer; touch-action: pinch-zoom; outline-offset: -2px }
+.cramped #wall { touch-action: manipulation }
 .enlarge { display: none }
 
 /* On a phone the picture can be made big enough to tap easily. A drag then scrolls it. */

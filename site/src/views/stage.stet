@@ -43,11 +43,32 @@ fn release() {
   }
 }
 
+// Whether Pour is below the window when the page is at its top. A finger then has to scroll.
+var is_cramped = false
+
+fn measure_room() {
+  pour = document.query_selector("#pour") else return
+  page = document.document_element
+  @is_cramped = pour.get_bounding_client_rect().bottom + window.scroll_y > F64(page.client_height)
+}
+
+// A finger that lands on a gliding page only means to stop it. The browser has already taken that
+// touch for scrolling, so it can't be canceled.
+fn spare_gliding_page(touch: TouchEvent) {
+  if not touch.cancelable { hand.cancel_drag() }
+}
+
+fn watch_scrolling(layers: HTMLElement) {
+  ResizeObserver(_ => measure_room()).observe(layers)
+  window.on_resize(_ => measure_room())
+  layers.on_touchstart(touch => spare_gliding_page(touch), passive: false)
+}
+
 pub view Stage() {
   var is_enlarged = false
 
-  <div class="stage" class.enlarged={@is_enlarged}>
-    <div class="layers">
+  <div class="stage" class.enlarged={@is_enlarged} class.cramped={@is_cramped}>
+    <div class="layers" on.mount={watch_scrolling(element)}>
       <canvas id="backdrop" aria-hidden="true" on.mount={await paint_backdrop(element)}></canvas>
       <canvas
         id="wall"
