@@ -64,7 +64,7 @@ A chart shows every **mark** that its part has earned, and each names its guest,
 - A cup overflows past 20 spoonfuls, and a bowl past 10. Soup slops over a gutter that runs into stone or into one that slopes back.
 - **Start over** asks first whenever it would change the plumbing. Undo takes it back, until a reload or another staircase. It never changes a star, a tick or a chance.
 - **A double click or tap** that closes a dialog or a notice, or enlarges the stairs, does just what a single one does. A press is its second half if it comes within half a second, and within 8 pixels of the first, or 32 for a finger. Quick clicks on the wall itself all count.
-- **A swipe on the wall** scrolls, and changes nothing, if Pour is below the window when the page is at its top, or if the stairs are enlarged. A finger then works by taps: it lays gutters one at a time, and moves a part by erasing it and hanging another. Anywhere else a swipe is a drag. A tap that stops a gliding page does nothing more.
+- **A swipe on the wall** scrolls, and changes nothing, if Pour is below the window when the page is at its top, or if the stairs are enlarged. A finger then works by taps: it lays gutters one at a time, and moves a part by erasing it and hanging another. Anywhere else a swipe is a drag. A tap that stops a gliding page does nothing more, and what a finger sets on a part's slider counts once it lifts, unless it has scrolled.
 - **A saved game that can't be read** starts afresh, with a notice that stays until it's dismissed. A first visit gets none.
 - A browser that's killed may lose its latest saves.
 

@@ -50,23 +50,40 @@ view Picked(cell: Cell, part: Part) {
     </button>
   </header>
   if part.setting() is some(setting) {
-    <div class="setting">
-      <label for="setting">
-        if @is_cup { "Bend" } else { "Counterweight" }
-      </label>
-      <input
-        id="setting"
-        type="range"
-        min="1"
-        max={if @is_cup { highest_bend } else { heaviest_weight }}
-        disabled={workshop.is_locked}
-        value={setting}
-        on.input={hand.slide_to(value)}
-        on.change={workshop.end_slide()}
-      />
-      <b>"{setting}"</b>
-    </div>
+    <Setting is_cup={@is_cup} setting={setting}/>
   }
   <p>{behavior(part)}</p>
   <PickedChart/>
+}
+
+// The slider jumps to a finger that lands on it, even one that goes on to scroll the page. So what
+// a finger sets only counts once it lifts.
+view Setting(is_cup: Bool, setting: Int) {
+  var under_finger: Int? = none
+  live shown = @under_finger else setting
+
+  fn lift_finger() {
+    chosen = @under_finger.take() else return
+    if chosen != setting { hand.slide_to(chosen) }
+  }
+
+  <div class="setting">
+    <label for="setting">
+      if is_cup { "Bend" } else { "Counterweight" }
+    </label>
+    <input
+      id="setting"
+      type="range"
+      min="1"
+      max={if is_cup { highest_bend } else { heaviest_weight }}
+      disabled={workshop.is_locked}
+      value={@shown}
+      on.pointerdown={if event.touch { @under_finger = setting }}
+      on.input={if @under_finger is none { hand.slide_to(value) } else { @under_finger = value }}
+      on.pointerup={lift_finger()}
+      on.pointercancel={@under_finger = none}
+      on.change={workshop.end_slide()}
+    />
+    <b>"{@shown}"</b>
+  </div>
 }
