@@ -92,6 +92,37 @@ test "notches don't give the ending away, but stay red once it's been seen" {
   expect red_ticks(tab) == []
 }
 
+// All the notches' ticks, and then the red ones'.
+fn notches_at(tab: BrowserTab, tick: Int) -> (List<Int>, List<Int>) {
+  tab.type("Time", "{tick}")
+  (ticks(tab), red_ticks(tab))
+}
+
+test "a notch shows from its own tick on, both before and after the end has been seen" {
+  set_time_limit(120s)
+  tab = open_game()
+  tab.click("Pour")
+  for _ in 0..2 {
+    expect notches_at(tab, 50) == ([], []) and notches_at(tab, 92) == ([], [])
+    expect after(tab, next) == "93" and ticks(tab) == [93] and red_ticks(tab) == []
+    expect notches_at(tab, 130) == ([93, 126], [93])
+    expect notches_at(tab, 217) == ([93, 126, 148, 217], [93, 126, 148])
+    expect notches_at(tab, 375) == ([93, 126, 148, 217, 228, 250, 261, 283, 305], [93, 126, 148])
+  }
+}
+
+test "a notch is pale again when the pour is wound back to before its guest was unhappy" {
+  set_time_limit(120s)
+  tab = mended_kitchen()
+  set_bend(tab, 5, 5, 18)
+  pour_to_end(tab)
+  all = ticks(tab)
+  expect tab.value("Time") == "526" and all.size == 8 and red_ticks(tab) == all
+  expect notches_at(tab, 310) == (all, []) and notches_at(tab, 432) == (all, [])
+  expect notches_at(tab, 433) == (all, [217]) and tip(tab, 1) == ["1 Queen, 14.5 s"]
+  expect notches_at(tab, 216) == ([], [])
+}
+
 test "the Duchess and the Knight share a notch when they tie" {
   set_time_limit(120s)
   tab = tied_tower()
