@@ -247,3 +247,28 @@ test "the notches and both buttons fit on a phone" {
   tab.tap(next)
   expect tab.value("Time") == "375"
 }
+
+// All that the page says, with the notches' colors, but without the star that the end may bring.
+fn told(tab: BrowserTab, tick: Int) -> List<Text> {
+  tab.type("Time", "{tick}")
+  var parts: List<Text> = ["{ticks(tab)} {red_ticks(tab)}"]
+  for sheet in ["Cup charts", "Bowl charts"] {
+    tab.click(sheet)
+    parts.extend(tab.texts(css("main, aside")))
+  }
+
+  parts
+}
+
+test "seeing the end changes nothing that's told of an earlier time" {
+  set_time_limit(240s)
+  (column, row, bend) = each((5, 5, 18), (1, 3, 7), (2, 1, 9))
+  tab = mended_kitchen()
+  set_bend(tab, column, row, bend)
+  tab.click("Pour")
+  click_cell(tab, 6, 7)
+  earlier = [100, 230, 290, 340]
+  at_first = earlier.map(tick => told(tab, tick))
+  tab.click("Skip to end")
+  expect earlier.map(tick => told(tab, tick)) == at_first
+}

@@ -34,6 +34,11 @@ pub fn along(replay: Replay, judged_at: Int) -> List<Notch> {
     }
   }
 
+  // Nothing is given away: each of a notch's guests already has soup.
+  claim every notch in result {
+    notch.tick <= judged_at and every guest in notch.guests { has_soup(replay.at(judged_at), guest) }
+  }
+
   // By the ending, it's red exactly when one of them falls short of a perfect supper.
   claim if judged_at == replay.last_tick() {
     every notch in result {
