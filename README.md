@@ -18,10 +18,10 @@ Choose a part and click the wall. Click a part to adjust it, or drag it to move 
 
 ### Stepping between servings
 
-While soup is on the stairs, the time slider has a **notch** at each tick when a bowl gets its first spoonful. Guests who tie share one. It's a red triangle if any of its guests is unhappy, and otherwise a pale line. Pointing at it gives who and when, as in "3 Bishop, 15.9 s".
+While soup is on the stairs, the time slider has a **notch** at each tick, up to the time shown, when a bowl got its first spoonful. Guests who tie share one. It's a red triangle if any of its guests is unhappy at the time shown, and otherwise a pale line. Pointing at it gives who and when, as in "3 Bishop, 15.9 s".
 
-- **Previous serving**, or the `,` key, winds to the last notch before the time shown, or else to the start, where it's off.
-- **Next serving**, or the `.` key, winds to the first notch after the time shown, or else to the end, where it's off.
+- **Previous serving**, or the `,` key, winds to the last serving before the time shown, or else to the start, where it's off.
+- **Next serving**, or the `.` key, winds to the first serving after the time shown, which has no notch yet, or else to the end, where it's off.
 - Each acts as dragging the slider there does, so it pauses a pour that's playing. Both are off while the stairs are dry.
 
 ### Following a guest
@@ -60,7 +60,7 @@ A chart shows every **mark** that its part has earned, and each names its guest,
 - **A guest can be clicked** on their hat or place card too, unless a part hangs in front. After a mop the wall is for plumbing again, but the last pour's bowl charts and verdict still follow a guest. Another tab's change to the plumbing lets go, since it takes the pour away.
 - **Parts on the routes to an empty bowl** aren't dimmed, and aren't lit until that guest's soup has come by them.
 - **The charts' scale** spans the whole pour, as the time slider does. After a mop they stay at the time that was last shown.
-- **Notches** are all there from the start of a pour, but their colors don't give its ending away. Until it first reaches its end, a notch is red only if one of its guests is unhappy at the time shown. After that they go by the ending, and stay red when the pour is wound back. A guest who never gets soup has no notch. They hang just under the slider, and pressing one does nothing.
+- **Notches** go again when the pour is wound back past them, and turn pale when it's wound back to before their guests were unhappy. A guest who never gets soup has no notch. They hang just under the slider, and pressing one does nothing.
 - A cup overflows past 20 spoonfuls, and a bowl past 10. Soup slops over a gutter that runs into stone or into one that slopes back.
 - **Start over** asks first whenever it would change the plumbing. Undo takes it back, until a reload or another staircase. It never changes a star, a tick or a chance.
 - **A double click or tap** that closes a dialog or a notice, or enlarges the stairs, does just what a single one does. A press is its second half if it comes within half a second, and within 8 pixels of the first, or 32 for a finger. Quick clicks on the wall itself all count.
@@ -69,6 +69,11 @@ A chart shows every **mark** that its part has earned, and each names its guest,
 - A browser that's killed may lose its latest saves.
 
 ## The rules that it keeps
+
+These must always hold, beside the brief's three. The lists below say how far each is proved.
+
+- The plumbing changes only when you work on it, and never because you closed a dialog or scrolled.
+- No trail, account, mark, order or notch gives away what happens after the time shown. The slider and the charts' scale do span the whole pour.
 
 Soup is counted in whole spoonfuls, and each one is followed from the cauldron. The brief's three rules are **proved** for every tick of a pour, whatever the plumbing (`site/src/rules/pour.stet`, `laws.stet` and `cup.stet`):
 
@@ -93,8 +98,8 @@ The charts and the time slider:
 - **A part has a mark exactly when the mark's rule fits some guest,** and the mark names the first of them (`faults.stet`). A served supper has none. Whether a part is on a route, and whether it has sent any soup, are only tested.
 - **The order** has every guest who has soup and no other, by the tick of their first spoonful, with ties together (`turns.stet`).
 - **A picked part never shows the chart of another kind of part** that hung in its place (`report.stet`). That it shows its own is only tested.
-- **There's one notch at each tick when a bowl gets its first spoonful, and no other** (`notches.stet`). It has just the guests who were first served then. By the ending, it's red exactly when one of them is unhappy. Finding who's unhappy, and its color before the end, are only tested.
-- **A step goes to the nearest notch** in its direction, or else to the start or the end. It's off just when the pour is already at that end. That dry stairs have no notches or steps is only tested.
+- **There's one notch at each tick so far when a bowl got its first spoonful, and no other** (`notches.stet`). It has just the guests who were first served then, and it's red exactly when one of them is unhappy at the time shown. Finding who's unhappy is only tested.
+- **A step goes to the nearest serving** in its direction, or else to the start or the end. It's off just when the pour is already at that end. That dry stairs have no notches or steps is only tested.
 
 Stars and plumbing:
 

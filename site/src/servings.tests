@@ -74,22 +74,22 @@ test "a bend that's too high gives the King and the Queen red notches" {
   ]
 }
 
-test "notches don't give the ending away, but stay red once it's been seen" {
+test "notches don't give the ending away, even once it's been seen" {
   set_time_limit(120s)
   tab = open_game()
   tab.click("Pour")
   tab.type("Time", "30")
-  expect ticks(tab) == [93, 126, 148, 217, 228, 250, 261, 283, 305] and red_ticks(tab) == []
+  expect ticks(tab) == []
   tab.type("Time", "120")
   expect red_ticks(tab) == [93]
   tab.click("Skip to end")
   expect red_ticks(tab) == [93, 126, 148]
   expect tab.texts(css(".bad-tone b")) == ["Ladle J", "Ladle M", "Ladle O"]
   tab.type("Time", "30")
-  expect red_ticks(tab) == [93, 126, 148]
+  expect ticks(tab) == []
   tab.click("Skip to end")
   tab.click("Pour again")
-  expect red_ticks(tab) == []
+  expect ticks(tab) == []
 }
 
 // All the notches' ticks, and then the red ones'.

@@ -20,12 +20,12 @@ spec fn is_serving(replay: Replay, tick: Int) -> Bool {
   any guest in 0..9 { is_first_spoonful(replay, guest, tick) }
 }
 
-// The notches of the whole pour. Their guests are judged as they are at `judged_at`.
-pub fn along(replay: Replay, judged_at: Int) -> List<Notch> {
-  // Each serving has one notch, with just the guests whose first spoonfuls came on its tick.
+// The notches up to the tick that's shown. Their guests are judged as they are then.
+pub fn so_far(replay: Replay, shown: Int) -> List<Notch> {
+  // Each serving so far has one notch, with just the guests whose first spoonfuls came on its tick.
   claim every index in 1..result.size { result[index - 1].tick < result[index].tick }
   claim every tick: Int {
-    (any notch in result { notch.tick == tick }) == is_serving(replay, tick)
+    (any notch in result { notch.tick == tick }) == (tick <= shown and is_serving(replay, tick))
   }
 
   claim every notch in result {
@@ -36,20 +36,29 @@ pub fn along(replay: Replay, judged_at: Int) -> List<Notch> {
 
   // Nothing is given away: each of a notch's guests already has soup.
   claim every notch in result {
-    notch.tick <= judged_at and every guest in notch.guests { has_soup(replay.at(judged_at), guest) }
+    notch.tick <= shown and every guest in notch.guests { has_soup(replay.at(shown), guest) }
   }
 
-  // By the ending, it's red exactly when one of them falls short of a perfect supper.
-  claim if judged_at == replay.last_tick() {
+  // It's red exactly when one of them is unhappy by then.
+  claim every notch in result {
+    notch.is_unhappy == any guest in notch.guests {
+      verdict.service(replay.at(shown), replay.plumbing.staircase, guest).is_spoiled()
+    }
+  }
+
+  // By the ending, that's when one of them falls short of a perfect supper.
+  claim if shown == replay.last_tick() {
     every notch in result {
       notch.is_unhappy == any guest in notch.guests {
-        not verdict.service(replay.at(judged_at), replay.plumbing.staircase, guest).is_perfect()
+        not verdict.service(replay.at(shown), replay.plumbing.staircase, guest).is_perfect()
       }
     }
   }
 
-  (moment, staircase) = (replay.at(judged_at), replay.plumbing.staircase)
-  turns.so_far(replay.at(replay.last_tick())).map(turn => Notch {
+  (moment, staircase) = (replay.at(shown), replay.plumbing.staircase)
+  served = turns.so_far(replay.at(replay.last_tick()))
+  prove every turn in served { is_serving(replay, turn.tick) }
+  served.filter(turn => turn.tick <= shown).map(turn => Notch {
     tick: turn.tick,
     guests: turn.guests,
     is_unhappy: turn.guests.any(guest => verdict.service(moment, staircase, guest).is_spoiled()),
@@ -63,7 +72,8 @@ pub fn Notch.label(self) -> Text {
 
 pub type Step = previous | next
 
-// Where a step from this tick winds to, or none if it's already at that end of the pour.
+// Where a step from this tick winds to, or none if it's already at that end of the pour. The next
+// serving has no notch yet.
 pub fn goal(replay: Replay, tick: Int, step: Step) -> Int? {
   spec end = replay.moments.size - 1
   claim (result is none) == (if step == :previous { tick <= 0 } else { tick >= end })

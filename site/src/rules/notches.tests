@@ -5,9 +5,9 @@ import ./plumbing { Plumbing }
 import ./report { Report }
 
 // Each notch's tick, with a "!" if it's red.
-fn ticks(plumbing: Plumbing, judged_at: Int? = none) -> Text {
+fn ticks(plumbing: Plumbing, shown: Int? = none) -> Text {
   replay = Replay(plumbing)
-  along(replay, judged_at else replay.last_tick())
+  so_far(replay, shown else replay.last_tick())
     .map(notch => "{notch.tick}{if notch.is_unhappy { "!" } else { "" }}")
     .join(" ")
 }
@@ -27,15 +27,15 @@ test "there's a notch for each first spoonful, and the unhappy guests' are red" 
 test "guests who tie share a notch, which is red though only one of them is unhappy" {
   tower = altered(suppers[4].solution, [(Cell(1, 3), :cup(5))])
   expect ticks(tower) == "194 217 240 263 275! 296 319 342"
-  expect along(Replay(tower), 0)[4].label() == "5 Duchess and 6 Knight, 18.3 s"
+  expect so_far(Replay(tower), 275)[4].label() == "5 Duchess and 6 Knight, 18.3 s"
 }
 
 test "a notch isn't red until its guest is unhappy" {
   // The King is out of turn once the Queen has soup, and her seventh spoonful is one too many.
   kitchen = kitchen_with(1, 3, :cup(7))
-  expect ticks(kitchen, judged_at: 287) == "228 239 250 261 272 283 288 294 305"
-  expect ticks(kitchen, judged_at: 293) == "228! 239 250 261 272 283 288 294 305"
-  expect ticks(kitchen, judged_at: 294) == "228! 239 250 261 272 283 288! 294 305"
+  expect ticks(kitchen, shown: 287) == "228 239 250 261 272 283"
+  expect ticks(kitchen, shown: 293) == "228! 239 250 261 272 283 288"
+  expect ticks(kitchen, shown: 294) == "228! 239 250 261 272 283 288! 294"
 }
 
 test "a step goes to the nearest notch that's past the time shown, or else to an end" {
@@ -59,7 +59,7 @@ test "the notches agree with the bowl charts, whatever the plumbing" (
   for tick in [Int(moment) % replay.moments.size, replay.last_tick()] {
     charts = Report { ..whole, tick }.guest_charts()
     var expected = List<Notch>()
-    for at in 0..replay.moments.size {
+    for at in 0..=tick {
       served = List.filled_by(9, guest => guest).filter(guest => firsts[guest] == at)
       is_unhappy = served.any(guest => charts[guest].tone == :bad)
       if not served.is_empty() {
@@ -67,6 +67,6 @@ test "the notches agree with the bowl charts, whatever the plumbing" (
       }
     }
 
-    expect along(replay, tick) == expected
+    expect so_far(replay, tick) == expected
   }
 }

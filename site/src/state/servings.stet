@@ -6,11 +6,8 @@ import ../rules/replay { Replay }
 import ./playback
 import ./workshop
 
-// Until a pour has reached its end, the notches' colors mustn't give that away.
-live judged_at = if playback.is_in_suspense { playback.tick } else { playback.last_tick }
-
 pub live shown: List<Notch> = if playback.phase != :dry and playback.replay is some(replay) {
-  notches.along(replay, @judged_at)
+  notches.so_far(replay, playback.tick)
 } else {
   []
 }

@@ -64,7 +64,7 @@ view Clues() {
   <h2>"Find out what went wrong"</h2>
   <p>
     <b>"Notches"</b>
-    " on the time slider show when each bowl gets its first spoonful. A red triangle has an unhappy "
+    " appear on the time slider as each bowl gets its first spoonful. A red triangle has an unhappy "
     "guest, and pointing at a notch gives who and when. "
     <b>"Previous serving"</b>
     " and "
