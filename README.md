@@ -44,6 +44,8 @@ A chart shows every **mark** that its part has earned, and each names its guest,
 - **Late:** the next guest in line is out of turn, and has at least a serving in their bowl.
 - **Never emptied:** the pour has ended, and the part holds soup, has sent none, and is on a dotted route to an empty bowl.
 
+The last pour's charts, marks and blame belong to the part that earned them, under the letter that's on its tag now. They stay with it through moving, adjusting, Undo and Redo. A part that's been erased is an **Old part**, and a newly hung one has no chart, whatever hung there before. **Start over and the built answer take every part down and hang new ones,** so all the last pour's parts are old, until Undo brings them back.
+
 ## Where the brief was silent
 
 - **"One chance"** means that nothing can be changed while soup is on its way, and that only a perfect first pour earns a star. You can always mop up and try again. A perfect pour after the chance has gone earns a tick.
@@ -74,6 +76,7 @@ These must always hold, beside the brief's three. The lists below say how far ea
 
 - The plumbing changes only when you work on it, and never because you closed a dialog or scrolled.
 - No trail, account, mark, order or notch gives away what happens after the time shown. The slider and the charts' scale do span the whole pour.
+- No part is ever shown another's chart, or blamed for another's soup.
 
 Soup is counted in whole spoonfuls, and each one is followed from the cauldron. The brief's three rules are **proved** for every tick of a pour, whatever the plumbing (`site/src/rules/pour.stet`, `laws.stet` and `cup.stet`):
 
@@ -97,7 +100,7 @@ The charts and the time slider:
 - **What reached each cup or ladle equals what it sent, let past and holds** (`pour.stet`), at every tick. That "reached", "sent" and "let past" each count the right spoonfuls is only tested.
 - **A part has a mark exactly when the mark's rule fits some guest,** and the mark names the first of them (`faults.stet`). A served supper has none. Whether a part is on a route, and whether it has sent any soup, are only tested.
 - **The order** has every guest who has soup and no other, by the tick of their first spoonful, with ties together (`turns.stet`).
-- **A picked part never shows the chart of another kind of part** that hung in its place (`report.stet`). That it shows its own is only tested.
+- **A picked part shows its own chart if it was in the pour, and never another's** (`report.stet`, `wall.stet`). A part that's moved or left in its cell stays the same part, one that's hung in an empty cell is new, and no two on a wall can be taken for each other. That the page says rightly what each edit did, keeps parts apart through Undo and Redo, and blames them by the right letters is only tested.
 - **There's one notch at each tick so far when a bowl got its first spoonful, and no other** (`notches.stet`). It has just the guests who were first served then, and it's red exactly when one of them is unhappy at the time shown. Finding who's unhappy is only tested.
 - **A step goes to the nearest serving** in its direction, or else to the start or the end. It's off just when the pour is already at that end. That dry stairs have no notches or steps is only tested.
 

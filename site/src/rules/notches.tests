@@ -3,6 +3,7 @@ import ./castle { SupperIndex, suppers }
 import ./grid { Cell }
 import ./plumbing { Plumbing }
 import ./report { Report }
+import ./wall { Wall }
 
 // Each notch's tick, with a "!" if it's red.
 fn ticks(plumbing: Plumbing, shown: Int? = none) -> Text {
@@ -54,7 +55,8 @@ test "the notches agree with the bowl charts, whatever the plumbing" (
 ) {
   set_time_limit(120s)
   replay = Replay(meddled(supper, meddling))
-  whole = Report { replay, tick: replay.last_tick(), current: replay.plumbing }
+  wall = Wall(replay.plumbing)
+  whole = Report { replay, tick: replay.last_tick(), poured: wall, current: wall }
   firsts = whole.guest_charts().map(chart => chart.levels.find_where(level => level > 0))
   for tick in [Int(moment) % replay.moments.size, replay.last_tick()] {
     charts = Report { ..whole, tick }.guest_charts()

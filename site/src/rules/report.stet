@@ -2,7 +2,6 @@
 import ./faults { Fault }
 import ./grid { Cell }
 import ./guests
-import ./plumbing { Plumbing }
 import ./pour { Account, Pour }
 import ./replay { Replay }
 import ./spoonful { Spoonful }
@@ -11,11 +10,14 @@ import ./timing { in_seconds }
 import ./trail { Trail }
 import ./turns { Turn }
 import ./verdict { Service }
+import ./wall { Wall }
 
 pub type Tone = plain | good | bad
 
 pub data Chart {
-  key cell: Cell,
+  key vessel: Int,
+  // Where it is now, or none for a part that has been erased.
+  cell: Cell?,
   name: Text,
   note: Text,
   tone: Tone,
@@ -30,9 +32,9 @@ pub data Chart {
   spills: List<Int> = [],
 }
 
-// The plumbing may have been changed since the pour. Parts go by their names in `current`, so that
-// the charts match the tags on the wall.
-pub data Report { replay: read Replay, tick: Int, current: read Plumbing }
+// The wall may have been changed since it was `poured`. Parts go by their places and names on the
+// `current` one, so that the charts match their tags.
+pub data Report { replay: read Replay, tick: Int, poured: Wall, current: Wall }
 
 fn Report.pour(self) -> read Pour { @replay.at(@tick) }
 
@@ -40,13 +42,12 @@ fn Report.service(self, guest: Int) -> Service {
   verdict.service(@pour(), @replay.plumbing.staircase, guest)
 }
 
-fn Report.is_same_kind(self, cell: Cell) -> Bool {
-  @current.part_at(cell)?.kind() == @replay.plumbing.part_at(cell)?.kind()
-}
+// Where a cup or a ladle of the pour hangs now.
+fn Report.place(self, vessel: Int) -> Cell? { @current.find(@poured, @pour().vessel_cells[vessel]) }
 
 fn Report.name(self, vessel: Int) -> Text {
-  cell = @pour().vessel_cells[vessel]
-  if @is_same_kind(cell) and @current.name_at(cell) is some(name) { name } else { "Old part" }
+  cell = @place(vessel) else return "Old part"
+  @current.plumbing.name_at(cell) else panic("a cup or a ladle has no name")
 }
 
 fn Report.levels(self, vessel: Int) -> List<Int> {
@@ -62,6 +63,7 @@ pub fn Report.order(self) -> List<Turn> { turns.so_far(@pour()) }
 fn Report.guest_chart(self, guest: Int) -> Chart {
   service = @service(guest)
   Chart {
+    vessel: guest,
     cell: @pour().vessel_cells[guest],
     name: guests.place_card(guest),
     note: @guest_note(guest),
@@ -120,13 +122,26 @@ pub fn Report.charts_along(self, trail: Trail) -> List<Chart> {
 
 // The chart of the part that's in this cell now, if it has one.
 pub fn Report.chart_at(self, cell: Cell) -> Chart? {
-  // No part is shown what one of another kind did in its place.
-  claim if result is not none {
-    @current.parts.get(cell)?.kind() == @replay.plumbing.parts.get(cell)?.kind()
+  require @poured.plumbing == @replay.plumbing
+
+  // No part is shown another's chart, let alone that of another kind of part.
+  claim if result is some(chart) {
+    poured_at = @pour().vessel_cells[chart.vessel]
+    chart.cell == cell
+      and @current.origin(cell) == @poured.origin(poured_at)
+      and @current.plumbing.part_at(cell)?.kind() == @replay.plumbing.part_at(poured_at)?.kind()
   }
 
-  vessel = try @pour().vessel_cells.find(cell)
-  if vessel >= guest_count and @is_same_kind(cell) { @part_chart(vessel) } else { none }
+  // And none that was in the pour goes without.
+  claim every vessel in guest_count..@pour().vessel_cells.size {
+    if @place(vessel) == cell { result is not none }
+  }
+
+  for vessel in guest_count..@pour().vessel_cells.size {
+    if @place(vessel) == cell { return @part_chart(vessel) }
+  }
+
+  none
 }
 
 fn Report.part_chart(self, vessel: Int) -> Chart {
@@ -134,7 +149,8 @@ fn Report.part_chart(self, vessel: Int) -> Chart {
   marks = Fault.all.filter_map(fault => @mark(vessel, fault))
   history = describe(@emptyings(vessel), @pour().vessels[vessel].level())
   Chart {
-    cell,
+    vessel,
+    cell: @place(vessel),
     name: @name(vessel),
     note: marks.join("") + history,
     tone: if marks.is_empty() { :plain } else { :bad },

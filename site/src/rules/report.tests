@@ -3,7 +3,8 @@ import ./castle { SupperIndex, suppers }
 import ./parts { Part }
 
 fn final(replay: Replay) -> Report {
-  Report { replay, tick: replay.last_tick(), current: replay.plumbing }
+  wall = Wall(replay.plumbing)
+  Report { replay, tick: replay.last_tick(), poured: wall, current: wall }
 }
 
 fn lines(charts: [Chart]) -> List<Text> { charts.map(chart => "{chart.name}: {chart.note}") }
@@ -14,7 +15,7 @@ expect describe([18, 18, 18, 5, 18], 2) == "Sent 3 × 18 + 5 + 18, holds 2"
 test "a cup's chart climbs to its bend and falls to nothing" {
   // Spoonfuls reach the cup on ticks 4, 8 and 12.
   replay = Replay(bench([". . U2"]))
-  charts = Report { replay, tick: 12, current: replay.plumbing }.part_charts()
+  charts = Report { ..final(replay), tick: 12 }.part_charts()
   expect charts[0].levels == [0, 0, 0, 0, 1, 1, 1, 1, 2, 1, 0, 0, 1] and charts[0].mark == 2
   expect lines(charts) == ["Cup A: Sent 2, holds 1"]
 }
@@ -55,7 +56,7 @@ test "the charts name the cup that emptied early, and whose slippers it flooded"
 
 test "nobody complains of hunger until the pour is over" {
   replay = Replay(bench([". . 4>"]))
-  expect Report { replay, tick: 100, current: replay.plumbing }.first_complaint() is none
+  expect Report { ..final(replay), tick: 100 }.first_complaint() is none
   expect final(replay).first_complaint() == "The King got no soup."
   expect final(replay).happy_guests() == 1
 }
@@ -92,8 +93,8 @@ test "a part that sent only the first of the soup isn't charged with all of it" 
 
 test "old charts follow the letters that are on the wall now" {
   replay = Replay(bench([".", ". . U2", ". . U1"]))
-  current = bench([". . . U9", ". . U2", ". . <1"])
-  charts = Report { replay, tick: 0, current }.part_charts()
+  current = Wall(replay.plumbing).after(1, bench([". . . U9", ". . U2", ". . <1"]), :in_place)
+  charts = Report { ..final(replay), tick: 0, current }.part_charts()
   expect charts.map(chart => chart.name) == ["Cup B", "Old part"]
 }
 

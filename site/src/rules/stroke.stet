@@ -2,6 +2,7 @@
 import ./grid { Cell, Side }
 import ./parts { Part }
 import ./plumbing { Plumbing, Refusal }
+import ./wall { Handling }
 
 pub type Intent = fit(Part) | move | erase
 
@@ -9,17 +10,33 @@ pub data Stroke { intent: Intent, from: Cell, to: Cell }
 
 // The same result is shown while the stroke is being made, and kept when it ends.
 pub fn Stroke.applied_to(self, take plumbing: Plumbing) -> Plumbing {
-  match @intent {
-    :fit(:gutter(_)) if @from.column != @to.column => @lay_gutters(edit plumbing)
-    :fit(_) if plumbing.parts.has(@from) => @move_part(edit plumbing)
-    :fit(part) => plumbing.fit(@to, part)
-    :move => @move_part(edit plumbing)
-    :erase => for cell in plumbing.parts.keys() {
+  if @handling(plumbing) is :move(_, _) {
+    @move_part(edit plumbing)
+  } else if @is_run_of_gutters() {
+    @lay_gutters(edit plumbing)
+  } else if @intent is :fit(part) {
+    plumbing.fit(@to, part)
+  } else {
+    for cell in plumbing.parts.keys() {
       if @covers(cell) { plumbing.remove(cell) }
     }
   }
 
   plumbing
+}
+
+pub fn Stroke.handling(self, plumbing: Plumbing) -> Handling {
+  is_move = match @intent {
+    :fit(_) => plumbing.parts.has(@from) and not @is_run_of_gutters()
+    :move => true
+    :erase => false
+  }
+
+  if is_move { :move(@from, @to) } else { :in_place }
+}
+
+fn Stroke.is_run_of_gutters(self) -> Bool {
+  @intent is :fit(:gutter(_)) and @from.column != @to.column
 }
 
 fn Stroke.move_part(self, edit plumbing: Plumbing) {

@@ -85,7 +85,7 @@ pub fn release() {
     return toasts.show(explain(refusal))
   }
 
-  workshop.change_to(changed)
+  workshop.change_to(changed, stroke.handling(workshop.plumbing))
   select(stroke.to)
 }
 
@@ -107,12 +107,12 @@ pub fn remove_selected() { replace_selected(none) }
 
 fn replace_selected(replacement: Part?, is_slide: Bool = false) {
   cell = @selected else return
-  var changed = workshop.plumbing
+  var changed = copy workshop.plumbing
   changed.remove(cell)
   if replacement is some(part) {
     if not workshop.is_locked { @patterns[part.kind()] = part }
     changed.fit(cell, part) catch _ { panic("a part fits where one of its kind has just been") }
   }
 
-  workshop.change_to(changed, is_slide: is_slide)
+  workshop.change_to(changed, :in_place, is_slide: is_slide)
 }

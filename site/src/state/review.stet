@@ -1,5 +1,6 @@
 // What the panel says about the latest pour.
 import ../rules/grid { Cell }
+import ../rules/replay { Replay }
 import ../rules/report { Chart, Report }
 import ../rules/trail { Trail }
 import ../rules/turns { Turn }
@@ -31,7 +32,7 @@ pub live trail: Trail? = if playback.replay is some(replay) and playback.followe
 }
 
 live findings = if playback.replay is some(replay) {
-  find(Report { replay, tick: playback.tick, current: workshop.plumbing }, @trail)
+  find(report_on(replay), @trail)
 } else {
   Findings {}
 }
@@ -44,9 +45,13 @@ pub live complaint = @findings.complaint
 pub live happy_guests = @findings.happy_guests
 
 pub live picked_chart = if playback.replay is some(replay) and hand.selected is some(cell) {
-  Report { replay, tick: playback.tick, current: workshop.plumbing }.chart_at(cell)
+  report_on(replay).chart_at(cell)
 } else {
   none
+}
+
+fn report_on(replay: Replay) -> Report {
+  Report { replay, tick: playback.tick, poured: workshop.poured, current: workshop.wall }
 }
 
 fn find(report: Report, followed: Trail?) -> Findings {
@@ -62,7 +67,7 @@ fn find(report: Report, followed: Trail?) -> Findings {
 
 pub fn open(chosen: Sheet) { @sheet = chosen }
 
-pub fn inspect(cell: Cell) {
+pub fn inspect(cell: Cell?) {
   hand.select(cell)
   @sheet = :plumb
 }

@@ -1,8 +1,8 @@
 // The servings of the pour that's on the stairs, as the time slider has them.
 import ../rules/castle { suppers }
 import ../rules/notches { Notch, Step }
-import ../rules/plumbing { Plumbing }
 import ../rules/replay { Replay }
+import ../rules/wall { Wall }
 import ./playback
 import ./workshop
 
@@ -21,13 +21,13 @@ pub fn can_take(step: Step) -> Bool { goal(step) is not none }
 
 pub fn take_step(step: Step) {
   // A step changes neither the plumbing nor who's followed, and saves no star, tick or chance.
-  claim workshop.plumbing == old workshop.plumbing and playback.followed == old playback.followed
+  claim workshop.wall == old workshop.wall and playback.followed == old playback.followed
   claim never uses Storage
 
   if goal(step) is some(tick) { playback.wind_to(tick) }
 }
 
 // A claim that reads vars is only proved if their types are shown to have values.
-pub spec fn some_plumbing() -> Plumbing { suppers[0].solution }
+pub spec fn some_wall() -> Wall { Wall(suppers[0].solution) }
 
-pub spec fn some_replay() -> Replay { Replay.dry(some_plumbing()) }
+pub spec fn some_replay() -> Replay { Replay.dry(suppers[0].solution) }

@@ -6,6 +6,7 @@ import ../rules/castle { SupperIndex, suppers }
 import ../rules/logbook { Logbook, Standing }
 import ../rules/plumbing { Plumbing }
 import ../rules/replay { Replay }
+import ../rules/wall { Handling, Wall }
 import ./playback
 
 live logbook = storage.slot("logbook", Logbook(), on.outside_change: follow_other_tab())
@@ -18,8 +19,15 @@ pub live shown_standings = if playback.is_in_suspense { @standings_before_pour }
 pub var supper_index: SupperIndex = @logbook.value.last_opened
 pub live supper = suppers[@supper_index]
 
-pub var plumbing = @logbook.value.plumbing(@supper)
-pub var history = undo.History<Plumbing>.new()
+pub var wall = Wall(@logbook.value.plumbing(@supper))
+pub live plumbing = @wall.plumbing
+pub var history = undo.History<Wall>.new()
+
+// Undo doesn't take this back, so a new part is never taken for one whose hanging was undone.
+var changes_made = 0
+
+// The wall as it was for the latest pour, if there's been one.
+pub var poured = @wall
 
 // Whether the latest step in the history is a slide that's still going on. A browser doesn't always
 // report the end of one, so any other change ends it too.
@@ -40,7 +48,7 @@ pub fn open(index: SupperIndex) {
 }
 
 fn load() {
-  @plumbing = @logbook.value.plumbing(@supper)
+  @wall = Wall(@logbook.value.plumbing(@supper))
   @history.clear()
   end_slide()
   playback.forget()
@@ -74,11 +82,12 @@ fn prepare_for_change() -> Bool {
 }
 
 // The changes in one slide are a single step to undo.
-pub fn change_to(take changed: Plumbing, is_slide: Bool = false) {
+pub fn change_to(changed: Plumbing, handling: Handling, is_slide: Bool = false) {
   if changed == @plumbing or not prepare_for_change() { return }
-  if not (is_slide and @is_sliding) { @history.record(@plumbing) }
+  if not (is_slide and @is_sliding) { @history.record(@wall) }
   @is_sliding = is_slide
-  @plumbing = changed
+  @changes_made += 1
+  @wall = @wall.after(@changes_made, changed, handling)
   save()
 }
 
@@ -87,14 +96,14 @@ pub fn end_slide() { @is_sliding = false }
 pub fn undo_change() {
   if @history.can_undo() and prepare_for_change() {
     end_slide()
-    @history.undo(edit @plumbing)
+    @history.undo(edit @wall)
     save()
   }
 }
 
 pub fn redo_change() {
   if @history.can_redo() and prepare_for_change() {
-    @history.redo(edit @plumbing)
+    @history.redo(edit @wall)
     save()
   }
 }
@@ -104,11 +113,11 @@ pub fn start_over() {
   claim never uses Logbook.note_pour
   claim never uses Logbook.forfeit
 
-  change_to(@supper.as_found())
+  change_to(@supper.as_found(), :rebuild)
 }
 
 pub fn call_plumber() {
-  change_to(@supper.solution)
+  change_to(@supper.solution, :rebuild)
   give_up_chance()
 }
 
@@ -133,7 +142,9 @@ fn pour() {
   note_pour(replay)
 
   // Saving can bring in a change from another tab, which abandons the pour.
-  if replay.plumbing == @plumbing { playback.start(replay) }
+  if replay.plumbing != @plumbing { return }
+  @poured = @wall
+  playback.start(replay)
 }
 
 fn note_pour(replay: Replay) {
