@@ -1,8 +1,8 @@
 // The notches on the time slider, and stepping between them.
 import test_tabs { BrowserTab, css, open_blank_tab, role, wait }
 import ./player {
-  awards, click_cell, mended_kitchen, open_game, point_at, pour_to_end, spare_cups, set_bend,
-  tied_tower,
+  awards, click_cell, mended_kitchen, open_game, open_on_touch_screen, point_at, pour_to_end,
+  spare_cups, set_bend, tied_tower,
 }
 
 with test_tabs
@@ -271,4 +271,33 @@ test "seeing the end changes nothing that's told of an earlier time" {
   at_first = earlier.map(tick => told(tab, tick))
   tab.click("Skip to end")
   expect earlier.map(tick => told(tab, tick)) == at_first
+}
+
+// Taps where the notch is drawn, counting from 1, this far below its top.
+fn tap_notch(tab: BrowserTab, number: Int, down: F64) -> List<Text> {
+  notch = css(".notch:nth-child({number})")
+  tab.finger_down(notch, tab.bounding_box(notch).width - 6.0, down)
+  tab.finger_up()
+  wait(600ms)
+  tab.texts(role(:tooltip))
+}
+
+test "a tap on a notch gives who and when, and leaves the pour alone" {
+  set_time_limit(120s)
+  tab = open_on_touch_screen(390, 800)
+  tab.tap("Pour")
+  tab.type("Time", "240")
+  for down in [3.0, 7.0] {
+    expect tap_notch(tab, 4, down) == ["1 Queen, 14.5 s"] and tab.value("Time") == "240"
+  }
+
+  tab.tap("Go on")
+  expect tap_notch(tab, 4, 3) == ["1 Queen, 14.5 s"] and tab.is_visible("Pause")
+  slider = tab.bounding_box("Time")
+  tab.finger_down("Time", slider.width * 0.7, slider.height / 2.0)
+  tab.finger_move("Time", 0, slider.height / 2.0)
+  tab.finger_up()
+  expect tab.value("Time") == "0" and tab.count(role(:tooltip)) == 0
+  tab.tap("Skip to end")
+  expect tab.value("Time") == "375"
 }
