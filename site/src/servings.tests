@@ -301,3 +301,29 @@ test "a tap on a notch gives who and when, and leaves the pour alone" {
   tab.tap("Skip to end")
   expect tab.value("Time") == "375"
 }
+
+test "on any touch screen, every notch takes a tap from top to bottom, and the controls take theirs" {
+  set_time_limit(240s)
+  (width, height) = each((320, 640), (390, 800), (844, 390), (1280, 800))
+  tab = open_on_touch_screen(width, height)
+  tab.tap("Pour")
+  tab.type("Time", "310")
+  for number in 1..=9 {
+    label = tab.name_of(css(".notch:nth-child({number})"))
+    for down in [1.0, 6.0, 11.0] {
+      expect tap_notch(tab, number, down) == [label] and tab.value("Time") == "310"
+    }
+  }
+
+  // The words are still up, and take no tap from what's under or beside them.
+  tab.tap("Previous serving")
+  expect tab.value("Time") == "305"
+  _ = tap_notch(tab, 4, 6)
+  (slider, notch) = (tab.bounding_box("Time"), tab.bounding_boxes(css(".notch"))[3])
+  tab.finger_down("Time", notch.x + notch.width - 6.0 - slider.x, slider.height - 4.0)
+  tab.finger_up()
+  expect (tab.value("Time").to_int() else 0) is 216..=218
+  _ = tap_notch(tab, 3, 6)
+  tab.tap("Skip to end")
+  expect tab.value("Time") == "375" and tab.count(role(:tooltip)) == 0
+}
