@@ -18,7 +18,7 @@ Choose a part and click the wall. Click a part to adjust it, or drag it to move 
 
 ### Stepping between servings
 
-While soup is on the stairs, the time slider has a **notch** at each tick, up to the time shown, when a bowl got its first spoonful. Guests who tie share one. It's a red triangle if any of its guests is unhappy at the time shown, and otherwise a pale line. Pointing at it gives who and when, as in "3 Bishop, 15.9 s".
+While soup is on the stairs, the time slider has a **notch** at each tick, up to the time shown, when a bowl got its first spoonful. Guests who tie share one. It's a red triangle if any of its guests is unhappy at the time shown, and otherwise a pale line. Pointing at it or tapping it gives who and when, as in "3 Bishop, 15.9 s".
 
 - **Previous serving**, or the `,` key, winds to the last serving before the time shown, or else to the start, where it's off.
 - **Next serving**, or the `.` key, winds to the first serving after the time shown, which has no notch yet, or else to the end, where it's off.
@@ -62,7 +62,7 @@ The last pour's charts, marks and blame belong to the part that earned them, und
 - **A guest can be clicked** on their hat or place card too, unless a part hangs in front. After a mop the wall is for plumbing again, but the last pour's bowl charts and verdict still follow a guest. Another tab's change to the plumbing lets go, since it takes the pour away.
 - **Parts on the routes to an empty bowl** aren't dimmed, and aren't lit until that guest's soup has come by them.
 - **The charts' scale** spans the whole pour, as the time slider does. After a mop they stay at the time that was last shown.
-- **Notches** go again when the pour is wound back past them, and turn pale when it's wound back to before their guests were unhappy. A guest who never gets soup has no notch. They hang just under the slider, and pressing one does nothing.
+- **Notches** go again when the pour is wound back past them, and turn pale when it's wound back to before their guests were unhappy. A guest who never gets soup has no notch. They hang just under the slider, and pressing one leaves the pour alone. A tapped notch's words stay above the slider until the next press or key.
 - A cup overflows past 20 spoonfuls, and a bowl past 10. Soup slops over a gutter that runs into stone or into one that slopes back.
 - **Start over** asks first whenever it would change the plumbing. Undo takes it back, until a reload or another staircase. It never changes a star, a tick or a chance.
 - **A double click or tap** that closes a dialog or a notice, or enlarges the stairs, does just what a single one does. A press is its second half if it comes within half a second, and within 8 pixels of the first, or 32 for a finger. Quick clicks on the wall itself all count.

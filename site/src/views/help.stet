@@ -65,7 +65,7 @@ view Clues() {
   <p>
     <b>"Notches"</b>
     " appear on the time slider as each bowl gets its first spoonful. A red triangle has an unhappy "
-    "guest, and pointing at a notch gives who and when. "
+    "guest, and pointing at a notch or tapping it gives who and when. "
     <b>"Previous serving"</b>
     " and "
     <b>"Next serving"</b>
