@@ -70,6 +70,14 @@ The last pour's charts, marks and blame belong to the part that earned them, und
 - **A saved game that can't be read** starts afresh, with a notice that stays until it's dismissed. A first visit gets none.
 - A browser that's killed may lose its latest saves.
 
+## Limits
+
+- A notch's tooltip can cover the slider at the bottom of the window.
+- High contrast hides the notches.
+- A restart of the browser's graphics blanks the stairs and the tools' pictures.
+- Repeated refusals pile up on a phone.
+- With storage full, a reload gives the chance back.
+
 ## The rules that it keeps
 
 These must always hold, beside the brief's three. The lists below say how far each is proved.
@@ -128,13 +136,15 @@ The rest is **only tested**:
 - The way that soup goes from part to part, and when ladles swing back. Pours are compared tick by tick with a plain model (`model.tests`), on all nine staircases with generated changes. Accounts and trails are compared with it too.
 - The lock during a pour, and that nobody is followed without one. Each is a `tested claim` that page tests check after each event.
 - That all nine staircases can be solved, what the picture, the charts and the ledger show, what's lit and dimmed, that no tag, mark, trail or chalked number hides a tag, what the verdict says, which chart is scrolled into view, editing, undo, saving, and the notice of an unreadable game.
+- That a double click or tap does what a single one does, that a swipe scrolls and changes nothing, and that a tap on a notch leaves the pour alone. Touch is emulated, and no real phone has been tried. The tap that stops a gliding page has only been tried by hand.
+- That accounts, marks and the order go by the time shown, and that seeing the end changes nothing that's told of an earlier time.
 - When sounds are due, though nobody has listened to them.
 
 ## The code
 
 In `site/src`, `rules/` has the game with no vars or views, `paint/` draws on the canvas, `state/` has the page's vars, and `views/` has its markup. The staircases are sketched as text in `rules/drawings.stet`, which gives away their answers.
 
-The page uses Stet's look, icons, dialog, toasts, tabs, tooltips, shortcuts and undo. It leaves out two parts that might have fitted:
+The page uses Stet's look, icons, dialog, toasts, tabs, tooltips, floating panel, shortcuts and undo. It leaves out two parts that might have fitted:
 
 - extra/zoomable takes drags and the arrow keys for panning, and here those move parts. A phone gets a button that enlarges the stairs instead.
 - extra/data_table is for rows to sort, filter or select. The charts are a list of pictures whose order is fixed.
