@@ -56,6 +56,19 @@ test "a pour can be paused, hurried and mopped up" {
   expect tab.texts(css(".ledger")) == ["0 boiled over = 0 in vessels + 0 on the way + 0 spilled"]
 }
 
+test "at half speed a pour takes twice as long, and ends as it would have" {
+  tab = open_game()
+  tab.click("½×")
+  tab.click("Pour")
+  wait(4s)
+
+  // The clock starts at the first frame, which may be a quarter of a second in coming.
+  expect tab.value("Time").to_int() is some(28..=30)
+  tab.click("Skip to end")
+  expect tab.value("Time") == "375" and tab.texts(css(".clock")) == ["25.0 s"]
+  expect tab.is_visible("6 of 9 guests happy")
+}
+
 test "the Bishop, who has no cup, has soup on his slippers until it's mopped up" {
   tab = open_game()
   pour_to_end(tab)

@@ -1,7 +1,7 @@
 // Which part has which of the last pour's charts, once the plumbing has been changed.
 import random
 import test_tabs { BrowserTab, css, wait }
-import ./player { click_cell, drag, mended_kitchen, pour_to_end, set_bend, spare_cups }
+import ./player { click_cell, drag, mended_kitchen, open_game, pour_to_end, set_bend, spare_cups }
 
 with test_tabs
 
@@ -178,4 +178,23 @@ test "a chart in the list leads to its own part, or to none if that's been erase
   tab.click("Cup charts")
   tab.click(css(".chart b", text: "Old part"))
   expect picked(tab) == []
+}
+
+test "a moved ladle keeps its blame for a flood, and Start over makes every part old until Undo" {
+  set_time_limit(120s)
+  tab = open_game()
+  pour_to_end(tab)
+  drag(tab, (6, 4), (12, 1))
+  tab.click("Bowl charts")
+  expect tab.texts(css(".chart small"))[2]
+    == "2 of 6 at 6.2 s, out of turn, 6 on slippers from Ladle H"
+  for button in ["Plumb", "Start over", "Put it back", "Cup charts"] { tab.click(button) }
+  expect tab.texts(css(".chart b")) == List.filled(16, Text("Old part"))
+  expect tab.texts(css(".outcome p")) == [
+    "The Bishop got too little from Old part, was served out of turn, and has flooded slippers.",
+  ]
+  tab.click("Plumb")
+  tab.click("Undo")
+  expect tab.texts(css(".outcome p"))
+    == ["The Bishop got too little from Ladle H, was served out of turn, and has flooded slippers."]
 }

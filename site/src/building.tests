@@ -225,3 +225,33 @@ test "the Scullery opens with a ladle in hand, since it has no cups" {
   tab.reload()
   expect tab.attribute("Ladle", "aria-pressed") == "true"
 }
+
+test "a leaky gutter halves the Gallery's overflow, and its box holds three" {
+  set_time_limit(120s)
+  tab = open_game()
+  tab.click("7. Gallery Stairs")
+  tab.press("4")
+  click_cell(tab, 18, 2)
+  expect tab.is_visible("Drips one spoonful, carries the next to the left, and so on.")
+  pour_to_end(tab)
+  expect tab.value("Time") == "504"
+  expect tab.texts(css(".ledger"))
+    == ["120 boiled over = 10 in vessels + 0 on the way + 110 spilled"]
+  tab.click("Bowl charts")
+  expect tab.texts(css(".chart small"))[..2]
+    == ["No soup, 60 on slippers", "10 of 6 at 2.1 s, 50 on slippers"]
+  for column in [5, 6, 7] {
+    click_cell(tab, column, 2)
+    expect tab.is_visible("There are no leaky gutters left in the box.") == (column == 7)
+  }
+}
+
+test "a part that's dropped on another is refused, and leaves nothing to undo" {
+  tab = open_game()
+  drag(tab, (1, 3), (2, 2))
+  expect tab.is_visible("There's a part there already.") and tab.is_disabled("Undo")
+  for (column, row, name) in [(1, 3, "Cup B"), (2, 2, "Ladle H")] {
+    click_cell(tab, column, row)
+    expect tab.texts(css("h3")) == [name]
+  }
+}

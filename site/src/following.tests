@@ -1,7 +1,8 @@
 // Following a guest's soup back up the wall.
 import test_tabs { BrowserTab, css, open_blank_tab, wait }
 import ./player {
-  awards, click_cell, color_at, mended_kitchen, middle, open_game, order, pour_to_end, set_bend,
+  awards, click_cell, color_at, drag, mended_kitchen, middle, open_game, order, pour_to_end,
+  set_bend,
 }
 
 with test_tabs
@@ -280,4 +281,20 @@ test "only the routes to the followed guest's bowl are dotted, and only while it
   expect lit_cells(tab) == ""
   tab.type("Time", "340")
   expect color_at(tab, 375, 415) != dot and lit_cells(tab).ends_with("7,6 7,7 7,8")
+}
+
+test "a followed guest's list keeps up with parts that are moved and removed after the mop" {
+  set_time_limit(120s)
+  tab = mended_kitchen()
+  set_bend(tab, 1, 3, 7)
+  pour_to_end(tab)
+  tab.click("Follow the Queen")
+  tab.click("Mop up")
+  drag(tab, (1, 3), (12, 5))
+  tab.click("Cup charts")
+  expect listed(tab) == "Cup A 8, Ladle K 8, Cup D 8"
+  click_cell(tab, 2, 2)
+  tab.click("Remove")
+  tab.click("Cup charts")
+  expect listed(tab) == "Cup A 8, Old part 8, Cup D 8" and followed(tab) == ["Following the Queen"]
 }

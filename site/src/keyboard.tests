@@ -1,5 +1,5 @@
 import test_tabs { BrowserTab, css, role }
-import ./player { open_game, pour_to_end, spare_cups }
+import ./player { click_cell, open_game, pour_to_end, spare_cups }
 
 with test_tabs
 
@@ -81,4 +81,23 @@ test "the rules explain the notches, and list the keys that step between them" {
 
   keys = tab.texts(css("dl.shortcuts dt, dl.shortcuts dd")).join(" ")
   expect keys.contains("Previous serving , Next serving .")
+}
+
+test "the ] key stops at the highest bend, and a press that changes nothing isn't a step to undo" {
+  tab = open_game()
+  click_cell(tab, 2, 1)
+  press_all(tab, "] ] ] ] ]")
+  expect tab.value("Bend") == "18"
+  for _ in 0..4 { tab.click("Undo") }
+  expect tab.value("Bend") == "14" and tab.is_disabled("Undo")
+}
+
+test "Delete and Backspace each remove the part that has been clicked" {
+  tab = open_game()
+  click_cell(tab, 2, 1)
+  tab.press("delete")
+  expect spare_cups(tab) == "4 left"
+  click_cell(tab, 1, 3)
+  tab.press("backspace")
+  expect spare_cups(tab) == "5 left"
 }

@@ -100,3 +100,20 @@ test "a pour counts in a tab that missed another's change, and no stale pour is 
   tab.click("Pour")
   expect tab.is_disabled("Mop up") and awards(tab) == ["★"]
 }
+
+test "each staircase has its own award, and the last one leads on to the first that's unserved" {
+  set_time_limit(120s)
+  tab = open_game()
+  mend_kitchen(tab)
+  pour_to_end(tab)
+  for button in ["9. Grand Stairs", "Ask the cook", "Chalk a plan on the wall", "Chalk it"] {
+    tab.click(button)
+  }
+
+  tab.click("Have it built for me")
+  tab.click("Build it")
+  pour_to_end(tab)
+  expect awards(tab) == ["★", "✓"] and tab.is_visible("On to the Scullery Stairs")
+  expect tab.is_visible("1. Kitchen Stairs, served on the first pour")
+  expect tab.is_visible("9. Grand Stairs, served")
+}
