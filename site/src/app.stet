@@ -16,7 +16,7 @@ import ./views/sound { SoundSwitch }
 import ./views/stage { Stage }
 
 // No control can show a pour before the logbook has heard of it, so stopping one changes nothing.
-claim before playback.start(shown) { workshop.note_pour(shown) called }
+claim before playback.start(shown, _) { workshop.note_pour(shown.replay) called }
 claim never uses playback.start except [workshop.pour_or_pause]
 claim never uses Logbook.note_pour except [workshop.pour_or_pause]
 

@@ -1,11 +1,13 @@
 // Plumbing for tests to try out: a few parts over a level floor, or a drawing with changes.
 import ./castle { SupperIndex, suppers }
 import ./grid { Cell }
+import ./last_pour { LastPour }
 import ./parts { Part }
 import ./plumbing { Plumbing }
 import ./routes
 import ./sketch
 import ./staircase { Staircase, Stock }
+import ./wall { Wall }
 
 // `wall` is a sketch of rows 1 to 4. The overflow comes down column 2, and the first bowl is in
 // column 3, so soup that meets no part lands on bare floor.
@@ -53,3 +55,5 @@ pub fn meddled(supper: SupperIndex, meddling: Meddling) -> Plumbing {
 
   plumbing
 }
+
+pub fn poured(plumbing: Plumbing) -> LastPour { LastPour(Wall(plumbing)) }

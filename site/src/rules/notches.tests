@@ -1,9 +1,8 @@
-import ./bench { Meddling, altered, kitchen_with, meddled }
+import ./bench { Meddling, altered, kitchen_with, meddled, poured }
 import ./castle { SupperIndex, suppers }
 import ./grid { Cell }
 import ./plumbing { Plumbing }
 import ./report { Report }
-import ./wall { Wall }
 
 // Each notch's tick, with a "!" if it's red.
 fn ticks(plumbing: Plumbing, shown: Int? = none) -> Text {
@@ -54,9 +53,9 @@ test "the notches agree with the bowl charts, whatever the plumbing" (
   moment: u16,
 ) {
   set_time_limit(120s)
-  replay = Replay(meddled(supper, meddling))
-  wall = Wall(replay.plumbing)
-  whole = Report { replay, tick: replay.last_tick(), poured: wall, current: wall }
+  last_pour = poured(meddled(supper, meddling))
+  replay = last_pour.replay
+  whole = Report { last_pour, tick: replay.last_tick(), current: last_pour.wall }
   firsts = whole.guest_charts().map(chart => chart.levels.find_where(level => level > 0))
   for tick in [Int(moment) % replay.moments.size, replay.last_tick()] {
     charts = Report { ..whole, tick }.guest_charts()

@@ -2,6 +2,7 @@
 import ./faults { Fault }
 import ./grid { Cell }
 import ./guests
+import ./last_pour { LastPour }
 import ./pour { Account, Pour }
 import ./replay { Replay }
 import ./spoonful { Spoonful }
@@ -32,18 +33,22 @@ pub data Chart {
   spills: List<Int> = [],
 }
 
-// The wall may have been changed since it was `poured`. Parts go by their places and names on the
+// The wall may have been changed since the pour. Parts go by their places and names on the
 // `current` one, so that the charts match their tags.
-pub data Report { replay: read Replay, tick: Int, poured: Wall, current: Wall }
+pub data Report { last_pour: read LastPour, tick: Int, current: Wall }
 
-fn Report.pour(self) -> read Pour { @replay.at(@tick) }
+fn Report.replay(self) -> read Replay { @last_pour.replay }
+
+fn Report.pour(self) -> read Pour { @replay().at(@tick) }
 
 fn Report.service(self, guest: Int) -> Service {
-  verdict.service(@pour(), @replay.plumbing.staircase, guest)
+  verdict.service(@pour(), @replay().plumbing.staircase, guest)
 }
 
 // Where a cup or a ladle of the pour hangs now.
-fn Report.place(self, vessel: Int) -> Cell? { @current.find(@poured, @pour().vessel_cells[vessel]) }
+fn Report.place(self, vessel: Int) -> Cell? {
+  @current.find(@last_pour.wall, @pour().vessel_cells[vessel])
+}
 
 fn Report.name(self, vessel: Int) -> Text {
   cell = @place(vessel) else return "Old part"
@@ -51,7 +56,7 @@ fn Report.name(self, vessel: Int) -> Text {
 }
 
 fn Report.levels(self, vessel: Int) -> List<Int> {
-  List.filled_by(@tick + 1, tick => @replay.at(tick).vessels[vessel].level())
+  List.filled_by(@tick + 1, tick => @replay().at(tick).vessels[vessel].level())
 }
 
 pub fn Report.guest_charts(self) -> List<Chart> {
@@ -69,8 +74,8 @@ fn Report.guest_chart(self, guest: Int) -> Chart {
     note: @guest_note(guest),
     tone: if service.is_perfect() { :good } else if @has_complaint(guest) { :bad } else { :plain },
     levels: @levels(guest),
-    mark: @replay.plumbing.staircase.serving,
-    spills: @replay.on_slippers[guest][..@tick + 1],
+    mark: @replay().plumbing.staircase.serving,
+    spills: @replay().on_slippers[guest][..@tick + 1],
   }
 }
 
@@ -81,7 +86,7 @@ fn Report.has_complaint(self, guest: Int) -> Bool {
 
 fn Report.guest_note(self, guest: Int) -> Text {
   service = @service(guest)
-  staircase = @replay.plumbing.staircase
+  staircase = @replay().plumbing.staircase
   var note: Text = match @pour().bowl(guest).arrival {
     some(tick) => "{service.amount} of {staircase.serving} at {in_seconds(tick)}"
     none => if @pour().is_over() { "No soup" } else { "Waiting" }
@@ -122,14 +127,12 @@ pub fn Report.charts_along(self, trail: Trail) -> List<Chart> {
 
 // The chart of the part that's in this cell now, if it has one.
 pub fn Report.chart_at(self, cell: Cell) -> Chart? {
-  require @poured.plumbing == @replay.plumbing
-
   // No part is shown another's chart, let alone that of another kind of part.
   claim if result is some(chart) {
     poured_at = @pour().vessel_cells[chart.vessel]
     chart.cell == cell
-      and @current.origin(cell) == @poured.origin(poured_at)
-      and @current.plumbing.part_at(cell)?.kind() == @replay.plumbing.part_at(poured_at)?.kind()
+      and @current.origin(cell) == @last_pour.wall.origin(poured_at)
+      and @current.plumbing.part_at(cell)?.kind() == @replay().plumbing.part_at(poured_at)?.kind()
   }
 
   // And none that was in the pour goes without.
@@ -156,12 +159,12 @@ fn Report.part_chart(self, vessel: Int) -> Chart {
     tone: if marks.is_empty() { :plain } else { :bad },
     account: @account(vessel),
     levels: @levels(vessel),
-    mark: @replay.plumbing.part_at(cell)?.setting() else panic("a vessel has no setting"),
+    mark: @replay().plumbing.part_at(cell)?.setting() else panic("a vessel has no setting"),
   }
 }
 
 fn Report.mark(self, vessel: Int, fault: Fault) -> Text? {
-  guest = try faults.victim(@pour(), @replay.plumbing, vessel, fault)
+  guest = try faults.victim(@pour(), @replay().plumbing, vessel, fault)
   "{fault.title} for the {guests.title(guest)}. "
 }
 
@@ -175,7 +178,7 @@ fn Report.account(self, vessel: Int) -> Text {
 fn Report.emptyings(self, vessel: Int) -> List<Int> {
   var amounts = List<Int>(), amount = 0
   for tick in 0..@tick {
-    state = @replay.at(tick).vessels[vessel]
+    state = @replay().at(tick).vessels[vessel]
     if state.is_still() or state.level() == 0 { continue }
     amount += 1
     if state.level() == 1 { amounts.push(replace(edit amount, 0)) }

@@ -1,10 +1,9 @@
-import ./bench { Meddling, altered, bench, kitchen_with, meddled }
+import ./bench { Meddling, altered, bench, kitchen_with, meddled, poured }
 import ./castle { SupperIndex, suppers }
 import ./parts { Part }
 
-fn final(replay: Replay) -> Report {
-  wall = Wall(replay.plumbing)
-  Report { replay, tick: replay.last_tick(), poured: wall, current: wall }
+fn final(last_pour: LastPour) -> Report {
+  Report { last_pour, tick: last_pour.replay.last_tick(), current: last_pour.wall }
 }
 
 fn lines(charts: [Chart]) -> List<Text> { charts.map(chart => "{chart.name}: {chart.note}") }
@@ -14,18 +13,18 @@ expect describe([18, 18, 18, 5, 18], 2) == "Sent 3 × 18 + 5 + 18, holds 2"
 
 test "a cup's chart climbs to its bend and falls to nothing" {
   // Spoonfuls reach the cup on ticks 4, 8 and 12.
-  replay = Replay(bench([". . U2"]))
-  charts = Report { ..final(replay), tick: 12 }.part_charts()
+  last_pour = poured(bench([". . U2"]))
+  charts = Report { ..final(last_pour), tick: 12 }.part_charts()
   expect charts[0].levels == [0, 0, 0, 0, 1, 1, 1, 1, 2, 1, 0, 0, 1] and charts[0].mark == 2
   expect lines(charts) == ["Cup A: Sent 2, holds 1"]
 }
 
 test "a ladle's account has what fell past it, and a full cup's has its overflow" {
-  ladle = Replay(bench([". . 3>"]))
+  ladle = poured(bench([". . 3>"]))
   expect final(ladle).part_charts()[0].account == "Reached 120 = sent 3 + let past 117 + holds 0"
 
   // Two cups empty into a third together, and each of their three double surges overflows it by 4.
-  cup = Replay(bench([". . :>", ". . U18 U18", ". . . <", ". . U18"]))
+  cup = poured(bench([". . :>", ". . U18 U18", ". . . <", ". . U18"]))
   expect final(cup).part_charts()[2].account == "Reached 120 = sent 108 + let past 12 + holds 0"
 }
 
@@ -35,8 +34,8 @@ test "a part's surges add up to what its account says that it sent" (
   moment: u16,
 ) {
   set_time_limit(120s)
-  replay = Replay(meddled(supper, meddling))
-  report = Report { ..final(replay), tick: Int(moment) % replay.moments.size }
+  last_pour = poured(meddled(supper, meddling))
+  report = Report { ..final(last_pour), tick: Int(moment) % last_pour.replay.moments.size }
   for vessel, account in report.pour().accounts {
     if vessel >= guest_count { expect report.emptyings(vessel).sum() == account.sent }
   }
@@ -44,8 +43,8 @@ test "a part's surges add up to what its account says that it sent" (
 
 test "the charts name the cup that emptied early, and whose slippers it flooded" {
   // The cup starts on tick 12, and lets out its first spoonful on 13, five cells from the bowl.
-  replay = Replay(bench([". . U3", ". . >"]))
-  report = final(replay)
+  last_pour = poured(bench([". . U3", ". . >"]))
+  report = final(last_pour)
   expect lines(report.part_charts()) == ["Cup A: Emptied early for the Queen. Sent 40 × 3"]
   expect lines(report.guest_charts()[..2])
     == ["1 Queen: 3 of 4 at 1.9 s, 117 on slippers from Cup A", "2 King: No soup"]
@@ -55,10 +54,10 @@ test "the charts name the cup that emptied early, and whose slippers it flooded"
 }
 
 test "nobody complains of hunger until the pour is over" {
-  replay = Replay(bench([". . 4>"]))
-  expect Report { ..final(replay), tick: 100 }.first_complaint() is none
-  expect final(replay).first_complaint() == "The King got no soup."
-  expect final(replay).happy_guests() == 1
+  last_pour = poured(bench([". . 4>"]))
+  expect Report { ..final(last_pour), tick: 100 }.first_complaint() is none
+  expect final(last_pour).first_complaint() == "The King got no soup."
+  expect final(last_pour).happy_guests() == 1
 }
 
 test "each other complaint has its own words" {
@@ -76,31 +75,31 @@ test "each other complaint has its own words" {
       "The King's soup from Ladle A should come after the Queen's, and the King's slippers are flooded.",
     ),
   )
-  replay = Replay(bench(wall.lines()))
-  expect final(replay).first_complaint() == complaint
+  last_pour = poured(bench(wall.lines()))
+  expect final(last_pour).first_complaint() == complaint
 }
 
 test "a part that sent only the first of the soup isn't charged with all of it" {
   // The ladle sends one spoonful to the slippers, and the rest come straight from the cauldron.
-  flood = Replay(bench([". . 1>", ".", ". . > >", ". . . >"]))
+  flood = poured(bench([". . 1>", ".", ". . > >", ". . . >"]))
   expect lines(final(flood).guest_charts())[0]
     == "1 Queen: No soup, 120 on slippers from Ladle A and elsewhere"
 
   // The first ladle sends just the right amount.
-  extra = Replay(bench([". . 4>", ".", ". . 1>"]))
+  extra = poured(bench([". . 4>", ".", ". . 1>"]))
   expect final(extra).first_complaint() == "The Queen got too much from Ladle A and elsewhere."
 }
 
 test "old charts follow the letters that are on the wall now" {
-  replay = Replay(bench([".", ". . U2", ". . U1"]))
-  current = Wall(replay.plumbing).after(1, bench([". . . U9", ". . U2", ". . <1"]), :in_place)
-  charts = Report { ..final(replay), tick: 0, current }.part_charts()
+  last_pour = poured(bench([".", ". . U2", ". . U1"]))
+  current = last_pour.wall.after(1, bench([". . . U9", ". . U2", ". . <1"]), :in_place)
+  charts = Report { ..final(last_pour), tick: 0, current }.part_charts()
   expect charts.map(chart => chart.name) == ["Cup B", "Old part"]
 }
 
 test "the surges are as large as the tips say" {
-  library = Replay(suppers[2].solution)
-  grand = Replay(suppers[8].solution)
+  library = poured(suppers[2].solution)
+  grand = poured(suppers[8].solution)
 
   // Four surges fill the cups, and a fifth sets off before the fourth has reached the last bowl.
   expect final(library).emptyings(9) == [18, 18, 18, 18, 18]
@@ -113,8 +112,8 @@ test "a cup whose soup overtakes its ladle's scoop is the one that's marked as e
     (Cell(14, 8), :gutter(:right)),
     (Cell(18, 8), none),
   ]
-  replay = Replay(altered(suppers[2].solution, changes))
-  expect marked(final(replay)) == [
+  last_pour = poured(altered(suppers[2].solution, changes))
+  expect marked(final(last_pour)) == [
     "Cup A: Emptied early for the Nanny. Sent 6 × 18, holds 12",
     "Cup I: Late for the Jester. Sent 8, holds 4",
   ]
@@ -125,14 +124,14 @@ fn marked(report: Report) -> List<Text> {
 }
 
 test "a chart shows all of its marks" {
-  expect marked(final(Replay(kitchen_with(1, 3, :cup(7))))) == [
+  expect marked(final(poured(kitchen_with(1, 3, :cup(7))))) == [
     "Cup B: Sent too much for the Queen. Late for the Queen. Sent 8",
     "Cup C: Emptied early for the King. Sent 6, holds 2",
   ]
 }
 
 test "in the Kitchen as it's found, only the three ladles that have no cups are marked" {
-  expect marked(final(Replay(suppers[0].as_found()))) == [
+  expect marked(final(poured(suppers[0].as_found()))) == [
     "Ladle J: Emptied early for the Bishop. Sent 4 × 2",
     "Ladle M: Emptied early for the Knight. Sent 4 × 2",
     "Ladle O: Emptied early for the Jester. Sent 4 × 2",
@@ -140,44 +139,44 @@ test "in the Kitchen as it's found, only the three ladles that have no cups are 
 }
 
 test "a cup that never emptied is marked only when the pour has ended" {
-  replay = Replay(kitchen_with(5, 5, :cup(18)))
-  report = final(replay)
+  last_pour = poured(kitchen_with(5, 5, :cup(18)))
+  report = final(last_pour)
   expect marked(report) == ["Cup D: Never emptied for the Bishop. Holds 12, and hasn't emptied"]
   expect report.first_complaint() == "The Queen's slippers are flooded."
   expect marked(Report { ..report, tick: report.tick - 1 }) == []
 }
 
 test "the Tower as it's found has an early cup and a late one, but not by 18 seconds" {
-  replay = Replay(suppers[4].as_found())
-  expect marked(final(replay)).map(line => Text(line.cut('.').0))
+  last_pour = poured(suppers[4].as_found())
+  expect marked(final(last_pour)).map(line => Text(line.cut('.').0))
     == ["Cup B: Emptied early for the Knight", "Cup J: Late for the Duchess"]
-  expect marked(Report { ..final(replay), tick: 270 }) == []
+  expect marked(Report { ..final(last_pour), tick: 270 }) == []
 }
 
 test "the same two cups are marked when the Duchess and the Knight tie" {
-  replay = Replay(altered(suppers[4].solution, [(Cell(1, 3), :cup(5))]))
-  expect marked(final(replay)).map(line => Text(line.cut('.').0))
+  last_pour = poured(altered(suppers[4].solution, [(Cell(1, 3), :cup(5))]))
+  expect marked(final(last_pour)).map(line => Text(line.cut('.').0))
     == ["Cup B: Emptied early for the Knight", "Cup J: Late for the Duchess"]
 }
 
 test "that cup isn't late until the Knight's bowl has filled to a serving" {
-  replay = Replay(altered(suppers[4].solution, [(Cell(1, 3), :cup(5))]))
-  serving = replay.plumbing.staircase.serving
-  full = replay.moments.find_where(moment => moment.bowl(5).level == serving)
+  last_pour = poured(altered(suppers[4].solution, [(Cell(1, 3), :cup(5))]))
+  serving = last_pour.replay.plumbing.staircase.serving
+  full = last_pour.replay.moments.find_where(moment => moment.bowl(5).level == serving)
     else panic("he got too little")
-  expect marked(Report { ..final(replay), tick: full - 1 }).size == 1
-  expect marked(Report { ..final(replay), tick: full })[1].starts_with("Cup J: Late")
+  expect marked(Report { ..final(last_pour), tick: full - 1 }).size == 1
+  expect marked(Report { ..final(last_pour), tick: full })[1].starts_with("Cup J: Late")
 }
 
 test "any supper is either served, or has a complaint" (supper: SupperIndex, meddling: Meddling) {
   set_time_limit(120s)
-  replay = Replay(meddled(supper, meddling))
-  report = final(replay)
-  expect replay.is_served() == (report.first_complaint() is none)
-  expect replay.is_served() == (report.happy_guests() == 9)
+  last_pour = poured(meddled(supper, meddling))
+  report = final(last_pour)
+  expect last_pour.replay.is_served() == (report.first_complaint() is none)
+  expect last_pour.replay.is_served() == (report.happy_guests() == 9)
   expect report.guest_charts().count(chart => chart.tone == :bad) == 9 - report.happy_guests()
   expect marked(report).count(line => line.contains("Emptied early")) <= 9 - report.happy_guests()
-  if replay.is_served() { expect marked(report) == [] }
+  if last_pour.replay.is_served() { expect marked(report) == [] }
 }
 
 test "the part that's named when soup first lands is still named at the end" (
@@ -211,10 +210,10 @@ test "a part is named alone just when it sent all of the soup" (
   meddling: Meddling,
 ) {
   set_time_limit(120s)
-  replay = Replay(meddled(supper, meddling))
-  report = final(replay)
+  last_pour = poured(meddled(supper, meddling))
+  report = final(last_pour)
   spoonfuls = report.pour().spoonfuls
-  for guest, seat in replay.plumbing.staircase.seats {
+  for guest, seat in last_pour.replay.plumbing.staircase.seats {
     at_seat = spoonfuls.filter(one => one.cell == seat.bowl or one.cell == seat.guest)
     expect_fair(report, report.guest_note(guest), at_seat.filter(one => one.is_spilled()))
     expect_fair(report, report.complaint(guest), at_seat.filter(one => not one.is_spilled()))
@@ -226,15 +225,15 @@ test "a verdict is about the first unhappy guest, and has each of their faults a
   meddling: Meddling,
 ) {
   set_time_limit(120s)
-  replay = Replay(meddled(supper, meddling))
-  report = final(replay)
-  serving = replay.plumbing.staircase.serving
+  last_pour = poured(meddled(supper, meddling))
+  report = final(last_pour)
+  serving = last_pour.replay.plumbing.staircase.serving
   var complaints = List<Text>()
   for guest in 0..guest_count {
     bowl = report.pour().bowl(guest)
     ahead = if guest == 0 { none } else { report.pour().bowl(guest - 1).arrival }
     is_early = bowl.arrival is some(tick) and ahead is some(previous) and tick <= previous
-    is_flooded = replay.on_slippers[guest].last() != 0
+    is_flooded = last_pour.replay.on_slippers[guest].last() != 0
     if bowl.level == serving and not is_early and not is_flooded { continue }
     words = report.complaint(guest)
     expect words.starts_with("The {guests.title(guest)}")

@@ -1,7 +1,8 @@
 // The pour that's being watched. Once it has begun, the plumbing can't be changed.
 import ../paint/motion
+import ../rules/last_pour { LastPour }
+import ../rules/logbook { Standing }
 import ../rules/pour { Ledger }
-import ../rules/replay { Replay }
 import ../rules/timing { ticks_per_second }
 
 pub table Speed | label: Str | factor: F64 {
@@ -15,19 +16,21 @@ pub type Phase = dry | pouring | paused | over
 pub var phase = Phase.dry
 pub var speed = Speed.normal
 
-// The latest pour. It's kept after the stairs are mopped, for its charts.
-pub var replay: Replay? = none
+// This is kept after the stairs are mopped, for its charts.
+pub var last_pour: LastPour? = none
+pub live replay = @last_pour?.replay
 
 // The guest whose soup is being followed. They're kept from one pour to the next.
 pub var followed: Int? = none
 
-tested claim @followed is none or @replay is not none
+tested claim @followed is none or @last_pour is not none
 
 // How far it has been played, in ticks.
 pub var time = 0.0
 
-// True from a pour's start until it first reaches its end, or is abandoned.
-pub var is_in_suspense = false
+// The logbook knows from the start how a pour will end. So that the page doesn't give that away, it
+// shows these standings until the pour first reaches its end, or is abandoned.
+pub var standings_in_suspense: List<Standing>? = none
 
 pub live tick = motion.tick_at(@time)
 pub live last_tick = @replay?.last_tick() else 0
@@ -37,11 +40,11 @@ pub live has_finished = @replay is not none and @tick == @last_tick
 pub live ends_well = @replay?.is_served() == true
 pub live is_served = @phase == :over and @ends_well
 
-pub fn start(take poured: Replay) {
-  @replay = poured
+pub fn start(take pour: LastPour, standings_before: [Standing]) {
+  @last_pour = pour
   @time = 0
   @phase = :pouring
-  @is_in_suspense = true
+  @standings_in_suspense = standings_before
 }
 
 pub fn pause() {
@@ -54,12 +57,12 @@ pub fn resume() {
 
 pub fn mop_up() {
   @phase = :dry
-  @is_in_suspense = false
+  @standings_in_suspense = none
 }
 
 pub fn forget() {
   mop_up()
-  @replay = none
+  @last_pour = none
   let_go()
 }
 
@@ -79,7 +82,7 @@ fn move_to(goal: F64) {
   @time = goal.clamp(0, F64(@last_tick))
   if @tick == @last_tick {
     @phase = :over
-    @is_in_suspense = false
+    @standings_in_suspense = none
   }
 }
 

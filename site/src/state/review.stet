@@ -1,6 +1,6 @@
 // What the panel says about the latest pour.
 import ../rules/grid { Cell }
-import ../rules/replay { Replay }
+import ../rules/last_pour { LastPour }
 import ../rules/report { Chart, Report }
 import ../rules/trail { Trail }
 import ../rules/turns { Turn }
@@ -31,8 +31,8 @@ pub live trail: Trail? = if playback.replay is some(replay) and playback.followe
   none
 }
 
-live findings = if playback.replay is some(replay) {
-  find(report_on(replay), @trail)
+live findings = if playback.last_pour is some(last_pour) {
+  find(report_on(last_pour), @trail)
 } else {
   Findings {}
 }
@@ -44,14 +44,14 @@ pub live first_unhappy = @findings.first_unhappy
 pub live complaint = @findings.complaint
 pub live happy_guests = @findings.happy_guests
 
-pub live picked_chart = if playback.replay is some(replay) and hand.selected is some(cell) {
-  report_on(replay).chart_at(cell)
+pub live picked_chart = if playback.last_pour is some(last_pour) and hand.selected is some(cell) {
+  report_on(last_pour).chart_at(cell)
 } else {
   none
 }
 
-fn report_on(replay: Replay) -> Report {
-  Report { replay, tick: playback.tick, poured: workshop.poured, current: workshop.wall }
+fn report_on(last_pour: LastPour) -> Report {
+  Report { last_pour, tick: playback.tick, current: workshop.wall }
 }
 
 fn find(report: Report, followed: Trail?) -> Findings {

@@ -3,7 +3,8 @@ import storage
 import extra/undo
 import widgets/toasts
 import ../rules/castle { SupperIndex, suppers }
-import ../rules/logbook { Logbook, Standing }
+import ../rules/last_pour { LastPour }
+import ../rules/logbook { Logbook }
 import ../rules/plumbing { Plumbing }
 import ../rules/replay { Replay }
 import ../rules/wall { Handling, Wall }
@@ -11,10 +12,7 @@ import ./playback
 
 live logbook = storage.slot("logbook", Logbook(), on.outside_change: follow_other_tab())
 live standings = suppers.map(supper => @logbook.value.standing(supper))
-
-// The logbook knows how a pour will end, and the page mustn't give that away.
-var standings_before_pour: List<Standing> = []
-pub live shown_standings = if playback.is_in_suspense { @standings_before_pour } else { @standings }
+pub live shown_standings = playback.standings_in_suspense else @standings
 
 pub var supper_index: SupperIndex = @logbook.value.last_opened
 pub live supper = suppers[@supper_index]
@@ -25,9 +23,6 @@ pub var history = undo.History<Wall>.new()
 
 // Undo doesn't take this back, so a new part is never taken for one whose hanging was undone.
 var changes_made = 0
-
-// The wall as it was for the latest pour, if there's been one.
-pub var poured = @wall
 
 // Whether the latest step in the history is a slide that's still going on. A browser doesn't always
 // report the end of one, so any other change ends it too.
@@ -137,14 +132,12 @@ pub fn pour_or_pause() {
 
 // A pour counts from its start, by how it would end.
 fn pour() {
-  @standings_before_pour = @standings
-  replay = Replay(@plumbing)
-  note_pour(replay)
+  (fresh, standings_before) = (LastPour(@wall), @standings)
+  note_pour(fresh.replay)
 
   // Saving can bring in a change from another tab, which abandons the pour.
-  if replay.plumbing != @plumbing { return }
-  @poured = @wall
-  playback.start(replay)
+  if fresh.wall.plumbing != @plumbing { return }
+  playback.start(fresh, standings_before)
 }
 
 fn note_pour(replay: Replay) {
