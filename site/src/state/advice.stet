@@ -1,6 +1,7 @@
 // How much help the player has asked for on this staircase.
 import ../rules/grid { Cell }
 import ./playback
+import ./progress
 import ./workshop
 
 pub type Help = nothing | tip | chalk
@@ -23,4 +24,9 @@ pub fn ask_for_tip() { @asked[workshop.supper_index] = :tip }
 pub fn ask_for_chalk() {
   @asked[workshop.supper_index] = :chalk
   playback.mop_up()
+}
+
+pub fn call_plumber() {
+  workshop.change_to(workshop.supper.solution, :rebuild)
+  progress.give_up_chance()
 }

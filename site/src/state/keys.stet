@@ -4,6 +4,7 @@ import ../rules/grid { Cell }
 import ../rules/notches { Step }
 import ./hand { Tool }
 import ./playback
+import ./pouring
 import ./review
 import ./servings
 import ./workshop
@@ -46,7 +47,7 @@ pub fn press(event: KeyEvent) {
   if chosen is :step(step) and not servings.can_take(step) { return }
   hand.cancel_drag()
   match chosen {
-    :pour => workshop.pour_or_pause()
+    :pour => pouring.pour_or_pause()
     :mop_up => playback.mop_up()
     :step(step) => servings.take_step(step)
     :hold(tool) => {

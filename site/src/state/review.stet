@@ -6,6 +6,7 @@ import ../rules/trail { Trail }
 import ../rules/turns { Turn }
 import ./hand
 import ./playback
+import ./pouring
 import ./workshop
 
 pub table Sheet | title: Str {
@@ -75,7 +76,7 @@ pub fn inspect(cell: Cell?) {
 pub fn follow(guest: Int) {
   // Following edits no plumbing, leaves the pour alone, and saves no star, tick or chance.
   claim never uses workshop.change_to
-  claim never uses workshop.pour_or_pause
+  claim never uses pouring.pour_or_pause
   claim never uses playback.mop_up
   claim never uses playback.pause
   claim never uses playback.resume

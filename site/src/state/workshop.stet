@@ -1,23 +1,17 @@
 // The supper that's being plumbed, and every change to its plumbing.
-import storage
 import extra/undo
 import widgets/toasts
 import ../rules/castle { SupperIndex, suppers }
-import ../rules/last_pour { LastPour }
 import ../rules/logbook { Logbook }
 import ../rules/plumbing { Plumbing }
-import ../rules/replay { Replay }
 import ../rules/wall { Handling, Wall }
 import ./playback
+import ./progress
 
-live logbook = storage.slot("logbook", Logbook(), on.outside_change: follow_other_tab())
-live standings = suppers.map(supper => @logbook.value.standing(supper))
-pub live shown_standings = playback.standings_in_suspense else @standings
-
-pub var supper_index: SupperIndex = @logbook.value.last_opened
+pub var supper_index: SupperIndex = progress.last_opened
 pub live supper = suppers[@supper_index]
 
-pub var wall = Wall(@logbook.value.plumbing(@supper))
+pub var wall = Wall(progress.saved_plumbing(@supper))
 pub live plumbing = @wall.plumbing
 pub var history = undo.History<Wall>.new()
 
@@ -34,36 +28,25 @@ pub live is_locked = playback.phase == :pouring or playback.phase == :paused
 // Any soup on the stairs was poured through the plumbing that's there now.
 tested claim playback.phase == :dry or playback.replay?.plumbing == @plumbing
 
-pub fn has_chance() -> Bool { @standings[@supper_index] == :untried }
-
 pub fn open(index: SupperIndex) {
   @supper_index = index
-  @logbook.change(it => it.open(index))
+  progress.note_opened(index)
   load()
 }
 
 fn load() {
-  @wall = Wall(@logbook.value.plumbing(@supper))
+  @wall = Wall(progress.saved_plumbing(@supper))
   @history.clear()
   end_slide()
   playback.forget()
 }
 
-fn follow_other_tab() {
-  if @logbook.value.plumbing(@supper) != @plumbing { load() }
+// This is called whenever another tab has changed the logbook.
+pub fn follow_other_tab() {
+  if progress.saved_plumbing(@supper) != @plumbing { load() }
 }
 
-// Only a page that's opening loses anything. One that's open keeps its logbook, and saves it again.
-task report_lost_logbook {
-  if not @logbook.is_unreadable { return }
-  notice = "Your saved game couldn't be read, so you're starting afresh."
-  toasts.show(notice, kind: :warning, duration: 0s)
-}
-
-fn save() {
-  (index, latest) = (@supper_index, @plumbing)
-  @logbook.change(it => it.keep(suppers[index], latest))
-}
+fn save() { progress.save_plumbing(@supper, @plumbing) }
 
 // Returns false, and says why, if the plumbing is locked. A finished pour is mopped up.
 fn prepare_for_change() -> Bool {
@@ -109,38 +92,4 @@ pub fn start_over() {
   claim never uses Logbook.forfeit
 
   change_to(@supper.as_found(), :rebuild)
-}
-
-pub fn call_plumber() {
-  change_to(@supper.solution, :rebuild)
-  give_up_chance()
-}
-
-// Being given the plan or the answer uses up the first chance, as a bad pour does.
-pub fn give_up_chance() {
-  index = @supper_index
-  @logbook.change(it => it.forfeit(suppers[index]))
-}
-
-pub fn pour_or_pause() {
-  match playback.phase {
-    :dry | :over => pour()
-    :pouring => playback.pause()
-    :paused => playback.resume()
-  }
-}
-
-// A pour counts from its start, by how it would end.
-fn pour() {
-  (fresh, standings_before) = (LastPour(@wall), @standings)
-  note_pour(fresh.replay)
-
-  // Saving can bring in a change from another tab, which abandons the pour.
-  if fresh.wall.plumbing != @plumbing { return }
-  playback.start(fresh, standings_before)
-}
-
-fn note_pour(replay: Replay) {
-  index = @supper_index
-  @logbook.change(it => it.note_pour(suppers[index], replay))
 }

@@ -4,15 +4,15 @@ import widgets/floating
 import ../rules/notches { Step }
 import ../rules/timing { in_seconds }
 import ../state/playback { Speed }
+import ../state/pouring
 import ../state/servings
-import ../state/workshop
 
 pub view Controls() {
   live is_dry = playback.phase == :dry
   live clock = in_seconds(playback.shown_tick)
 
   <div class="controls">
-    <button id="pour" class="primary" on.click={workshop.pour_or_pause()}>
+    <button id="pour" class="primary" on.click={pouring.pour_or_pause()}>
       match playback.phase {
         :dry => { <Icon name={icons.flame}/> "Pour" }
         :pouring => { <Icon name={icons.pause}/> "Pause" }

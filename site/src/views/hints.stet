@@ -2,13 +2,14 @@
 import icons { Icon }
 import widgets/dialog
 import ../state/advice
+import ../state/progress
 import ../state/workshop
 
 fn offer_plan() {
-  if workshop.has_chance() {
+  if progress.has_chance() {
     detail = "This costs the star for these stairs. You can still earn a tick."
     if not await dialog.confirm("Chalk the plan?", detail: detail, accept: "Chalk it") { return }
-    workshop.give_up_chance()
+    progress.give_up_chance()
   }
 
   advice.ask_for_chalk()
@@ -18,7 +19,7 @@ fn offer_plan() {
 fn offer_answer() {
   detail = "This gives away the answer, and pouring it earns no star."
   if await dialog.confirm("Send for the master plumber?", detail: detail, accept: "Build it") {
-    workshop.call_plumber()
+    advice.call_plumber()
   }
 }
 

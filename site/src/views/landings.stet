@@ -2,6 +2,7 @@
 import ../rules/castle { SupperIndex, supper_count, suppers }
 import ../rules/logbook { Standing }
 import ../state/hand
+import ../state/progress
 import ../state/review
 import ../state/workshop
 
@@ -21,7 +22,7 @@ table award(standing: Standing) -> (Str, Str) {
 pub view Landings() {
   <nav aria-label="Staircases">
     for index in 0..supper_count {
-      (mark, remark) = award(workshop.shown_standings[index])
+      (mark, remark) = award(progress.shown_standings[index])
       label = "{suppers[index].name} Stairs{remark}"
       <button
         aria-label="{index + 1}. {label}"

@@ -4,6 +4,7 @@ import widgets/tabs
 import ../rules/castle { SupperIndex, suppers }
 import ../rules/guests
 import ../state/playback
+import ../state/progress
 import ../state/review { Sheet }
 import ../state/workshop
 import ./charts { BowlCharts, PartCharts }
@@ -72,7 +73,7 @@ pub view Panel() {
           <Toolbox/>
           <Inspector/>
           <Hints/>
-          if workshop.has_chance() {
+          if progress.has_chance() {
             <p class="muted">"One chance for a ★: get the first pour right."</p>
           }
         }
@@ -103,8 +104,8 @@ view Outcome() {
 }
 
 view Congratulations() {
-  live standing = workshop.shown_standings[workshop.supper_index]
-  live hungry = workshop.shown_standings.find_where(standing => not standing.is_served())
+  live standing = progress.shown_standings[workshop.supper_index]
+  live hungry = progress.shown_standings.find_where(standing => not standing.is_served())
 
   <div class="outcome served">
     <strong>"{@tense}Supper is served!"</strong>
