@@ -60,11 +60,11 @@ fn cluttered() -> Plumbing {
   altered(suppers[6].as_found(), changes)
 }
 
-type Mark = chalk | picked_frame | picked_frame_in_pour | new_part | eraser_frame | trail
+type Overlay = chalk | picked_frame | picked_frame_in_pour | new_part | eraser_frame | trail
 
-test "no kind of mark is drawn over a tag, however it hangs" {
+test "no kind of overlay is drawn over a tag, however it hangs" {
   set_time_limit(240s)
-  mark = each(Mark.all)
+  overlay = each(Overlay.all)
   plumbing = cluttered()
   var logbook = Logbook()
   logbook.keep(suppers[6], plumbing)
@@ -73,12 +73,12 @@ test "no kind of mark is drawn over a tag, however it hangs" {
   cells = plumbing.parts.keys()
   tags = cells.map(cell => layout.tag_center(plumbing, cell))
   before = tags.map(tag => look_at(tab, tag, 13))
-  if mark is :picked_frame_in_pour | :trail { pour_to_end(tab) }
-  if mark == :trail { tab.click("Follow the Queen") }
-  if mark == :chalk { chalk_plan(tab) }
-  if mark == :eraser_frame { tab.click("Erase") }
+  if overlay is :picked_frame_in_pour | :trail { pour_to_end(tab) }
+  if overlay == :trail { tab.click("Follow the Queen") }
+  if overlay == :chalk { chalk_plan(tab) }
+  if overlay == :eraser_frame { tab.click("Erase") }
   for index, cell in cells {
-    match mark {
+    match overlay {
       :chalk | :trail => {}
       :picked_frame | :picked_frame_in_pour => click_cell(tab, cell.column, cell.row)
       :new_part => point_at(tab, cell.column - 1, cell.row)

@@ -1,8 +1,8 @@
 // The level charts, and what they have to say. Nothing here looks beyond the tick that's given.
-import ./faults { Fault }
 import ./grid { Cell }
 import ./guests
 import ./last_pour { LastPour }
+import ./marks { Mark }
 import ./pour { Account, Pour }
 import ./replay { Replay }
 import ./spoonful { Spoonful }
@@ -149,23 +149,23 @@ pub fn Report.chart_at(self, cell: Cell) -> Chart? {
 
 fn Report.part_chart(self, vessel: Int) -> Chart {
   cell = @pour().vessel_cells[vessel]
-  marks = Fault.all.filter_map(fault => @mark(vessel, fault))
+  earned = Mark.all.filter_map(mark => @mark_sentence(vessel, mark))
   history = describe(@emptyings(vessel), @pour().vessels[vessel].level())
   Chart {
     vessel,
     cell: @place(vessel),
     name: @name(vessel),
-    note: marks.join("") + history,
-    tone: if marks.is_empty() { :plain } else { :bad },
+    note: earned.join("") + history,
+    tone: if earned.is_empty() { :plain } else { :bad },
     account: @account(vessel),
     levels: @levels(vessel),
     mark: @replay().plumbing.part_at(cell)?.setting() else panic("a vessel has no setting"),
   }
 }
 
-fn Report.mark(self, vessel: Int, fault: Fault) -> Text? {
-  guest = try faults.victim(@pour(), @replay().plumbing, vessel, fault)
-  "{fault.title} for the {guests.title(guest)}. "
+fn Report.mark_sentence(self, vessel: Int, mark: Mark) -> Text? {
+  guest = try marks.victim(@pour(), @replay().plumbing, vessel, mark)
+  "{mark.title} for the {guests.title(guest)}. "
 }
 
 fn Report.account(self, vessel: Int) -> Text {

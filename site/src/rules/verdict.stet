@@ -41,7 +41,7 @@ pub fn floods(spoonful: Spoonful, seat: Seat) -> Bool {
   spoonful.is_spilled() and seat.covers(spoonful.cell)
 }
 
-fn portion(bowl: Bowl, serving: Int) -> Portion {
+pub fn portion(bowl: Bowl, serving: Int) -> Portion {
   if bowl.level == 0 { return :waiting }
   if bowl.level > serving { return :too_much }
   if not bowl.is_lifted { return :filling }
@@ -123,30 +123,4 @@ spec fn sent_first(sender: Int?, landed: [Spoonful]) -> Bool {
 
 pub spec fn lies_at(spoonful: Spoonful, seat: Seat) -> Bool {
   spoonful.whereabouts == :spilled and (spoonful.cell == seat.bowl or spoonful.cell == seat.guest)
-}
-
-// Returns the guest for whom this vessel began a serving that was too small, or out of turn.
-pub fn emptied_early_for(pour: Pour, staircase: Staircase, vessel: Int) -> Int? {
-  claim match result {
-    some(guest) => was_early(pour, staircase, vessel, guest)
-    none => every guest in 0..9 { not was_early(pour, staircase, vessel, guest) }
-  }
-
-  claim every guest in 0..(result else 0) { not was_early(pour, staircase, vessel, guest) }
-
-  for guest in 0..guest_count {
-    is_short = portion(pour.bowl(guest), staircase.serving) == :too_little
-    if not is_short and not is_out_of_turn(pour, guest) { continue }
-    if served_by(pour, guest) == vessel { return guest }
-  }
-
-  none
-}
-
-pub spec fn was_early(pour: Pour, staircase: Staircase, vessel: Int, guest: Int) -> Bool {
-  if guest < 0 or guest >= 9 or served_by(pour, guest) != vessel { return false }
-  bowl = pour.bowl(guest)
-  tick = bowl.arrival else return false
-  (bowl.is_lifted and bowl.level < staircase.serving)
-    or (guest > 0 and pour.bowl(guest - 1).arrival is some(previous) and tick <= previous)
 }

@@ -33,13 +33,6 @@ test "a guest who is served before the previous one is out of turn" {
   pour = ending([". . 4>", ". . . > >", ". . 4>"])
   expect service(pour, stairs, 0).is_perfect()
   expect service(pour, stairs, 1).is_out_of_turn
-  expect emptied_early_for(pour, stairs, 9) == 1
-  expect emptied_early_for(pour, stairs, 10) is none
-}
-
-test "a cup that serves too little emptied early, and one that serves too much didn't" {
-  expect emptied_early_for(ending([". . U3", ". . >"]), stairs, 9) == 0
-  expect emptied_early_for(ending([". . U5", ". . >"]), stairs, 9) is none
 }
 
 test "a tie is out of turn" {

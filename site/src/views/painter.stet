@@ -4,7 +4,7 @@ import ../paint/backdrop
 import ../paint/brush
 import ../paint/confetti
 import ../paint/layout
-import ../paint/marks
+import ../paint/overlays
 import ../paint/scene
 import ../rules/replay { Replay }
 import ../rules/routes
@@ -53,16 +53,16 @@ pub fn paint_scene(canvas: HTMLCanvasElement) {
   }
 }
 
-// Tags and chalked numbers are drawn last, so that no mark runs through them.
+// Tags and chalked numbers are drawn last, so that no overlay runs through them.
 fn paint_frame(pen: brush.Pen, seconds: F64) {
   pen.clear_rect(0, 0, layout.width, layout.height)
   if @shows_pour and playback.replay is some(replay) {
-    if review.trail is some(trail) { marks.draw_trail(pen, replay.plumbing, trail) }
+    if review.trail is some(trail) { overlays.draw_trail(pen, replay.plumbing, trail) }
     scene.draw(pen, replay, playback.time, seconds, trail: review.trail)
     paint_hand(pen)
     scene.draw_tags(pen, replay.plumbing)
   } else {
-    marks.draw_routes(pen, hand.preview, @hops)
+    overlays.draw_routes(pen, hand.preview, @hops)
     scene.draw(pen, @dry_stairs, 0, seconds)
     paint_chalk(pen)
     paint_hand(pen)
@@ -74,8 +74,8 @@ fn paint_frame(pen: brush.Pen, seconds: F64) {
 fn paint_chalk(pen: brush.Pen) {
   for cell in advice.chalked_cells {
     match workshop.supper.solution.part_at(cell) {
-      some(part) => marks.draw_chalk(pen, hand.preview, cell, part)
-      none => marks.cross_out(pen, cell)
+      some(part) => overlays.draw_chalk(pen, hand.preview, cell, part)
+      none => overlays.cross_out(pen, cell)
     }
   }
 }
@@ -83,26 +83,26 @@ fn paint_chalk(pen: brush.Pen) {
 fn paint_numbers(pen: brush.Pen) {
   for cell in advice.chalked_cells {
     if workshop.supper.wanted_setting(cell) is some(setting) {
-      marks.draw_number(pen, cell, setting)
+      overlays.draw_number(pen, cell, setting)
     }
   }
 }
 
 fn paint_hand(pen: brush.Pen) {
   if hand.selected is some(cell) and hand.preview.parts.has(cell) {
-    marks.draw_frame(pen, "#f0c35a", cell, cell)
+    overlays.draw_frame(pen, "#f0c35a", cell, cell)
   }
 
   cursor = hand.cursor else return
 
   // Nothing can be hung in a pour, but the keyboard still has to find its way to a guest.
-  if workshop.is_locked { return marks.draw_frame(pen, cursor_color, cursor, cursor) }
+  if workshop.is_locked { return overlays.draw_frame(pen, cursor_color, cursor, cursor) }
   match hand.tool {
-    :eraser => marks.draw_frame(pen, "#ff7a6b", hand.drag?.from else cursor, cursor)
+    :eraser => overlays.draw_frame(pen, "#ff7a6b", hand.drag?.from else cursor, cursor)
     :part(kind) => {
-      marks.draw_frame(pen, cursor_color, cursor, cursor)
+      overlays.draw_frame(pen, cursor_color, cursor, cursor)
       if hand.drag is none and hand.preview.is_free(cursor) and hand.preview.spare(kind) != 0 {
-        marks.draw_ghost(pen, hand.preview, cursor, hand.new_part(kind))
+        overlays.draw_ghost(pen, hand.preview, cursor, hand.new_part(kind))
       }
     }
   }

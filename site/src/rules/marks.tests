@@ -2,20 +2,25 @@ import ./bench { Meddling, bench, meddled }
 import ./castle { SupperIndex, supper_count, suppers }
 import ./pour { record }
 
-// Each mark is a vessel, its fault and its guest. The first part is vessel 9.
-fn marks_at(pour: Pour, plumbing: Plumbing) -> List<(Int, Fault, Int)> {
-  var found = List<(Int, Fault, Int)>()
+// Each is a vessel, its mark and its guest. The first part is vessel 9.
+fn marks_at(pour: Pour, plumbing: Plumbing) -> List<(Int, Mark, Int)> {
+  var found = List<(Int, Mark, Int)>()
   for vessel in guest_count..pour.vessels.size {
-    for fault in Fault.all {
-      if victim(pour, plumbing, vessel, fault) is some(guest) { found.push((vessel, fault, guest)) }
+    for mark in Mark.all {
+      if victim(pour, plumbing, vessel, mark) is some(guest) { found.push((vessel, mark, guest)) }
     }
   }
 
   found
 }
 
-fn final_marks(plumbing: Plumbing) -> List<(Int, Fault, Int)> {
+fn final_marks(plumbing: Plumbing) -> List<(Int, Mark, Int)> {
   marks_at(record(plumbing).last() else panic("nothing was recorded"), plumbing)
+}
+
+test "a cup that serves too little emptied early, and one that serves too much didn't" {
+  expect final_marks(bench([". . U3", ". . >"])) == [(9, :early, 0)]
+  expect final_marks(bench([". . U5", ". . >"])) == [(9, :too_much, 0)]
 }
 
 test "a part sent too much only if its bowl has more than a serving" {
@@ -69,14 +74,14 @@ test "every mark has an unhappy guest behind it, and none is taken back" (
   moments = record(plumbing)
   ending = moments[moments.size - 1]
   last_marks = marks_at(ending, plumbing)
-  for (_, fault, guest) in last_marks {
-    unhappy = if fault == :late { guest + 1 } else { guest }
+  for (_, mark, guest) in last_marks {
+    unhappy = if mark == :late { guest + 1 } else { guest }
     service = verdict.service(ending, plumbing.staircase, unhappy)
     expect not service.is_perfect()
-    if fault == :late { expect service.portion is :just_right | :too_much }
+    if mark == :late { expect service.portion is :just_right | :too_much }
   }
 
-  for (vessel, fault, _) in marks_at(moments[Int(moment) % (moments.size - 1)], plumbing) {
-    expect fault != :never_emptied and last_marks.any(mark => mark.0 == vessel and mark.1 == fault)
+  for (vessel, mark, _) in marks_at(moments[Int(moment) % (moments.size - 1)], plumbing) {
+    expect mark != :never_emptied and last_marks.any(last => last.0 == vessel and last.1 == mark)
   }
 }

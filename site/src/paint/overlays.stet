@@ -1,4 +1,4 @@
-// Marks that help with the plumbing, and aren't part of the castle.
+// Chalk, frames, dots and light, which help with the plumbing and aren't part of the castle.
 import browser
 import ../rules/grid { Cell }
 import ../rules/parts { Part }
