@@ -94,7 +94,7 @@ test "a flood rescales a bowl's chart, and its serving line with it" {
 
   // The Queen stands under the spout. Her serving of 6 is a twentieth of what lands on her.
   expect tab.texts(css(".chart small"))[0] == "No soup, 120 on slippers"
-  expect tab.attribute(css("li:first-child .mark"), "d") == "M0 23 H240"
+  expect tab.attribute(css("li:first-child .dashed"), "d") == "M0 23 H240"
 }
 
 test "the Tower's order and marks are those of the time shown" {

@@ -93,7 +93,7 @@ fn draw_bowl(pen: Pen, amount: Int, serving: Int, seconds: F64) {
 }
 
 fn draw_place_card(pen: Pen, guest: Guest, service: Service) {
-  (color, mark) = if service.is_spoiled() {
+  (color, symbol) = if service.is_spoiled() {
     ("#ffab9e", " ✗")
   } else if service.is_perfect() {
     ("#b4e6a0", " ✓")
@@ -102,5 +102,5 @@ fn draw_place_card(pen: Pen, guest: Guest, service: Service) {
   }
 
   block(pen, color, -43, 10, 86, 18, radius: 4)
-  write(pen, ink, 13, "{Int(guest) + 1} {guest.title}{mark}", 0, 19.5)
+  write(pen, ink, 13, "{Int(guest) + 1} {guest.title}{symbol}", 0, 19.5)
 }

@@ -114,7 +114,7 @@ pub fn Supper.as_found(self) -> Plumbing {
 }
 
 // The cells where the plumbing differs from the master plumber's drawing.
-pub fn Supper.faults(self, plumbing: Plumbing) -> List<Cell> {
+pub fn Supper.cells_to_chalk(self, plumbing: Plumbing) -> List<Cell> {
   // Someone who mends all of these has the drawing, and is never asked to mend what's right.
   claim every cell: Cell {
     result.has(cell) == (plumbing.parts.get(cell) != @solution.parts.get(cell))

@@ -16,15 +16,15 @@ test "every supper can be served from its box of parts, but not as it's found" {
   expect not is_served(supper.as_found())
 }
 
-fn faults(supper: Supper) -> Int {
+fn wrong_parts(supper: Supper) -> Int {
   found = supper.as_found()
   supper.solution.parts.count((cell, part) => found.part_at(cell) != part)
 }
 
-test "the stories count the faults correctly" {
-  expect faults(suppers[0]) == 3 and suppers[0].as_found().spare(:cup) == 3
+test "the stories count the missing and wrong parts correctly" {
+  expect wrong_parts(suppers[0]) == 3 and suppers[0].as_found().spare(:cup) == 3
   expect suppers[1].as_found().spare(:ladle) == 3
-  expect faults(suppers[2]) == 4
+  expect wrong_parts(suppers[2]) == 4
 }
 
 test "the lid goes on as the last bowl gets its first spoonful" {
@@ -34,9 +34,9 @@ test "the lid goes on as the last bowl gets its first spoonful" {
   expect moments.last()?.spoonfuls.size == lid.spoonfuls.size
 }
 
-test "the Library's four marks want 14, 8, 2 and 8" {
+test "the Library's four chalked parts want 14, 8, 2 and 8" {
   library = suppers[2]
-  numbers =
-    library.faults(library.as_found()).map(cell => (cell, library.wanted_setting(cell) else 0))
+  numbers = library.cells_to_chalk(library.as_found())
+    .map(cell => (cell, library.wanted_setting(cell) else 0))
   expect numbers == [(Cell(7, 1), 14), (Cell(3, 5), 8), (Cell(13, 5), 2), (Cell(14, 7), 8)]
 }

@@ -1,4 +1,5 @@
-// The ticks at which bowls get their first spoonfuls, to notch on the time slider and step between.
+// The arrivals, which are the ticks at which bowls get their first spoonfuls. The time slider has a
+// notch at each, and "Previous serving" and "Next serving" step between them.
 import ./guests
 import ./pour { has_soup }
 import ./replay { Replay }
@@ -16,16 +17,16 @@ spec fn is_first_spoonful(replay: Replay, guest: Int, tick: Int) -> Bool {
     and not has_soup(replay.moments[tick - 1], guest)
 }
 
-spec fn is_serving(replay: Replay, tick: Int) -> Bool {
+spec fn is_arrival(replay: Replay, tick: Int) -> Bool {
   any guest in 0..9 { is_first_spoonful(replay, guest, tick) }
 }
 
 // The notches up to the tick that's shown. Their guests are judged as they are then.
 pub fn so_far(replay: Replay, shown: Int) -> List<Notch> {
-  // Each serving so far has one notch, with just the guests whose first spoonfuls came on its tick.
+  // Each arrival so far has one notch, with just the guests whose first spoonfuls came on its tick.
   claim every index in 1..result.size { result[index - 1].tick < result[index].tick }
   claim every tick: Int {
-    (any notch in result { notch.tick == tick }) == (tick <= shown and is_serving(replay, tick))
+    (any notch in result { notch.tick == tick }) == (tick <= shown and is_arrival(replay, tick))
   }
 
   claim every notch in result {
@@ -57,7 +58,7 @@ pub fn so_far(replay: Replay, shown: Int) -> List<Notch> {
 
   (moment, staircase) = (replay.at(shown), replay.plumbing.staircase)
   served = turns.so_far(replay.at(replay.last_tick()))
-  prove every turn in served { is_serving(replay, turn.tick) }
+  prove every turn in served { is_arrival(replay, turn.tick) }
   served.filter(turn => turn.tick <= shown).map(turn => Notch {
     tick: turn.tick,
     guests: turn.guests,
@@ -73,21 +74,21 @@ pub fn Notch.label(self) -> Text {
 pub type Step = previous | next
 
 // Where a step from this tick winds to, or none if it's already at that end of the pour. The next
-// serving has no notch yet.
+// arrival has no notch yet.
 pub fn goal(replay: Replay, tick: Int, step: Step) -> Int? {
   spec end = replay.moments.size - 1
   claim (result is none) == (if step == :previous { tick <= 0 } else { tick >= end })
 
-  // It goes the right way, to a serving or to that end, and passes no serving.
+  // It goes the right way, to an arrival or to that end, and passes no arrival.
   claim if result is some(to) {
     match step {
-      :previous => to < tick and (to == 0 or is_serving(replay, to))
-      :next => tick < to and (to == end or is_serving(replay, to))
+      :previous => to < tick and (to == 0 or is_arrival(replay, to))
+      :next => tick < to and (to == end or is_arrival(replay, to))
     }
   }
 
   claim if result is some(to) {
-    every between in min(tick, to) + 1..max(tick, to) { not is_serving(replay, between) }
+    every between in min(tick, to) + 1..max(tick, to) { not is_arrival(replay, between) }
   }
 
   last_tick = replay.last_tick()

@@ -28,7 +28,7 @@ pub data Chart {
   share: Text? = none,
   // The level at each tick so far, and the one at which the vessel empties or the guest is content.
   levels: List<Int>,
-  mark: Int,
+  dashed_level: Int,
   // For a guest, how much was on their slippers at each tick.
   spills: List<Int> = [],
 }
@@ -74,7 +74,7 @@ fn Report.guest_chart(self, guest: Int) -> Chart {
     note: @guest_note(guest),
     tone: if service.is_perfect() { :good } else if @has_complaint(guest) { :bad } else { :plain },
     levels: @levels(guest),
-    mark: @replay().plumbing.staircase.serving,
+    dashed_level: @replay().plumbing.staircase.serving,
     spills: @replay().on_slippers[guest][..@tick + 1],
   }
 }
@@ -95,11 +95,11 @@ fn Report.guest_note(self, guest: Int) -> Text {
   if service.is_out_of_turn { note.add(", out of turn") }
   if service.on_slippers > 0 { note.add(", {service.on_slippers} on slippers") }
   seat = staircase.seats[guest]
-  note + @origin(verdict.flooded_by(@pour(), seat), verdict.soup_on_slippers(@pour(), seat))
+  note + @from_whom(verdict.flooded_by(@pour(), seat), verdict.soup_on_slippers(@pour(), seat))
 }
 
 // Only the part that sent the first of the soup is named, but it isn't charged with the rest.
-fn Report.origin(self, first_sender: Int?, soup: [Spoonful]) -> Text {
+fn Report.from_whom(self, first_sender: Int?, soup: [Spoonful]) -> Text {
   vessel = first_sender else return ""
   is_alone = soup.all(spoonful => spoonful.source == vessel)
   " from {@name(vessel)}" + (if is_alone { "" } else { " and elsewhere" })
@@ -131,7 +131,7 @@ pub fn Report.chart_at(self, cell: Cell) -> Chart? {
   claim if result is some(chart) {
     poured_at = @pour().vessel_cells[chart.vessel]
     chart.cell == cell
-      and @current.origin(cell) == @last_pour.wall.origin(poured_at)
+      and @current.identity(cell) == @last_pour.wall.identity(poured_at)
       and @current.plumbing.part_at(cell)?.kind() == @replay().plumbing.part_at(poured_at)?.kind()
   }
 
@@ -159,7 +159,7 @@ fn Report.part_chart(self, vessel: Int) -> Chart {
     tone: if earned.is_empty() { :plain } else { :bad },
     account: @account(vessel),
     levels: @levels(vessel),
-    mark: @replay().plumbing.part_at(cell)?.setting() else panic("a vessel has no setting"),
+    dashed_level: @replay().plumbing.part_at(cell)?.setting() else panic("a vessel has no setting"),
   }
 }
 
@@ -219,7 +219,7 @@ pub fn Report.first_complaint(self) -> Text? { @complaint(try @first_unhappy()) 
 fn Report.complaint(self, guest: Int) -> Text {
   service = @service(guest)
   who = guests.title(guest)
-  from = @origin(verdict.served_by(@pour(), guest), verdict.soup_in_bowl(@pour(), guest))
+  from = @from_whom(verdict.served_by(@pour(), guest), verdict.soup_in_bowl(@pour(), guest))
   (is_early, is_flooded) = (service.is_out_of_turn, service.on_slippers > 0)
   amount: Text = match service.portion {
     :waiting => "got no soup"
@@ -232,10 +232,10 @@ fn Report.complaint(self, guest: Int) -> Text {
     else => return "The {who}'s slippers are flooded."
   }
 
-  "The {who} {amount}{other_faults(is_early, is_flooded)}."
+  "The {who} {amount}{other_complaints(is_early, is_flooded)}."
 }
 
-table other_faults(is_early: Bool, is_flooded: Bool) -> Str {
+table other_complaints(is_early: Bool, is_flooded: Bool) -> Str {
   true  | true  => ", was served out of turn, and has flooded slippers"
   true  | false => ", and was served out of turn"
   false | true  => ", and has flooded slippers"

@@ -15,7 +15,7 @@ test "a cup's chart climbs to its bend and falls to nothing" {
   // Spoonfuls reach the cup on ticks 4, 8 and 12.
   last_pour = poured(bench([". . U2"]))
   charts = Report { ..final(last_pour), tick: 12 }.part_charts()
-  expect charts[0].levels == [0, 0, 0, 0, 1, 1, 1, 1, 2, 1, 0, 0, 1] and charts[0].mark == 2
+  expect charts[0].levels == [0, 0, 0, 0, 1, 1, 1, 1, 2, 1, 0, 0, 1] and charts[0].dashed_level == 2
   expect lines(charts) == ["Cup A: Sent 2, holds 1"]
 }
 
@@ -220,7 +220,7 @@ test "a part is named alone just when it sent all of the soup" (
   }
 }
 
-test "a verdict is about the first unhappy guest, and has each of their faults and no other" (
+test "a verdict is about the first unhappy guest, and has each of their complaints and no other" (
   supper: SupperIndex,
   meddling: Meddling,
 ) {

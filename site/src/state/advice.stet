@@ -13,7 +13,7 @@ pub live help = @asked.get(workshop.supper_index)
   else (if workshop.supper_index == 0 { Help.chalk } else { Help.nothing })
 
 pub live chalked_cells: List<Cell> = if @help == :chalk {
-  workshop.supper.faults(workshop.plumbing)
+  workshop.supper.cells_to_chalk(workshop.plumbing)
 } else {
   []
 }

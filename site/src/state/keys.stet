@@ -6,7 +6,7 @@ import ./hand { Tool }
 import ./playback
 import ./pouring
 import ./review
-import ./servings
+import ./timeline
 import ./workshop
 
 pub type Action =
@@ -44,12 +44,12 @@ var listener = shortcuts.Listener()
 
 pub fn press(event: KeyEvent) {
   chosen = @listener.press(event, @commands) else return
-  if chosen is :step(step) and not servings.can_take(step) { return }
+  if chosen is :step(step) and not timeline.can_take(step) { return }
   hand.cancel_drag()
   match chosen {
     :pour => pouring.pour_or_pause()
     :mop_up => playback.mop_up()
-    :step(step) => servings.take_step(step)
+    :step(step) => timeline.take_step(step)
     :hold(tool) => {
       hand.take_tool(tool)
       review.open(:plumb)

@@ -26,7 +26,7 @@ small, .account, .share { grid-column: 2; font-size: 12px; color: var(--muted-fo
 svg { width: 100%; height: 26px; border-radius: 3px; background: #141019 }
 .level { fill: var(--soup) }
 .spill { fill: #e8386f; opacity: 0.75 }
-.mark { stroke: #f6e9cf; stroke-width: 0.7; stroke-dasharray: 3 3 }
+.dashed { stroke: #f6e9cf; stroke-width: 0.7; stroke-dasharray: 3 3 }
 .now { stroke: #bfe6ff; stroke-width: 1.5; vector-effect: non-scaling-stroke }
 
 /* The scale lines up with the pictures, and stays in view while they scroll under it. */
@@ -36,7 +36,7 @@ svg { width: 100%; height: 26px; border-radius: 3px; background: #141019 }
 
 .key { display: flex; justify-content: end; gap: 12px; font-size: 12px; color: var(--muted-foreground) }
 .key-level::before { content: "■ "; color: var(--soup) }
-.key-mark::before { content: "- - "; color: #f6e9cf }
+.key-dashed::before { content: "- - "; color: #f6e9cf }
 .key-spill::before { content: "■ "; color: #e8386f }
 
 .turns { display: grid; gap: 4px; font-size: 13px; line-height: 22px }

@@ -83,10 +83,10 @@ view ChartList(children: view()) {
       if playback.phase == :dry { <span>"Last pour:"</span> }
       <span class="key-level">"level"</span>
       if review.sheet == :bowls {
-        <span class="key-mark">"a serving"</span>
+        <span class="key-dashed">"a serving"</span>
         <span class="key-spill">"on slippers"</span>
       } else {
-        <span class="key-mark">"bend or counterweight"</span>
+        <span class="key-dashed">"bend or counterweight"</span>
       }
     </p>
     <div>
@@ -124,13 +124,13 @@ pub view PickedChart() {
 }
 
 view Row(chart: Chart) {
-  live top = max(chart.mark, max(chart.levels.max() else 0, chart.spills.last() else 0))
+  live top = max(chart.dashed_level, max(chart.levels.max() else 0, chart.spills.last() else 0))
 
   <b>{chart.name}</b>
   <svg viewBox="0 0 {chart_width} {chart_height}" preserveAspectRatio="none" aria-hidden="true">
     <path class="level" d={area(chart.levels, @top, playback.last_tick)}/>
     <path class="spill" d={area(chart.spills, @top, playback.last_tick)}/>
-    <path class="mark" d="M0 {depth(chart.mark, @top)} H{chart_width}"/>
+    <path class="dashed" d="M0 {depth(chart.dashed_level, @top)} H{chart_width}"/>
     <path class="now" d="M{across(playback.tick, playback.last_tick)} 0 V{chart_height}"/>
   </svg>
   if chart.share is some(share) { <span class="share">{share}</span> }

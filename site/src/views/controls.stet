@@ -5,7 +5,7 @@ import ../rules/notches { Step }
 import ../rules/timing { in_seconds }
 import ../state/playback { Speed }
 import ../state/pouring
-import ../state/servings
+import ../state/timeline
 
 pub view Controls() {
   live is_dry = playback.phase == :dry
@@ -66,8 +66,8 @@ view StepButton(step: Step, label: Str, keys: Str, icon: icons.Drawing) {
     aria-label={label}
     data-tip={label}
     data-tip-keys={keys}
-    disabled={not servings.can_take(step)}
-    on.click={servings.take_step(step)}
+    disabled={not timeline.can_take(step)}
+    on.click={timeline.take_step(step)}
   >
     <Icon name={icon}/>
   </button>
@@ -86,8 +86,8 @@ view Notches() {
   }
 
   <div class="notches">
-    for index, notch in servings.shown {
-      gap = notch.tick - (servings.shown.get(index - 1)?.tick else 0)
+    for index, notch in timeline.shown_notches {
+      gap = notch.tick - (timeline.shown_notches.get(index - 1)?.tick else 0)
       <span
         id="notch-{notch.tick}"
         class="notch"
@@ -102,7 +102,7 @@ view Notches() {
       ></span>
     }
   </div>
-  if servings.shown.first_where(notch => notch.tick == @tapped_tick) is some(tapped) {
+  if timeline.shown_notches.first_where(notch => notch.tick == @tapped_tick) is some(tapped) {
     <floating.Panel
       id="tapped-notch"
       anchor={:element("#notch-{tapped.tick}")}

@@ -22,7 +22,7 @@ table award(standing: Standing) -> (Str, Str) {
 pub view Landings() {
   <nav aria-label="Staircases">
     for index in 0..supper_count {
-      (mark, remark) = award(progress.shown_standings[index])
+      (symbol, remark) = award(progress.shown_standings[index])
       label = "{suppers[index].name} Stairs{remark}"
       <button
         aria-label="{index + 1}. {label}"
@@ -31,7 +31,7 @@ pub view Landings() {
         on.click={go_to(SupperIndex(index))}
       >
         "{index + 1}"
-        if mark != "" { <span>{mark}</span> }
+        if symbol != "" { <span>{symbol}</span> }
       </button>
     }
   </nav>

@@ -1,4 +1,4 @@
-// The servings of the pour that's on the stairs, as the time slider has them.
+// The notches on the time slider, and the steps between them, for the pour that's on the stairs.
 import ../rules/castle { suppers }
 import ../rules/last_pour { LastPour }
 import ../rules/notches { Notch, Step }
@@ -6,7 +6,7 @@ import ../rules/wall { Wall }
 import ./playback
 import ./workshop
 
-pub live shown: List<Notch> = if playback.phase != :dry and playback.replay is some(replay) {
+pub live shown_notches: List<Notch> = if playback.phase != :dry and playback.replay is some(replay) {
   notches.so_far(replay, playback.tick)
 } else {
   []
