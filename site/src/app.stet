@@ -13,10 +13,10 @@ import ./state/playback
 import ./state/pouring
 import ./state/progress
 import ./views/controls { Controls, Ledger }
+import ./views/gestures
 import ./views/help { Help }
 import ./views/landings { Landings }
 import ./views/panel { Panel }
-import ./views/presses
 import ./views/sound { SoundSwitch }
 import ./views/stage { Stage }
 
@@ -39,7 +39,11 @@ claim before advice.ask_for_chalk() {
 claim before workshop.start_over() { dialog.confirm returned true }
 
 view Page() {
-  <div class="castle dark" on.mount={presses.watch()} on.keydown={keys.press(event)}>
+  <div
+    class="castle dark"
+    on.mount={gestures.watch_for_double_presses()}
+    on.keydown={keys.press(event)}
+  >
     <header>
       <h1>"Soup Down " <em>"Nine"</em> " Staircases"</h1>
       <Landings/>
@@ -48,7 +52,7 @@ view Page() {
     <main><Stage/><Controls/><Ledger/></main>
     <Panel/>
     <dialog.ConfirmDialog/>
-    <toasts.ToastList/>
+    <toasts.ToastList data-cover-list=""/>
     <tooltips.Tooltips/>
   </div>
 }

@@ -26,7 +26,7 @@ fn red_ticks(tab: BrowserTab) -> List<Int> { ticks(tab, ".unhappy") }
 
 // Points at where the notch is drawn, counting from 1, or `aside` pixels to the right of that.
 fn tip(tab: BrowserTab, number: Int, aside: F64 = 0) -> List<Text> {
-  notch = css(".notch:nth-child({number})")
+  notch = css(":nth-child({number} of .notch)")
   tab.point_at(notch, tab.bounding_box(notch).width - 6.0 + aside, 4)
   wait(1s)
   tab.texts(role(:tooltip))
@@ -275,7 +275,7 @@ test "seeing the end changes nothing that's told of an earlier time" {
 
 // Taps where the notch is drawn, counting from 1, this far below its top.
 fn tap_notch(tab: BrowserTab, number: Int, down: F64) -> List<Text> {
-  notch = css(".notch:nth-child({number})")
+  notch = css(":nth-child({number} of .notch)")
   tab.finger_down(notch, tab.bounding_box(notch).width - 6.0, down)
   tab.finger_up()
   wait(600ms)
@@ -309,7 +309,7 @@ test "on any touch screen, every notch takes a tap from top to bottom, and the c
   tab.tap("Pour")
   tab.type("Time", "310")
   for number in 1..=9 {
-    label = tab.name_of(css(".notch:nth-child({number})"))
+    label = tab.name_of(css(":nth-child({number} of .notch)"))
     for down in [1.0, 6.0, 11.0] {
       expect tap_notch(tab, number, down) == [label] and tab.value("Time") == "310"
     }

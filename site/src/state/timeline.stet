@@ -6,7 +6,8 @@ import ../rules/wall { Wall }
 import ./playback
 import ./workshop
 
-pub live shown_notches: List<Notch> = if playback.phase != :dry and playback.replay is some(replay) {
+pub live shown_notches: List<Notch> = if playback.phase != :dry
+    and playback.replay is some(replay) {
   notches.so_far(replay, playback.tick)
 } else {
   []

@@ -23,9 +23,6 @@
 .notch::before { content: ""; position: absolute; right: 5px; width: 2px; height: 8px; background: #f6e9cf; pointer-events: none }
 .unhappy::before { right: 1px; z-index: 1; width: 10px; height: 10px; background: #ff4d4d; clip-path: polygon(50% 0, 100% 100%, 0 100%) }
 
-/* A tapped notch's words go above the slider, clear of the finger, and never take a press. */
-.slider :global(#tapped-notch) { padding: 4px 8px; white-space: nowrap; pointer-events: none }
-
 .ledger { margin: 0; text-align: center; color: var(--muted-foreground) }
 .ledger span { margin-right: 0.5em; white-space: nowrap }
 .ledger b {

@@ -1,11 +1,11 @@
 // The bar under the picture, which starts a pour, winds it, and accounts for the soup.
 import icons { Icon }
-import widgets/floating
 import ../rules/notches { Step }
 import ../rules/timing { in_seconds }
 import ../state/playback { Speed }
 import ../state/pouring
 import ../state/timeline
+import ./gestures
 
 pub view Controls() {
   live is_dry = playback.phase == :dry
@@ -73,44 +73,22 @@ view StepButton(step: Step, label: Str, keys: Str, icon: icons.Drawing) {
   </button>
 }
 
-// Without its tabindex, a browser would give a notch's taps to the nearest control.
 view Notches() {
-  // A finger can't rest on a notch for its tooltip, so a tap gives the same words.
-  var tapped_tick: Int? = none
-
-  task hide_at_next_press {
-    run while @tapped_tick is not none
-
-    await Window.wait_for(["pointerdown", "keydown"])
-    @tapped_tick = none
-  }
-
   <div class="notches">
     for index, notch in timeline.shown_notches {
       gap = notch.tick - (timeline.shown_notches.get(index - 1)?.tick else 0)
-      <span
+      <gestures.Tipped
         id="notch-{notch.tick}"
+        tip={notch.label()}
         class="notch"
         class.unhappy={notch.is_unhappy}
         role="img"
-        tabindex="-1"
         aria-label={notch.label()}
-        data-tip={notch.label()}
         style.--at="{percent(notch.tick)}%"
         style.--gap="{percent(gap)}%"
-        on.pointerup={if event.touch or event.pen { @tapped_tick = notch.tick }}
-      ></span>
+      />
     }
   </div>
-  if timeline.shown_notches.first_where(notch => notch.tick == @tapped_tick) is some(tapped) {
-    <floating.Panel
-      id="tapped-notch"
-      anchor={:element("#notch-{tapped.tick}")}
-      placement={floating.Placement { side: :top, align: :center, gap: 28 }}
-    >
-      <span role="tooltip">{tapped.label()}</span>
-    </floating.Panel>
-  }
 }
 
 fn percent(ticks: Int) -> F64 { 100.0 * F64(ticks) / F64(playback.last_tick) }

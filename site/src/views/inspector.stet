@@ -7,6 +7,7 @@ import ../rules/parts { Part }
 import ../state/hand { Tool }
 import ../state/workshop
 import ./charts { PickedChart }
+import ./gestures
 
 table instructions(tool: Tool) -> Str {
   :part(:cup)    => "Click the wall to hang a cup. Click any part to adjust it, or drag it to move it."
@@ -56,16 +57,8 @@ view Picked(cell: Cell, part: Part) {
   <PickedChart/>
 }
 
-// The slider jumps to a finger that lands on it, even one that goes on to scroll the page. So what
-// a finger sets only counts once it lifts.
 view Setting(is_cup: Bool, setting: Int) {
-  var under_finger: Int? = none
-  live shown = @under_finger else setting
-
-  fn lift_finger() {
-    chosen = @under_finger.take() else return
-    if chosen != setting { hand.slide_to(chosen) }
-  }
+  live slider = gestures.slider(setting, on.slide: hand.slide_to(value))
 
   <div class="setting">
     <label for="setting">
@@ -77,13 +70,13 @@ view Setting(is_cup: Bool, setting: Int) {
       min="1"
       max={if is_cup { highest_bend } else { heaviest_weight }}
       disabled={workshop.is_locked}
-      value={@shown}
-      on.pointerdown={if event.touch { @under_finger = setting }}
-      on.input={if @under_finger is none { hand.slide_to(value) } else { @under_finger = value }}
-      on.pointerup={lift_finger()}
-      on.pointercancel={@under_finger = none}
+      value={@slider.shown}
+      on.pointerdown={@slider.press(event)}
+      on.input={@slider.move_to(value)}
+      on.pointerup={@slider.lift()}
+      on.pointercancel={@slider.call_off()}
       on.change={workshop.end_slide()}
     />
-    <b>"{@shown}"</b>
+    <b>"{@slider.shown}"</b>
   </div>
 }

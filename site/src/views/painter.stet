@@ -96,7 +96,10 @@ fn paint_hand(pen: brush.Pen) {
   cursor = hand.cursor else return
 
   // Nothing can be hung in a pour, but the keyboard still has to find its way to a guest.
-  if workshop.is_locked { return overlays.draw_frame(pen, cursor_color, cursor, cursor) }
+  if workshop.is_locked {
+    return overlays.draw_frame(pen, cursor_color, cursor, cursor)
+  }
+
   match hand.tool {
     :eraser => overlays.draw_frame(pen, "#ff7a6b", hand.drag?.from else cursor, cursor)
     :part(kind) => {

@@ -92,7 +92,7 @@ pub view Stage() {
       </p>
     </div>
   </div>
-  <button class="enlarge small" on.click={@is_enlarged = not @is_enlarged}>
+  <button class="enlarge small" data-cover="" on.click={@is_enlarged = not @is_enlarged}>
     if @is_enlarged { "Show the whole staircase" } else { "Enlarge the stairs" }
   </button>
 }
