@@ -110,3 +110,24 @@ test "where swipes scroll, a finger can still lay gutters either way, and set an
   tap_cell(tab, 1, 3)
   expect spare_cups(tab) == "4 left"
 }
+
+test "a swipe on stairs that are enlarged scrolls them, and changes nothing" {
+  set_time_limit(120s)
+  tab = open_on_touch_screen(390, 1200)
+  tab.tap("Enlarge the stairs")
+  wait(1s)
+  left = tab.bounding_box(css("#wall")).x
+  swipe(tab, css("#wall"), middle(tab, 8, 2), (-90, 0))
+  expect tab.bounding_box(css("#wall")).x < left and tab.is_disabled("Undo")
+}
+
+test "a second finger on the wall calls off what the first had begun" {
+  tab = open_on_touch_screen(1280, 800)
+  for (finger, column) in [(1, 12), (2, 16)] {
+    (x, y) = middle(tab, column, 2)
+    tab.finger_down(css("#wall"), x, y, finger: finger)
+  }
+
+  for finger in [1, 2] { tab.finger_up(finger: finger) }
+  expect spare_cups(tab) == "3 left" and tab.is_disabled("Undo")
+}

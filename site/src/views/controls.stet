@@ -1,4 +1,5 @@
 // The bar under the picture, which starts a pour, winds it, and accounts for the soup.
+import browser
 import icons { Icon }
 import ../rules/notches { Step }
 import ../rules/timing { in_seconds }
@@ -12,7 +13,7 @@ pub view Controls() {
   live clock = in_seconds(playback.shown_tick)
 
   <div class="controls">
-    <button id="pour" class="primary" on.click={pouring.pour_or_pause()}>
+    <button class="primary" on.mount={gestures.keep_in_reach(element)} on.click={pouring.pour_or_pause()}>
       match playback.phase {
         :dry => { <Icon name={icons.flame}/> "Pour" }
         :pouring => { <Icon name={icons.pause}/> "Pause" }

@@ -2,6 +2,8 @@
 // elements need that, and never ask what kind of pointer they have.
 import browser
 import widgets/floating
+import ../state/hand
+import ../state/strokes
 
 // A pen sides with a finger in two of these columns, and with a mouse in the third.
 // - `reach` is how many pixels apart the halves of a double press may be. A mouse stays where it
@@ -25,6 +27,50 @@ table Pointer.named(pointer_type: Str) -> Pointer {
   "mouse" => :mouse
   "touch" => :finger
   else    => :pen
+}
+
+// A press on the wall, or a pinch. A second finger calls off what the first had begun.
+pub fn press_wall(event: PointerEvent) {
+  if event.button != 0 { return }
+  if hand.drag is none { strokes.begin(event) } else { hand.cancel_drag() }
+}
+
+// A drag on the wall, or a swipe that scrolls. It scrolls if the stairs are enlarged, or if the page
+// is *cramped*: a control that the player needs is below the window when the page is at its top.
+// gestures.css tells the browser which, and the browser cancels the pointer when it scrolls.
+var needed_control: HTMLElement? = none
+var is_cramped = false
+
+pub fn keep_in_reach(control: HTMLElement) { @needed_control = control }
+
+pub view WallArea(is_enlarged: Bool, children: view(), ...div) {
+  <div
+    class="wall-area"
+    class.enlarged={is_enlarged}
+    class.cramped={@is_cramped}
+    on.mount={watch_for_swipes(element)}
+    ...
+  >
+    children()
+  </div>
+}
+
+fn watch_for_swipes(area: HTMLElement) {
+  ResizeObserver(_ => measure_room()).observe(area)
+  window.on_resize(_ => measure_room())
+  area.on_touchstart(touch => spare_gliding_page(touch), passive: false)
+}
+
+fn measure_room() {
+  control = @needed_control else return
+  bottom = control.get_bounding_client_rect().bottom + window.scroll_y
+  @is_cramped = bottom > F64(document.document_element.client_height)
+}
+
+// A finger that lands on a gliding page only means to stop it. The browser has already taken that
+// touch for scrolling, so it can't be canceled.
+fn spare_gliding_page(touch: TouchEvent) {
+  if not touch.cancelable { hand.cancel_drag() }
 }
 
 // A double press. A *cover* is something whose press can leave the wall or a slider under the
