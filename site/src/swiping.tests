@@ -71,7 +71,9 @@ test "a swipe that scrolls changes nothing, whatever it starts on" {
   for target in [css("#wall"), "Bend", "Remove", "Undo", "Start over", "Pour"] {
     tab.hover(target)
     (box, top) = (tab.bounding_box(target), page_top(tab))
-    has_room_to_go_down = top < -60.0 and box.y + box.height / 2.0 + 60.0 < F64(height)
+
+    // A finger can't reach past the window's last whole pixel.
+    has_room_to_go_down = top < -60.0 and box.y + box.height / 2.0 + 60.0 <= F64(height - 1)
     swipe(
       tab,
       target,
