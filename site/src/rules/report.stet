@@ -39,9 +39,9 @@ pub data Report { last_pour: read LastPour, tick: Int, current: Wall }
 
 fn Report.replay(self) -> read Replay { @last_pour.replay }
 
-fn Report.pour(self) -> read Pour { @replay().at(@tick) }
+pub fn Report.pour(self) -> read Pour { @replay().at(@tick) }
 
-fn Report.service(self, guest: Int) -> Service {
+pub fn Report.service(self, guest: Int) -> Service {
   verdict.service(@pour(), @replay().plumbing.staircase, guest)
 }
 
@@ -50,7 +50,7 @@ fn Report.place(self, vessel: Int) -> Cell? {
   @current.find(@last_pour.wall, @pour().vessel_cells[vessel])
 }
 
-fn Report.name(self, vessel: Int) -> Text {
+pub fn Report.name(self, vessel: Int) -> Text {
   cell = @place(vessel) else return "Old part"
   @current.plumbing.name_at(cell) else panic("a cup or a ladle has no name")
 }
@@ -79,7 +79,7 @@ fn Report.guest_chart(self, guest: Int) -> Chart {
   }
 }
 
-fn Report.has_complaint(self, guest: Int) -> Bool {
+pub fn Report.has_complaint(self, guest: Int) -> Bool {
   service = @service(guest)
   service.is_spoiled() or (service.portion == :waiting and @pour().is_over())
 }
@@ -99,7 +99,7 @@ fn Report.guest_note(self, guest: Int) -> Text {
 }
 
 // Only the part that sent the first of the soup is named, but it isn't charged with the rest.
-fn Report.from_whom(self, first_sender: Int?, soup: [Spoonful]) -> Text {
+pub fn Report.from_whom(self, first_sender: Int?, soup: [Spoonful]) -> Text {
   vessel = first_sender else return ""
   is_alone = soup.all(spoonful => spoonful.source == vessel)
   " from {@name(vessel)}" + (if is_alone { "" } else { " and elsewhere" })
@@ -203,45 +203,4 @@ fn describe(emptyings: [Int], level: Int) -> Text {
   }
 
   "Sent {terms.join(" + ")}" + (if level > 0 { ", holds {level}" } else { "" })
-}
-
-pub fn Report.first_unhappy(self) -> Int? {
-  for guest in 0..guest_count {
-    if @has_complaint(guest) { return guest }
-  }
-
-  none
-}
-
-// One sentence on the first guest in line who has a complaint, with all that's wrong for them.
-pub fn Report.first_complaint(self) -> Text? { @complaint(try @first_unhappy()) }
-
-fn Report.complaint(self, guest: Int) -> Text {
-  service = @service(guest)
-  who = guests.title(guest)
-  from = @from_whom(verdict.served_by(@pour(), guest), verdict.soup_in_bowl(@pour(), guest))
-  (is_early, is_flooded) = (service.is_out_of_turn, service.on_slippers > 0)
-  amount: Text = match service.portion {
-    :waiting => "got no soup"
-    :too_little => "got too little{from}"
-    :too_much => "got too much{from}"
-    _ if is_early => {
-      turn = "The {who}'s soup{from} should come after the {guests.title(guest - 1)}'s"
-      return if is_flooded { "{turn}, and the {who}'s slippers are flooded." } else { "{turn}." }
-    }
-    else => return "The {who}'s slippers are flooded."
-  }
-
-  "The {who} {amount}{other_complaints(is_early, is_flooded)}."
-}
-
-table other_complaints(is_early: Bool, is_flooded: Bool) -> Str {
-  true  | true  => ", was served out of turn, and has flooded slippers"
-  true  | false => ", and was served out of turn"
-  false | true  => ", and has flooded slippers"
-  false | false => ""
-}
-
-pub fn Report.happy_guests(self) -> Int {
-  List.filled_by(guest_count, guest => @service(guest)).count(service => service.is_perfect())
 }

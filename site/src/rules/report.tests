@@ -1,8 +1,9 @@
 import ./bench { Meddling, altered, bench, kitchen_with, meddled, poured }
 import ./castle { SupperIndex, suppers }
+import ./complaints { first_complaint, happy_guests }
 import ./parts { Part }
 
-fn final(last_pour: LastPour) -> Report {
+pub fn final(last_pour: LastPour) -> Report {
   Report { last_pour, tick: last_pour.replay.last_tick(), current: last_pour.wall }
 }
 
@@ -49,45 +50,14 @@ test "the charts name the cup that emptied early, and whose slippers it flooded"
   expect lines(report.guest_charts()[..2])
     == ["1 Queen: 3 of 4 at 1.9 s, 117 on slippers from Cup A", "2 King: No soup"]
   expect report.guest_charts()[0].spills.last() == 117
-  expect report.first_complaint()
-    == "The Queen got too little from Cup A, and has flooded slippers."
+  expect first_complaint(report) == "The Queen got too little from Cup A, and has flooded slippers."
 }
 
-test "nobody complains of hunger until the pour is over" {
-  last_pour = poured(bench([". . 4>"]))
-  expect Report { ..final(last_pour), tick: 100 }.first_complaint() is none
-  expect final(last_pour).first_complaint() == "The King got no soup."
-  expect final(last_pour).happy_guests() == 1
-}
-
-test "each other complaint has its own words" {
-  (wall, complaint) = each(
-    (". . 5>", "The Queen got too much from Ladle A."),
-    (". . U4\n. . >", "The Queen's slippers are flooded."),
-    (". . 4>\n. . . > >\n. . 4>", "The King's soup from Ladle A should come after the Queen's."),
-    (". . > >", "The Queen got no soup, and has flooded slippers."),
-    (
-      ". . 3>\n. . . > >\n. . 4>",
-      "The King got too little from Ladle A, and was served out of turn.",
-    ),
-    (
-      ". . 5>\n. . . > > 1>\n. . 4>",
-      "The King's soup from Ladle A should come after the Queen's, and the King's slippers are flooded.",
-    ),
-  )
-  last_pour = poured(bench(wall.lines()))
-  expect final(last_pour).first_complaint() == complaint
-}
-
-test "a part that sent only the first of the soup isn't charged with all of it" {
+test "a part that sent only the first of a flood isn't charged with all of it" {
   // The ladle sends one spoonful to the slippers, and the rest come straight from the cauldron.
   flood = poured(bench([". . 1>", ".", ". . > >", ". . . >"]))
   expect lines(final(flood).guest_charts())[0]
     == "1 Queen: No soup, 120 on slippers from Ladle A and elsewhere"
-
-  // The first ladle sends just the right amount.
-  extra = poured(bench([". . 4>", ".", ". . 1>"]))
-  expect final(extra).first_complaint() == "The Queen got too much from Ladle A and elsewhere."
 }
 
 test "old charts follow the letters that are on the wall now" {
@@ -142,7 +112,7 @@ test "a cup that never emptied is marked only when the pour has ended" {
   last_pour = poured(kitchen_with(5, 5, :cup(18)))
   report = final(last_pour)
   expect marked(report) == ["Cup D: Never emptied for the Bishop. Holds 12, and hasn't emptied"]
-  expect report.first_complaint() == "The Queen's slippers are flooded."
+  expect first_complaint(report) == "The Queen's slippers are flooded."
   expect marked(Report { ..report, tick: report.tick - 1 }) == []
 }
 
@@ -172,10 +142,10 @@ test "any supper is either served, or has a complaint" (supper: SupperIndex, med
   set_time_limit(120s)
   last_pour = poured(meddled(supper, meddling))
   report = final(last_pour)
-  expect last_pour.replay.is_served() == (report.first_complaint() is none)
-  expect last_pour.replay.is_served() == (report.happy_guests() == 9)
-  expect report.guest_charts().count(chart => chart.tone == :bad) == 9 - report.happy_guests()
-  expect marked(report).count(line => line.contains("Emptied early")) <= 9 - report.happy_guests()
+  expect last_pour.replay.is_served() == (first_complaint(report) is none)
+  expect last_pour.replay.is_served() == (happy_guests(report) == 9)
+  expect report.guest_charts().count(chart => chart.tone == :bad) == 9 - happy_guests(report)
+  expect marked(report).count(line => line.contains("Emptied early")) <= 9 - happy_guests(report)
   if last_pour.replay.is_served() { expect marked(report) == [] }
 }
 
@@ -198,14 +168,14 @@ test "the part that's named when soup first lands is still named at the end" (
 }
 
 // A sentence that names a sender of this soup has to say whether there were others.
-fn expect_fair(report: Report, sentence: Str, soup: [Spoonful]) {
+pub fn expect_fair(report: Report, sentence: Str, soup: [Spoonful]) {
   (_, some(blamed)) = sentence.cut_text(" from ") else return
   senders = Set.of(soup.map(spoonful => spoonful.source))
   expect blamed.contains(" and elsewhere") == (senders.size > 1)
   expect soup.any(one => one.source is some(vessel) and blamed.starts_with(report.name(vessel)))
 }
 
-test "a part is named alone just when it sent all of the soup" (
+test "a bowl chart names a part alone just when it sent all that's on the slippers" (
   supper: SupperIndex,
   meddling: Meddling,
 ) {
@@ -216,34 +186,5 @@ test "a part is named alone just when it sent all of the soup" (
   for guest, seat in last_pour.replay.plumbing.staircase.seats {
     at_seat = spoonfuls.filter(one => one.cell == seat.bowl or one.cell == seat.guest)
     expect_fair(report, report.guest_note(guest), at_seat.filter(one => one.is_spilled()))
-    expect_fair(report, report.complaint(guest), at_seat.filter(one => not one.is_spilled()))
   }
-}
-
-test "a verdict is about the first unhappy guest, and has each of their complaints and no other" (
-  supper: SupperIndex,
-  meddling: Meddling,
-) {
-  set_time_limit(120s)
-  last_pour = poured(meddled(supper, meddling))
-  report = final(last_pour)
-  serving = last_pour.replay.plumbing.staircase.serving
-  var complaints = List<Text>()
-  for guest in 0..guest_count {
-    bowl = report.pour().bowl(guest)
-    ahead = if guest == 0 { none } else { report.pour().bowl(guest - 1).arrival }
-    is_early = bowl.arrival is some(tick) and ahead is some(previous) and tick <= previous
-    is_flooded = last_pour.replay.on_slippers[guest].last() != 0
-    if bowl.level == serving and not is_early and not is_flooded { continue }
-    words = report.complaint(guest)
-    expect words.starts_with("The {guests.title(guest)}")
-    expect words.contains("no soup") == (bowl.level == 0)
-    expect words.contains("too little") == (0 < bowl.level < serving)
-    expect words.contains("too much") == (bowl.level > serving)
-    expect (words.contains("out of turn") or words.contains("should come after")) == is_early
-    expect words.contains("flooded") == is_flooded
-    complaints.push(words)
-  }
-
-  expect report.first_complaint() == complaints.first()
 }

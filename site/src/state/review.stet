@@ -1,4 +1,5 @@
 // What the panel says about the latest pour.
+import ../rules/complaints
 import ../rules/grid { Cell }
 import ../rules/last_pour { LastPour }
 import ../rules/report { Chart, Report }
@@ -60,9 +61,9 @@ fn find(report: Report, followed: Trail?) -> Findings {
     guest_charts: report.guest_charts(),
     part_charts: followed.map(along => report.charts_along(along)) else report.part_charts(),
     order: report.order(),
-    first_unhappy: report.first_unhappy(),
-    complaint: report.first_complaint(),
-    happy_guests: report.happy_guests(),
+    first_unhappy: complaints.first_unhappy(report),
+    complaint: complaints.first_complaint(report),
+    happy_guests: complaints.happy_guests(report),
   }
 }
 
