@@ -20,7 +20,8 @@ pub fn first_unhappy(report: Report) -> Int? {
 pub fn first_complaint(report: Report) -> Text? { complaint(report, try first_unhappy(report)) }
 
 fn complaint(report: Report, guest: Int) -> Text {
-  (pour, service, who) = (report.pour(), report.service(guest), guests.title(guest))
+  pour = report.pour()
+  (service, who) = (report.service(guest), guests.title(guest))
   from = report.from_whom(verdict.served_by(pour, guest), verdict.soup_in_bowl(pour, guest))
   is_flooded = service.on_slippers > 0
   match wrong_amount(service.portion) {

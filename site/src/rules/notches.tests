@@ -1,4 +1,5 @@
 import ./bench { Meddling, altered, kitchen_with, meddled, poured }
+import ./bowl_charts
 import ./castle { SupperIndex, suppers }
 import ./grid { Cell }
 import ./plumbing { Plumbing }
@@ -56,9 +57,9 @@ test "the notches agree with the bowl charts, whatever the plumbing" (
   last_pour = poured(meddled(supper, meddling))
   replay = last_pour.replay
   whole = Report { last_pour, tick: replay.last_tick(), current: last_pour.wall }
-  firsts = whole.guest_charts().map(chart => chart.levels.find_where(level => level > 0))
+  firsts = bowl_charts.in_line(whole).map(chart => chart.levels.find_where(level => level > 0))
   for tick in [Int(moment) % replay.moments.size, replay.last_tick()] {
-    charts = Report { ..whole, tick }.guest_charts()
+    charts = bowl_charts.in_line(Report { ..whole, tick })
     var expected = List<Notch>()
     for at in 0..=tick {
       served = List.filled_by(9, guest => guest).filter(guest => firsts[guest] == at)

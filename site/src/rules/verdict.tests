@@ -1,5 +1,7 @@
-import ./bench { bench }
+import ./bench { Meddling, bench, meddled }
+import ./castle { SupperIndex }
 import ./pour { record }
+import ./replay { Replay }
 
 const stairs = bench([]).staircase
 
@@ -62,4 +64,22 @@ test "of two parts that flood a guest, the one whose soup lands first is named" 
   overtaken = ending([". . 1>", ". . . > > >", ". . 1>", ". . . > . < <"])
   expect flooded_by(overtaken, stairs.seats[0]) == 10
   expect flooded_by(overtaken, stairs.seats[1]) is none
+}
+
+test "the part that's named when soup first lands is still named at the end" (
+  supper: SupperIndex,
+  meddling: Meddling,
+) {
+  set_time_limit(120s)
+  replay = Replay(meddled(supper, meddling))
+  ending = replay.at(replay.last_tick())
+  for guest, seat in replay.plumbing.staircase.seats {
+    if replay.moments.first_where(moment => moment.bowl(guest).level > 0) is some(first) {
+      expect served_by(ending, guest) == served_by(first, guest)
+    }
+
+    if replay.on_slippers[guest].find_where(amount => amount > 0) is some(tick) {
+      expect flooded_by(ending, seat) == flooded_by(replay.at(tick), seat)
+    }
+  }
 }

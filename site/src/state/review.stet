@@ -1,8 +1,10 @@
 // What the panel says about the latest pour.
+import ../rules/bowl_charts { BowlChart }
 import ../rules/complaints
 import ../rules/grid { Cell }
 import ../rules/last_pour { LastPour }
-import ../rules/report { Chart, Report }
+import ../rules/part_charts { PartChart }
+import ../rules/report { Report }
 import ../rules/trail { Trail }
 import ../rules/turns { Turn }
 import ./hand
@@ -19,8 +21,8 @@ pub table Sheet | title: Str {
 pub var sheet = Sheet.plumb
 
 data Findings {
-  guest_charts: List<Chart> = [],
-  part_charts: List<Chart> = [],
+  bowl_charts: List<BowlChart> = [],
+  part_charts: List<PartChart> = [],
   order: List<Turn> = [],
   first_unhappy: Int? = none,
   complaint: Text? = none,
@@ -39,7 +41,7 @@ live findings = if playback.last_pour is some(last_pour) {
   Findings {}
 }
 
-pub live guest_charts = @findings.guest_charts
+pub live bowl_charts = @findings.bowl_charts
 pub live part_charts = @findings.part_charts
 pub live order = @findings.order
 pub live first_unhappy = @findings.first_unhappy
@@ -47,7 +49,7 @@ pub live complaint = @findings.complaint
 pub live happy_guests = @findings.happy_guests
 
 pub live picked_chart = if playback.last_pour is some(last_pour) and hand.selected is some(cell) {
-  report_on(last_pour).chart_at(cell)
+  part_charts.chart_at(report_on(last_pour), cell)
 } else {
   none
 }
@@ -58,9 +60,9 @@ fn report_on(last_pour: LastPour) -> Report {
 
 fn find(report: Report, followed: Trail?) -> Findings {
   Findings {
-    guest_charts: report.guest_charts(),
-    part_charts: followed.map(along => report.charts_along(along)) else report.part_charts(),
-    order: report.order(),
+    bowl_charts: bowl_charts.in_line(report),
+    part_charts: followed.map(along => part_charts.along(report, along)) else part_charts.by_letter(report),
+    order: turns.so_far(report.pour()),
     first_unhappy: complaints.first_unhappy(report),
     complaint: complaints.first_complaint(report),
     happy_guests: complaints.happy_guests(report),

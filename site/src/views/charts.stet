@@ -1,6 +1,6 @@
 // The level charts of the latest pour.
 import ../rules/guests
-import ../rules/report { Chart }
+import ../rules/part_charts { PartChart }
 import ../rules/timing { ticks_per_second }
 import ../state/hand
 import ../state/playback
@@ -12,14 +12,16 @@ const chart_height = 24.0
 pub view BowlCharts() {
   if playback.replay is not none { <Order/> }
   <ChartList>
-    for guest, chart in review.guest_charts {
+    for chart in review.bowl_charts {
       <li>
         <button
           class="plain chart {chart.tone.name}-tone"
-          title="Follow the {guests.title(guest)}"
-          on.click={review.follow(guest)}
+          title="Follow the {guests.title(chart.guest)}"
+          on.click={review.follow(chart.guest)}
         >
-          <Row chart={chart}/>
+          <b>{chart.name}</b>
+          <Plot levels={chart.levels} dashed_level={chart.serving} spills={chart.spills}/>
+          <small>{chart.note}</small>
         </button>
       </li>
     }
@@ -63,12 +65,13 @@ pub view PartCharts() {
     for chart in review.part_charts {
       <li>
         <button
-          class="plain chart {chart.tone.name}-tone"
+          class="plain chart"
+          class.bad-tone={chart.is_marked}
           on.click={review.inspect(chart.cell)}
           on.pointerenter={hand.point_at(chart.cell)}
           on.pointerleave={hand.point_at(none)}
         >
-          <Row chart={chart}/>
+          <PartRow name={chart.name} chart={chart}/>
         </button>
       </li>
     }
@@ -117,25 +120,29 @@ expect scale_seconds(374) == [0, 5, 10, 15, 20] and scale_seconds(525) == [0, 10
 // The picked part's chart, to look at while adjusting it.
 pub view PickedChart() {
   if review.picked_chart is some(picked) {
-    <div class="chart {picked.tone.name}-tone">
-      <Row chart={Chart { ..picked, name: "Last pour" }}/>
+    <div class="chart" class.bad-tone={picked.is_marked}>
+      <PartRow name="Last pour" chart={picked}/>
     </div>
   }
 }
 
-view Row(chart: Chart) {
-  live top = max(chart.dashed_level, max(chart.levels.max() else 0, chart.spills.last() else 0))
-
-  <b>{chart.name}</b>
-  <svg viewBox="0 0 {chart_width} {chart_height}" preserveAspectRatio="none" aria-hidden="true">
-    <path class="level" d={area(chart.levels, @top, playback.last_tick)}/>
-    <path class="spill" d={area(chart.spills, @top, playback.last_tick)}/>
-    <path class="dashed" d="M0 {depth(chart.dashed_level, @top)} H{chart_width}"/>
-    <path class="now" d="M{across(playback.tick, playback.last_tick)} 0 V{chart_height}"/>
-  </svg>
+view PartRow(name: Str, chart: PartChart) {
+  <b>{name}</b>
+  <Plot levels={chart.levels} dashed_level={chart.setting}/>
   if chart.share is some(share) { <span class="share">{share}</span> }
   <small>{chart.note}</small>
-  if chart.account is some(account) { <span class="account">{account}</span> }
+  <span class="account">{chart.account}</span>
+}
+
+view Plot(levels: [Int], dashed_level: Int, spills: [Int] = []) {
+  live top = max(dashed_level, max(levels.max() else 0, spills.last() else 0))
+
+  <svg viewBox="0 0 {chart_width} {chart_height}" preserveAspectRatio="none" aria-hidden="true">
+    <path class="level" d={area(levels, @top, playback.last_tick)}/>
+    <path class="spill" d={area(spills, @top, playback.last_tick)}/>
+    <path class="dashed" d="M0 {depth(dashed_level, @top)} H{chart_width}"/>
+    <path class="now" d="M{across(playback.tick, playback.last_tick)} 0 V{chart_height}"/>
+  </svg>
 }
 
 // The outline of the area under a line that steps from level to level.
