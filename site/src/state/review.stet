@@ -1,12 +1,11 @@
 // What the panel says about the latest pour.
-import ../rules/bowl_charts { BowlChart }
+import ../rules/bowl_charts
 import ../rules/complaints
 import ../rules/grid { Cell }
-import ../rules/last_pour { LastPour }
 import ../rules/part_charts { PartChart }
 import ../rules/report { Report }
 import ../rules/trail { Trail }
-import ../rules/turns { Turn }
+import ../rules/turns
 import ./hand
 import ./playback
 import ./pouring
@@ -20,13 +19,10 @@ pub table Sheet | title: Str {
 
 pub var sheet = Sheet.plumb
 
-data Findings {
-  bowl_charts: List<BowlChart> = [],
-  part_charts: List<PartChart> = [],
-  order: List<Turn> = [],
-  first_unhappy: Int? = none,
-  complaint: Text? = none,
-  happy_guests: Int = 0,
+live report: Report? = if playback.last_pour is some(last_pour) {
+  Report { last_pour, tick: playback.tick, current: workshop.wall }
+} else {
+  none
 }
 
 pub live trail: Trail? = if playback.replay is some(replay) and playback.followed is some(guest) {
@@ -35,38 +31,23 @@ pub live trail: Trail? = if playback.replay is some(replay) and playback.followe
   none
 }
 
-live findings = if playback.last_pour is some(last_pour) {
-  find(report_on(last_pour), @trail)
-} else {
-  Findings {}
+// Each of these is worked out only while a view shows it.
+pub live bowl_charts = @report.map(report => bowl_charts.in_line(report)) else []
+pub live order = @report.map(report => turns.so_far(report.pour())) else []
+pub live happy_guests = @report.map(report => complaints.happy_guests(report)) else 0
+pub live first_unhappy = if @report is some(report) { complaints.first_unhappy(report) } else { none }
+pub live complaint = if @report is some(report) { complaints.first_complaint(report) } else { none }
+
+pub live part_charts: List<PartChart> = match (@report, @trail) {
+  (some(report), some(trail)) => part_charts.along(report, trail)
+  (some(report), none) => part_charts.by_letter(report)
+  (none, _) => []
 }
 
-pub live bowl_charts = @findings.bowl_charts
-pub live part_charts = @findings.part_charts
-pub live order = @findings.order
-pub live first_unhappy = @findings.first_unhappy
-pub live complaint = @findings.complaint
-pub live happy_guests = @findings.happy_guests
-
-pub live picked_chart = if playback.last_pour is some(last_pour) and hand.selected is some(cell) {
-  part_charts.chart_at(report_on(last_pour), cell)
+pub live picked_chart = if @report is some(report) and hand.selected is some(cell) {
+  part_charts.chart_at(report, cell)
 } else {
   none
-}
-
-fn report_on(last_pour: LastPour) -> Report {
-  Report { last_pour, tick: playback.tick, current: workshop.wall }
-}
-
-fn find(report: Report, followed: Trail?) -> Findings {
-  Findings {
-    bowl_charts: bowl_charts.in_line(report),
-    part_charts: followed.map(along => part_charts.along(report, along)) else part_charts.by_letter(report),
-    order: turns.so_far(report.pour()),
-    first_unhappy: complaints.first_unhappy(report),
-    complaint: complaints.first_complaint(report),
-    happy_guests: complaints.happy_guests(report),
-  }
 }
 
 pub fn open(chosen: Sheet) { @sheet = chosen }
