@@ -57,9 +57,9 @@ pub fn so_far(replay: Replay, shown: Int) -> List<Notch> {
   }
 
   (moment, staircase) = (replay.at(shown), replay.plumbing.staircase)
-  served = turns.so_far(replay.at(replay.last_tick()))
+  served = turns.so_far(moment)
   prove every turn in served { is_arrival(replay, turn.tick) }
-  served.filter(turn => turn.tick <= shown).map(turn => Notch {
+  served.map(turn => Notch {
     tick: turn.tick,
     guests: turn.guests,
     is_unhappy: turn.guests.any(guest => verdict.service(moment, staircase, guest).is_spoiled()),
@@ -73,8 +73,8 @@ pub fn Notch.label(self) -> Text {
 
 pub type Step = previous | next
 
-// Where a step from this tick winds to, or none if it's already at that end of the pour. The next
-// arrival has no notch yet.
+// Where a step from this tick winds to, or none if it's already at that end of the pour. This does
+// read the ending, since the next arrival is still to come, and has no notch yet.
 pub fn goal(replay: Replay, tick: Int, step: Step) -> Int? {
   spec end = replay.moments.size - 1
   claim (result is none) == (if step == :previous { tick <= 0 } else { tick >= end })

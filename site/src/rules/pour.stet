@@ -332,12 +332,14 @@ spec fn followed_rules(before: Pour, after: Pour) -> Bool {
     }
 }
 
-// Each bowl was empty until the tick that `ending` gives as its arrival, and has had soup since.
+// Each bowl was empty until the tick that `ending` gives as its arrival. It has had soup since, and
+// has given that same tick all along.
 pub spec fn has_true_arrivals(ending: Pour, moments: [Pour]) -> Bool {
   every guest in 0..9 {
     arrival = ending.bowl(guest).arrival
     (if arrival is some(first) { 0 < first < moments.size }) and every tick in 0..moments.size {
       has_soup(moments[tick], guest) == (arrival is some(first) and first <= tick)
+        and if has_soup(moments[tick], guest) { moments[tick].bowl(guest).arrival == arrival }
     }
   }
 }

@@ -2,6 +2,7 @@
 import ../rules/castle { suppers }
 import ../rules/last_pour { LastPour }
 import ../rules/notches { Notch, Step }
+import ../rules/replay { Replay }
 import ../rules/wall { Wall }
 import ./playback
 import ./workshop
@@ -30,5 +31,7 @@ pub fn take_step(step: Step) {
 
 // A claim that reads vars is only proved if their types are shown to have values.
 pub spec fn some_wall() -> Wall { Wall(suppers[0].solution) }
+
+pub spec fn some_replay() -> Replay { Replay.dry(suppers[0].solution) }
 
 pub spec fn some_last_pour() -> LastPour { LastPour(some_wall()) }
