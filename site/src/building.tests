@@ -199,17 +199,6 @@ test "a phone shows the whole staircase, and taps land true when it's enlarged" 
   expect has_cup(tab, 5, 5)
 }
 
-test "clicking a tag picks its part, and looking at a cup doesn't change the next one" {
-  tab = open_game()
-  scale = tab.bounding_box(css("#wall")).width / 1050.0
-  tab.point_at(css("#wall"), 162.0 * scale, 122.0 * scale)
-  tab.pointer_down()
-  tab.pointer_up()
-  expect tab.value("Bend") == "14" and spare_cups(tab) == "3 left"
-  click_cell(tab, 5, 5)
-  expect tab.value("Bend") == "6"
-}
-
 test "dragging from a gutter with the gutter tool lengthens it" {
   tab = open_game()
   tab.click("Gutter")
@@ -217,13 +206,6 @@ test "dragging from a gutter with the gutter tool lengthens it" {
   expect tab.texts(css("h3")) == ["Gutter"] and tab.is_disabled("Undo")
   drag(tab, (18, 11), (19, 11))
   expect color_at(tab, 1025, 640) == "#b06a28"
-}
-
-test "the Scullery opens with a ladle in hand, since it has no cups" {
-  tab = open_game()
-  tab.click("2. Scullery Stairs")
-  tab.reload()
-  expect tab.attribute("Ladle", "aria-pressed") == "true"
 }
 
 test "a leaky gutter halves the Gallery's overflow, and its box holds three" {

@@ -1,8 +1,8 @@
 // Following a guest's soup back up the wall.
 import test_tabs { BrowserTab, css, open_blank_tab, wait }
 import ./player {
-  awards, click_cell, color_at, drag, mended_kitchen, middle, open_game, order, pour_to_end,
-  set_bend,
+  awards, click_cell, color_at, drag, mended_kitchen, middle, nothing, open_game, order,
+  pour_to_end, set_bend,
 }
 
 with test_tabs
@@ -269,7 +269,7 @@ test "a gutter that floods the Queen is lit, until the stairs are mopped" {
 
 test "only the routes to the followed guest's bowl are dotted, and only while it's empty" {
   set_time_limit(240s)
-  (dot, nothing) = ("#b06a28", "#000000")
+  dot = "#b06a28"
   tab = mended_kitchen()
   tab.click("Pour")
   tab.type("Time", "200")

@@ -1,10 +1,14 @@
-import test_tabs { BrowserTab, role }
-import ./player { awards, click_cell, color_at, mend_kitchen, one_chance, open_game, pour_to_end }
+// The cook's tip, the chalked plan and the built answer. What they cost is in stars.tests.
+import test_tabs { BrowserTab }
+import ./paint/layout
+import ./player {
+  chalk_plan, click_cell, color_at, look_at, mend_kitchen, nothing, open_game, open_large, point_at,
+  pour_to_end,
+}
+import ./rules/grid { Cell }
 import ./state/playback { Phase }
 
 with test_tabs
-
-const nothing = "#000000"
 
 test "the first staircase is chalked, and a mark goes when its cup is hung" {
   tab = open_game()
@@ -33,18 +37,6 @@ test "help comes a step at a time, and the whole answer earns no star" {
   expect tab.is_visible("7. Gallery Stairs, served")
   tab.click("8. Attic Stairs")
   expect tab.is_visible("Ask the cook")
-}
-
-test "the Kitchen's chalk is free, but having it built costs the star once that's agreed to" {
-  tab = open_game()
-  tab.click("Have it built for me")
-  tab.click("Cancel")
-  expect tab.is_disabled("Undo") and tab.is_visible(one_chance)
-  tab.click("Have it built for me")
-  tab.click("Build it")
-  expect not tab.is_visible(one_chance)
-  pour_to_end(tab)
-  expect awards(tab) == ["✓"]
 }
 
 test "a part that's in the plan's way is crossed out, and the plumber can still be sent for" {
@@ -82,60 +74,36 @@ test "the plan is chalked at once whenever it can be asked for, which is unless 
   expect color_at(tab, 915, 88) != nothing
 }
 
-fn open_library() -> BrowserTab {
+fn number_at(tab: BrowserTab, column: Int, row: Int) -> List<Text> {
+  look_at(tab, layout.number_center(Cell(column, row)), 8)
+}
+
+test "a chalked number is the one that's wanted, whatever is under it or pointed at" {
+  set_time_limit(120s)
+  tab = open_large("3. Library Stairs")
+  chalk_plan(tab)
+  (fourteen, eight, two) = (number_at(tab, 7, 1), number_at(tab, 3, 5), number_at(tab, 13, 5))
+  expect fourteen != eight and eight != two and two != fourteen
+
+  // This cup's bend is 6, and the other's was 4.
+  click_cell(tab, 14, 7)
+  expect number_at(tab, 14, 7) == eight
+  tab.type("Bend", "8")
+  expect number_at(tab, 14, 7) != eight
+
+  // The Gallery's wall is bare, and its top cup wants 14 too.
+  tab.click("7. Gallery Stairs")
+  chalk_plan(tab)
+  point_at(tab, 18, 1)
+  expect number_at(tab, 18, 1) == fourteen
+}
+
+test "a ladle that faces the wrong way has the right way sketched over it" {
   tab = open_game()
-  tab.click("3. Library Stairs")
-  tab.click("Ask the cook")
-  tab
-}
+  click_cell(tab, 4, 3)
+  tab.click("Flip")
+  tab.press("escape")
 
-fn mend_library(tab: BrowserTab) {
-  for (column, row, bend) in [(7, 1, 14), (3, 5, 8), (14, 7, 8)] {
-    click_cell(tab, column, row)
-    tab.type("Bend", "{bend}")
-  }
-
-  click_cell(tab, 13, 5)
-  tab.type("Counterweight", "2")
-}
-
-test "the plan costs the star, even after a reload" {
-  set_time_limit(120s)
-  tab = open_library()
-  tab.click("Chalk a plan on the wall")
-  expect tab.has_text(role(:dialog), "costs the star")
-  tab.click("Chalk it")
-  expect color_at(tab, 165, 288) != nothing and not tab.is_visible(one_chance)
-  tab.reload()
-  mend_library(tab)
-  pour_to_end(tab)
-  expect awards(tab) == ["✓"]
-}
-
-test "the cook's tip and a plan that's declined are free, and so is a plan after the star" {
-  set_time_limit(120s)
-  tab = open_library()
-  tab.click("Chalk a plan on the wall")
-  tab.click("Cancel")
-
-  // This is just above the cup in column 3, row 5.
-  expect color_at(tab, 165, 288) == nothing and tab.is_visible(one_chance)
-  mend_library(tab)
-  pour_to_end(tab)
-  expect awards(tab) == ["★"]
-  tab.click("Plumb")
-  tab.click("Chalk a plan on the wall")
-  expect not tab.is_visible(role(:dialog)) and tab.is_visible("Have it built for me")
-  expect awards(tab) == ["★"]
-}
-
-test "a star that another tab earns while the question is up isn't taken away" {
-  set_time_limit(120s)
-  asking = open_library()
-  asking.click("Chalk a plan on the wall")
-  other = open_game()
-  mend_library(other)
-  other.click("Pour")
-  asking.click("Chalk it")
-  expect awards(asking) == ["★"]
+  // This is on the counterweight of a ladle that faces left, and outside the chalked square.
+  expect color_at(tab, 252, 204) != "#000000"
 }

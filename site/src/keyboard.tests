@@ -1,4 +1,5 @@
-import test_tabs { BrowserTab, css, role }
+// Plumbing by the keyboard.
+import test_tabs { BrowserTab, css }
 import ./player { click_cell, open_game, pour_to_end, spare_cups }
 
 with test_tabs
@@ -54,33 +55,6 @@ test "nor can a part be flipped, or a change redone, in a pour that's wound back
   expect tab.is_visible("Carries soup to the right.")
   tab.click("Redo")
   expect tab.is_visible("Carries soup to the left.")
-}
-
-test "the rules open and close, and keys don't reach the stairs behind them" {
-  tab = open_game()
-  tab.click("How to play")
-  expect tab.is_visible(role(:dialog))
-  press_all(tab, "p escape")
-  expect not tab.is_visible(role(:dialog)) and tab.is_disabled("Mop up")
-}
-
-test "the rules explain following and each mark" {
-  tab = open_game()
-  tab.click("How to play")
-  for words in ["Follow a guest", "emptied early", "sent too much", "late", "never emptied"] {
-    expect tab.texts(css(".help b")).has(words)
-  }
-}
-
-test "the rules explain the notches, and list the keys that step between them" {
-  tab = open_game()
-  tab.click("How to play")
-  for words in ["Notches", "Previous serving", "Next serving"] {
-    expect tab.texts(css(".help b")).has(words)
-  }
-
-  keys = tab.texts(css("dl.shortcuts dt, dl.shortcuts dd")).join(" ")
-  expect keys.contains("Previous serving , Next serving .")
 }
 
 test "the ] key stops at the highest bend, and a press that changes nothing isn't a step to undo" {

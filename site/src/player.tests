@@ -1,8 +1,12 @@
 // What a player does with the picture. Positions are in its own units, where it's 1050 across, a
 // cell is 50 square, and row 0 starts 30 down.
 import test_tabs { BrowserTab, css, open_blank_tab, open_tab, wait }
+import ./paint/layout { Point }
 
 pub const one_chance = "One chance for a ★: get the first pour right."
+
+// The color of a point where nothing is drawn.
+pub const nothing = "#000000"
 
 // Few frames keep the tests quick.
 pub fn open_game() -> BrowserTab {
@@ -95,3 +99,29 @@ pub fn order(tab: BrowserTab) -> Text { tab.texts(css(".turn")).join("; ") }
 
 // The stars and ticks on the staircases' buttons.
 pub fn awards(tab: BrowserTab) -> List<Text> { tab.texts(css("nav span")) }
+
+// In this window, each of the picture's units is one pixel.
+pub fn open_large(staircase: Str) -> BrowserTab {
+  tab = open_game()
+  tab.resize(1600, 906)
+  tab.click(staircase)
+  expect tab.bounding_box(css("#wall")).width == layout.width
+  tab
+}
+
+pub fn chalk_plan(tab: BrowserTab) {
+  tab.click("Ask the cook")
+  tab.click("Chalk a plan on the wall")
+  tab.click("Chalk it")
+}
+
+// The pixels along a line through the middle of a label, and down another.
+pub fn look_at(tab: BrowserTab, center: Point, reach: Int) -> List<Text> {
+  wait(300ms)
+  across = List.filled_by(2 * reach, x => Point(F64(x - reach), 0))
+  down = List.filled_by(12, y => Point(0, F64(y - 6)))
+  (across + down).map(offset => {
+    color = tab.color_at(css("#wall"), center.x + offset.x + 0.5, center.y + offset.y + 0.5)
+    "{color.r} {color.g} {color.b}"
+  })
+}

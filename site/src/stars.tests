@@ -1,7 +1,11 @@
-// What a pour earns, and when that's shown.
+// What earns a ★ or a ✓, what uses up the chance of a ★, and when an award is shown.
 import json
-import test_tabs { wait }
-import ./player { awards, click_cell, mend_kitchen, one_chance, open_game, pour_to_end }
+import test_tabs { BrowserTab, css, role, wait }
+import ./player {
+  awards, click_cell, color_at, mend_kitchen, nothing, one_chance, open_game, pour_to_end,
+  spare_cups,
+}
+import ./rules/bench { late_flood }
 import ./rules/castle { suppers }
 import ./rules/logbook { Logbook }
 
@@ -116,4 +120,125 @@ test "each staircase has its own award, and the last one leads on to the first t
   expect awards(tab) == ["★", "✓"] and tab.is_visible("On to the Scullery Stairs")
   expect tab.is_visible("1. Kitchen Stairs, served on the first pour")
   expect tab.is_visible("9. Grand Stairs, served")
+}
+
+test "a perfect first pour earns a star, which outlasts a reload and a later mess" {
+  tab = open_game()
+  mend_kitchen(tab)
+  pour_to_end(tab)
+  tab.reload()
+  expect spare_cups(tab) == "0 left"
+  tab.click("Start over")
+  tab.click("Put it back")
+  pour_to_end(tab)
+  expect tab.is_visible("1. Kitchen Stairs, served on the first pour")
+}
+
+test "mopping up a bad pour early doesn't save the star" {
+  tab = open_game()
+  tab.click("Pour")
+  tab.click("Mop up")
+  mend_kitchen(tab)
+  pour_to_end(tab)
+  expect tab.is_visible("1. Kitchen Stairs, served")
+}
+
+test "a reload, a second tab or full storage doesn't give the first chance back" {
+  set_time_limit(120s)
+  dodge = each("reload", "second tab", "full storage")
+  first = open_game()
+  second = if dodge == "second tab" { open_game() } else { first }
+  if dodge == "full storage" { first.set_storage_full(true) }
+  first.click("Pour")
+  if dodge == "reload" { first.reload() }
+  if dodge == "full storage" { first.click("Mop up") }
+  mend_kitchen(second)
+  pour_to_end(second)
+  expect second.is_visible("1. Kitchen Stairs, served") and first.texts(css("nav span")) == ["✓"]
+}
+
+test "stopping a pour while it looks perfect wins nothing" {
+  var logbook = Logbook()
+  logbook.keep(suppers[7], late_flood())
+  tab = open_game()
+  tab.store(:local, "logbook", json.encode(logbook))
+  tab.click("8. Attic Stairs")
+  tab.click("Pour")
+  tab.type("Time", "158")
+  tab.click("Bowl charts")
+  expect tab.count(css(".good-tone")) == 9 and tab.count(css(".outcome")) == 0
+  tab.click("Skip to end")
+  expect tab.texts(css(".outcome > *"))
+    == ["8 of 9 guests happy", "The Nanny's slippers are flooded.", "Follow the Nanny"]
+  expect tab.is_visible("8. Attic Stairs")
+}
+
+test "the Kitchen's chalk is free, but having it built costs the star once that's agreed to" {
+  tab = open_game()
+  tab.click("Have it built for me")
+  tab.click("Cancel")
+  expect tab.is_disabled("Undo") and tab.is_visible(one_chance)
+  tab.click("Have it built for me")
+  tab.click("Build it")
+  expect not tab.is_visible(one_chance)
+  pour_to_end(tab)
+  expect awards(tab) == ["✓"]
+}
+
+fn open_library() -> BrowserTab {
+  tab = open_game()
+  tab.click("3. Library Stairs")
+  tab.click("Ask the cook")
+  tab
+}
+
+fn mend_library(tab: BrowserTab) {
+  for (column, row, bend) in [(7, 1, 14), (3, 5, 8), (14, 7, 8)] {
+    click_cell(tab, column, row)
+    tab.type("Bend", "{bend}")
+  }
+
+  click_cell(tab, 13, 5)
+  tab.type("Counterweight", "2")
+}
+
+test "the plan costs the star, even after a reload" {
+  set_time_limit(120s)
+  tab = open_library()
+  tab.click("Chalk a plan on the wall")
+  expect tab.has_text(role(:dialog), "costs the star")
+  tab.click("Chalk it")
+  expect color_at(tab, 165, 288) != nothing and not tab.is_visible(one_chance)
+  tab.reload()
+  mend_library(tab)
+  pour_to_end(tab)
+  expect awards(tab) == ["✓"]
+}
+
+test "the cook's tip and a plan that's declined are free, and so is a plan after the star" {
+  set_time_limit(120s)
+  tab = open_library()
+  tab.click("Chalk a plan on the wall")
+  tab.click("Cancel")
+
+  // This is just above the cup in column 3, row 5.
+  expect color_at(tab, 165, 288) == nothing and tab.is_visible(one_chance)
+  mend_library(tab)
+  pour_to_end(tab)
+  expect awards(tab) == ["★"]
+  tab.click("Plumb")
+  tab.click("Chalk a plan on the wall")
+  expect not tab.is_visible(role(:dialog)) and tab.is_visible("Have it built for me")
+  expect awards(tab) == ["★"]
+}
+
+test "a star that another tab earns while the question is up isn't taken away" {
+  set_time_limit(120s)
+  asking = open_library()
+  asking.click("Chalk a plan on the wall")
+  other = open_game()
+  mend_library(other)
+  other.click("Pour")
+  asking.click("Chalk it")
+  expect awards(asking) == ["★"]
 }
