@@ -1,3 +1,4 @@
+// A pour as it plays: the picture, the ledger and the controls.
 import test_tabs { css, wait }
 import ./player { click_cell, color_at, open_game, pour_to_end }
 
