@@ -61,7 +61,7 @@ test "an empty bowl lists the parts on its routes, and the one that never emptie
   expect tab.count(css(".bad-tone")) == 0 and tab.count(css(".chart")) == 5
 }
 
-test "soup on the slippers is followed too, and a bowl that's cut off says so" {
+test "following a guest includes the soup on their slippers, and a bowl that's cut off says so" {
   set_time_limit(120s)
   tab = mended_kitchen()
   tab.click("Gutter")
@@ -194,7 +194,7 @@ test "Enter on the wall follows a guest while the pour plays on" {
   expect tab.is_visible("Pause") and listed(tab) == "Cup A 6, Ladle H 6, Cup B 6"
 }
 
-test "a tap follows a guest on a phone, and another lets go" {
+test "on a phone, a tap on a guest follows them, and a tap on Let go stops that" {
   set_time_limit(120s)
   tab = open_blank_tab()
   tab.add_touch_screen()

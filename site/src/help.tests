@@ -4,7 +4,7 @@ import ./player { open_game }
 
 with test_tabs
 
-test "the rules open and close, and keys don't reach the stairs behind them" {
+test "How to play opens and closes, and keys don't reach the stairs behind it" {
   tab = open_game()
   tab.click("How to play")
   expect tab.is_visible(role(:dialog))
@@ -13,7 +13,7 @@ test "the rules open and close, and keys don't reach the stairs behind them" {
   expect not tab.is_visible(role(:dialog)) and tab.is_disabled("Mop up")
 }
 
-test "the rules explain following and each mark" {
+test "How to play explains following and each mark" {
   tab = open_game()
   tab.click("How to play")
   for words in ["Follow a guest", "emptied early", "sent too much", "late", "never emptied"] {
@@ -21,7 +21,7 @@ test "the rules explain following and each mark" {
   }
 }
 
-test "the rules explain the notches, and list the keys that step between them" {
+test "How to play explains the notches, and lists the keys that step between them" {
   tab = open_game()
   tab.click("How to play")
   for words in ["Notches", "Previous serving", "Next serving"] {

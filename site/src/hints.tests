@@ -10,7 +10,7 @@ import ./state/playback { Phase }
 
 with test_tabs
 
-test "the first staircase is chalked, and a mark goes when its cup is hung" {
+test "the first staircase is chalked, and an outline goes when its cup is hung" {
   tab = open_game()
 
   // This is just above the missing cup in column 11, row 8.

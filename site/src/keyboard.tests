@@ -42,7 +42,7 @@ test "no key changes the plumbing during a pour" {
   expect spare_cups(tab) == "2 left" and tab.value("Bend") == "6"
 }
 
-test "nor can a part be flipped, or a change redone, in a pour that's wound back" {
+test "no key flips a part, or redoes a change, in a pour that's wound back" {
   tab = open_game()
   tab.focus(css("#wall"))
   press_all(tab, "3 right enter f ctrl+z")

@@ -68,7 +68,7 @@ test "the slider can be pressed just above a notch, and dragged along the rest" 
   expect tab.value("Time") == "305"
 }
 
-test "the notches and both buttons fit on a phone" {
+test "the notches and both step buttons fit on a phone" {
   set_time_limit(120s)
   tab = open_blank_tab()
   tab.add_touch_screen()

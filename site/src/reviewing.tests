@@ -76,7 +76,7 @@ test "a gutter that takes a ladle's place doesn't take its chart" {
   expect tab.texts(css("h3")) == ["Gutter"] and tab.count(css(".inspector .chart")) == 0
 }
 
-test "winding back takes the charts back too" {
+test "winding a pour back takes its charts back" {
   tab = open_game()
   pour_to_end(tab)
   tab.type("Time", "30")
@@ -112,7 +112,7 @@ test "the Tower's order and marks are those of the time shown" {
   expect tab.count(css(".bad-tone")) == 0
 }
 
-test "guests who tie are shown together" {
+test "guests who tie are shown together in the order served" {
   set_time_limit(120s)
   tab = tied_tower()
   pour_to_end(tab)
@@ -177,7 +177,7 @@ test "the first marked chart comes into view when the pour ends, though it's onl
   expect tab.bounding_boxes(css(".chart"))[0].y < tab.bounding_box(css(".sheet")).y
 }
 
-test "either list shows its first marked chart in any window, and the page stays where it was" {
+test "each list of charts shows its first marked chart in any window, and the page stays where it was" {
   set_time_limit(240s)
   (width, height) = each((1280, 800), (1100, 520), (390, 800))
   (open_at_end, opened_later) =

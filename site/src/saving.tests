@@ -46,7 +46,7 @@ test "a logbook that can't be read is reported, until there's a new one" {
   expect spare_cups(tab) == "2 left" and not tab.is_visible(unreadable)
 }
 
-test "the notice comes just when saved text is unreadable, and stays up" {
+test "the notice of a lost game comes just when the saved text is unreadable, and stays up" {
   set_time_limit(240s)
   (saved, is_damaged): (Text?, Bool) = each(
     (none, false),

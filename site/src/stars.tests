@@ -105,7 +105,7 @@ test "a pour counts in a tab that missed another's change, and no stale pour is 
   expect tab.is_disabled("Mop up") and awards(tab) == ["★"]
 }
 
-test "each staircase has its own award, and the last one leads on to the first that's unserved" {
+test "each staircase has its own award, and the last staircase leads on to the first that's unserved" {
   set_time_limit(120s)
   tab = open_game()
   mend_kitchen(tab)
@@ -232,7 +232,7 @@ test "the cook's tip and a plan that's declined are free, and so is a plan after
   expect awards(tab) == ["★"]
 }
 
-test "a star that another tab earns while the question is up isn't taken away" {
+test "a star that another tab earns while the cook asks about the chalk isn't taken away" {
   set_time_limit(120s)
   asking = open_library()
   asking.click("Chalk a plan on the wall")

@@ -25,7 +25,7 @@ test "both steps and their keys are off while the stairs are dry" {
   expect_dead_keys(tab)
 }
 
-test "stepping keeps the followed guest, the star and all that's saved" {
+test "stepping between notches keeps the followed guest, the star and all that's saved" {
   set_time_limit(120s)
   tab = mended_kitchen()
   pour_to_end(tab)
@@ -68,7 +68,7 @@ test "with no notches, a step goes from one end to the other" {
   expect after(tab, previous) == "0" and after(tab, next) == "498"
 }
 
-test "the keys work from the slider, from the wall, and from a button that has just gone off" {
+test "the step keys work from the slider, from the wall, and from a button that has just gone off" {
   set_time_limit(120s)
   tab = open_game()
   pour_to_end(tab)
@@ -82,7 +82,7 @@ test "the keys work from the slider, from the wall, and from a button that has j
   expect tab.value("Time") == "93"
 }
 
-test "a key that's off doesn't call off a drag" {
+test "a step key that's off doesn't call off a drag" {
   set_time_limit(120s)
   tab = open_game()
   point_at(tab, 5, 5)

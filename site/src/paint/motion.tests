@@ -27,7 +27,10 @@ test "soup is never drawn going up, and none is left in the air at the end" {
   expect_downhill(suppers[each(0..supper_count)].solution)
 }
 
-test "that holds for a drawing with any changes" (supper: SupperIndex, meddling: Meddling) {
+test "in a drawing with any changes, soup is never drawn going up or left in the air" (
+  supper: SupperIndex,
+  meddling: Meddling,
+) {
   set_time_limit(240s)
   expect_downhill(meddled(supper, meddling))
 }

@@ -9,7 +9,7 @@ test "nobody complains of hunger until the pour is over" {
   expect happy_guests(final(last_pour)) == 1
 }
 
-test "each other complaint has its own words" {
+test "too much soup, no soup, a flood and a wrong turn each have their own words in the verdict" {
   (wall, words) = each(
     (". . 5>", "The Queen got too much from Ladle A."),
     (". . U4\n. . >", "The Queen's slippers are flooded."),

@@ -10,7 +10,7 @@ test "a perfect supper plays the nine guests' notes in order" {
   expect notes == List.filled_by(9, guest => Cue.soup_arrives(guest))
 }
 
-test "each thing is heard once" {
+test "a tipping ladle, a first spoonful, a flood and the lid each sound once" {
   heard = all_cues(Replay(bench([". . 3>", ". . >"])))
   expect heard == [:ladle_tips, :soup_arrives(0), :slippers_flood, :lid_goes_on]
 }

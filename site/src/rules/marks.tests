@@ -50,7 +50,7 @@ test "a part that never emptied is marked for the first empty bowl that it leads
   expect final_marks(fed) == [(10, :never_emptied, 1)]
 }
 
-test "a part isn't marked for that if it leads to no bowl, is dry, or has sent some" {
+test "a part isn't marked as never emptied if it leads to no bowl, is dry, or has sent some" {
   expect final_marks(bench([". . <3", ". U9"])) == []
 
   // The top cup has sent some and still holds some, and no soup gets as far as the bottom one.

@@ -168,7 +168,10 @@ test "each staircase pours as the model does, as it's drawn and as it's found" {
   expect_agreement(each(supper.solution, supper.as_found()))
 }
 
-test "so does a drawing with any changes" (supper: SupperIndex, meddling: Meddling) {
+test "a drawing with any changes pours as the model does" (
+  supper: SupperIndex,
+  meddling: Meddling,
+) {
   set_time_limit(120s)
   expect_agreement(meddled(supper, meddling))
 }
@@ -191,7 +194,7 @@ test "at every tick, each guest's trail is the model's" {
   }
 }
 
-test "so it is in a drawing with any changes, at any tick and at the end" (
+test "in a drawing with any changes, each guest's trail is the model's at any tick and at the end" (
   supper: SupperIndex,
   meddling: Meddling,
   ticks_left: u8,

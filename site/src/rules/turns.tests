@@ -16,7 +16,7 @@ test "the order goes by first spoonfuls, whatever the place cards say" {
   expect order(suppers[4].as_found()) == "6; 1; 7; 2; 8; 3; 9; 4; 5"
 }
 
-test "guests whose bowls are empty, or empty so far, are left out" {
+test "guests whose bowls are empty, or empty so far, are left out of the order" {
   expect order(kitchen_with(5, 5, :cup(18))) == "1; 2; 4; 5; 6; 7; 8; 9"
   expect order(suppers[0].solution, tick: 0) == ""
   expect order(suppers[0].solution, tick: 240) == "1; 2; 3"
