@@ -4,6 +4,7 @@ import ./grid { Cell }
 import ./last_pour { LastPour }
 import ./parts { Part }
 import ./plumbing { Plumbing }
+import ./pour { Pour, record }
 import ./routes
 import ./sketch
 import ./staircase { Staircase, Stock }
@@ -34,6 +35,9 @@ pub fn kitchen_with(column: Int, row: Int, part: Part) -> Plumbing {
   altered(suppers[0].solution, [(Cell(column, row), part)])
 }
 
+// The Tower's drawing, with the Knight's cup set so that he ties with the Duchess.
+pub fn tied_tower() -> Plumbing { altered(suppers[4].solution, [(Cell(1, 3), :cup(5))]) }
+
 // The Attic's drawing with one more cup. All is perfect from tick 154 to 162, and then that cup's
 // surge lands on the Nanny.
 pub fn late_flood() -> Plumbing { altered(suppers[7].solution, [(Cell(2, 4), :cup(6))]) }
@@ -57,3 +61,7 @@ pub fn meddled(supper: SupperIndex, meddling: Meddling) -> Plumbing {
 }
 
 pub fn poured(plumbing: Plumbing) -> LastPour { LastPour(Wall(plumbing)) }
+
+pub fn ending(plumbing: Plumbing) -> Pour {
+  record(plumbing).last() else panic("nothing was recorded")
+}

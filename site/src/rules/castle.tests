@@ -1,12 +1,11 @@
-import ./pour { Pour, record }
+import ./bench { ending }
+import ./pour { record }
 import ./verdict
 
 expect suppers.size == supper_count
 
 // The logbook knows a supper by its name.
 expect Set.of(suppers.map(supper => supper.name)).size == supper_count
-
-fn ending(plumbing: Plumbing) -> Pour { record(plumbing).last() else panic("nothing was recorded") }
 
 fn is_served(plumbing: Plumbing) -> Bool { verdict.is_served(ending(plumbing), plumbing.staircase) }
 

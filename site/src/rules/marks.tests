@@ -1,4 +1,4 @@
-import ./bench { Meddling, bench, meddled }
+import ./bench { Meddling, bench, ending, meddled }
 import ./castle { SupperIndex, supper_count, suppers }
 import ./pour { record }
 
@@ -15,7 +15,7 @@ fn marks_at(pour: Pour, plumbing: Plumbing) -> List<(Int, Mark, Int)> {
 }
 
 fn final_marks(plumbing: Plumbing) -> List<(Int, Mark, Int)> {
-  marks_at(record(plumbing).last() else panic("nothing was recorded"), plumbing)
+  marks_at(ending(plumbing), plumbing)
 }
 
 test "a cup that serves too little emptied early, and one that serves too much didn't" {
@@ -55,7 +55,7 @@ test "a part isn't marked as never emptied if it leads to no bowl, is dry, or ha
 
   // The top cup has sent some and still holds some, and no soup gets as far as the bottom one.
   plumbing = bench([". . U14", ". . 1>", ". . . U9", ". . . U9"])
-  expect record(plumbing).last() is some(ending) and ending.vessels[9].level() > 0
+  expect ending(plumbing).vessels[9].level() > 0
   expect final_marks(plumbing) == [(11, :never_emptied, 0)]
 }
 
@@ -72,11 +72,11 @@ test "every mark has an unhappy guest behind it, and none is taken back" (
   set_time_limit(120s)
   plumbing = meddled(supper, meddling)
   moments = record(plumbing)
-  ending = moments[moments.size - 1]
-  last_marks = marks_at(ending, plumbing)
+  last_moment = moments[moments.size - 1]
+  last_marks = marks_at(last_moment, plumbing)
   for (_, mark, guest) in last_marks {
     unhappy = if mark == :late { guest + 1 } else { guest }
-    service = verdict.service(ending, plumbing.staircase, unhappy)
+    service = verdict.service(last_moment, plumbing.staircase, unhappy)
     expect not service.is_perfect()
     if mark == :late { expect service.portion is :just_right | :too_much }
   }

@@ -1,7 +1,6 @@
-import ./bench { Meddling, altered, kitchen_with, meddled, poured }
+import ./bench { Meddling, kitchen_with, meddled, poured, tied_tower }
 import ./bowl_charts
 import ./castle { SupperIndex, suppers }
-import ./grid { Cell }
 import ./plumbing { Plumbing }
 import ./report { Report }
 
@@ -26,7 +25,7 @@ test "there's a notch for each first spoonful, and the unhappy guests' are red" 
 }
 
 test "guests who tie share a notch, which is red though only one of them is unhappy" {
-  tower = altered(suppers[4].solution, [(Cell(1, 3), :cup(5))])
+  tower = tied_tower()
   expect ticks(tower) == "194 217 240 263 275! 296 319 342"
   expect so_far(Replay(tower), 275)[4].label() == "5 Duchess and 6 Knight, 18.3 s"
 }

@@ -1,4 +1,4 @@
-import ./bench { Meddling, altered, bench, kitchen_with, meddled, poured }
+import ./bench { Meddling, altered, bench, kitchen_with, meddled, poured, tied_tower }
 import ./castle { SupperIndex, suppers }
 import ./complaints { first_complaint }
 import ./parts { Part }
@@ -103,13 +103,13 @@ test "the Tower as it's found has an early cup and a late one, but not by 18 sec
 }
 
 test "when the Duchess and the Knight tie, his cup is marked as early and hers as late" {
-  last_pour = poured(altered(suppers[4].solution, [(Cell(1, 3), :cup(5))]))
+  last_pour = poured(tied_tower())
   expect marked(final(last_pour)).map(line => Text(line.cut('.').0))
     == ["Cup B: Emptied early for the Knight", "Cup J: Late for the Duchess"]
 }
 
 test "in a tie, the Duchess's cup isn't late until the Knight's bowl has filled to a serving" {
-  last_pour = poured(altered(suppers[4].solution, [(Cell(1, 3), :cup(5))]))
+  last_pour = poured(tied_tower())
   serving = last_pour.replay.plumbing.staircase.serving
   full = last_pour.replay.moments.find_where(moment => moment.bowl(5).level == serving)
     else panic("he got too little")

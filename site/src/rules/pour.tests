@@ -1,22 +1,18 @@
-import ./bench { bench }
+import ./bench { bench, ending }
 import ./parts { Part }
-
-fn ending(wall: [Str]) -> Pour {
-  record(bench(wall)).last() else panic("nothing was recorded")
-}
 
 fn puddle(pour: Pour, column: Int) -> Int {
   pour.spoonfuls.count(spoonful => spoonful.is_spilled() and spoonful.cell.column == column)
 }
 
 test "with no plumbing, all 120 spoonfuls land under the spout" {
-  pour = ending([])
+  pour = ending(bench([]))
   expect puddle(pour, 2) == 120
   expect pour.ledger() == Ledger { boiled_over: 120, in_vessels: 0, on_its_way: 0, spilled: 120 }
 }
 
 test "a gutter carries soup to a bowl, which overflows" {
-  pour = ending([". . >"])
+  pour = ending(bench([". . >"]))
   expect pour.bowl(0).level == 10 and puddle(pour, 3) == 110
 
   // The first spoonful leaves on tick 1, and crosses six cells at three ticks each.
@@ -24,9 +20,9 @@ test "a gutter carries soup to a bowl, which overflows" {
 }
 
 test "a cup under the overflow surges with its bend and whatever comes while it drains" {
-  expect ending([". . U4", ". . >"]).bowl(0).level == 4
-  expect ending([". . U5", ". . >"]).bowl(0).level == 6
-  expect ending([". . U7", ". . >"]).bowl(0).level == 8
+  expect ending(bench([". . U4", ". . >"])).bowl(0).level == 4
+  expect ending(bench([". . U5", ". . >"])).bowl(0).level == 6
+  expect ending(bench([". . U7", ". . >"])).bowl(0).level == 8
 }
 
 test "a spoonful that lands on the tick when a siphon runs dry stays in the cup" {
@@ -38,28 +34,28 @@ test "a spoonful that lands on the tick when a siphon runs dry stays in the cup"
 }
 
 test "a ladle takes one scoop from a steady stream" {
-  pour = ending([". . 3>"])
+  pour = ending(bench([". . 3>"]))
   expect pour.bowl(0).level == 3 and puddle(pour, 3) == 0 and puddle(pour, 2) == 117
 }
 
 test "a ladle takes a scoop from each surge" {
   // 120 spoonfuls make ten surges of 12.
-  pour = ending([". . U10", ". . <2"])
+  pour = ending(bench([". . U10", ". . <2"]))
   expect puddle(pour, 1) == 20 and puddle(pour, 2) == 100
 }
 
 test "a ladle that faces the wall pours straight down" {
-  expect puddle(ending([".", "<2 < <"]), 0) == 120
+  expect puddle(ending(bench([".", "<2 < <"])), 0) == 120
 }
 
 test "each leaky gutter drips half of what reaches it" {
-  pour = ending([".", ". <: <:"])
+  pour = ending(bench([".", ". <: <:"]))
   expect (puddle(pour, 0), puddle(pour, 1), puddle(pour, 2)) == (30, 30, 60)
 }
 
 test "soup slops over a gutter that meets the cauldron, or one that slopes back" {
-  expect puddle(ending([". . <"]), 2) == 120
-  expect puddle(ending([". . > <"]), 2) == 120
+  expect puddle(ending(bench([". . <"])), 2) == 120
+  expect puddle(ending(bench([". . > <"])), 2) == 120
 }
 
 type Column = Int where 1 <= it <= 3

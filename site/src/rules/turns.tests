@@ -1,6 +1,5 @@
-import ./bench { altered, kitchen_with }
+import ./bench { kitchen_with, tied_tower }
 import ./castle { suppers }
-import ./grid { Cell }
 import ./plumbing { Plumbing }
 import ./replay { Replay }
 
@@ -24,6 +23,5 @@ test "guests whose bowls are empty, or empty so far, are left out of the order" 
 }
 
 test "guests who tie share a turn" {
-  tower = altered(suppers[4].solution, [(Cell(1, 3), :cup(5))])
-  expect order(tower) == "1; 2; 3; 4; 5 and 6 together; 7; 8; 9"
+  expect order(tied_tower()) == "1; 2; 3; 4; 5 and 6 together; 7; 8; 9"
 }
