@@ -1,7 +1,10 @@
 // Which part has which of the last pour's charts, once the plumbing has been changed.
 import random
 import test_tabs { BrowserTab, css, wait }
-import ./player { click_cell, drag, mended_kitchen, open_game, pour_to_end, set_bend, spare_cups }
+import ./player {
+  click_cell, drag, mended_kitchen, open_game, pour_to_end, set_bend, spare_cups, start_over,
+  under_cursor,
+}
 
 with test_tabs
 
@@ -171,7 +174,7 @@ test "a chart in the list leads to its own part, or to none if that's been erase
   tab.click("Cup charts")
   expect tab.texts(css(".bad-tone b")) == ["Cup B", "Cup D"]
   tab.hover(css(".chart b", text: "Cup D"))
-  expect tab.texts(css("#cursor")) == ["Column 13, row 6: Cup D"]
+  expect under_cursor(tab) == "Column 13, row 6: Cup D"
   tab.click(css(".chart b", text: "Cup D"))
   expect picked(tab) == ["Cup D", queens_cup]
   tab.click("Remove")
@@ -188,7 +191,9 @@ test "a moved ladle keeps its blame for a flood, and Start over makes every part
   tab.click("Bowl charts")
   expect tab.texts(css(".chart small"))[2]
     == "2 of 6 at 6.2 s, out of turn, 6 on slippers from Ladle H"
-  for button in ["Plumb", "Start over", "Put it back", "Cup charts"] { tab.click(button) }
+  tab.click("Plumb")
+  start_over(tab)
+  tab.click("Cup charts")
   expect tab.texts(css(".chart b")) == List.filled(16, Text("Old part"))
   expect tab.texts(css(".outcome p")) == [
     "The Bishop got too little from Old part, was served out of turn, and has flooded slippers.",

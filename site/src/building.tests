@@ -1,8 +1,8 @@
 // Fitting, moving and removing parts.
 import test_tabs { BrowserTab, css, role }
 import ./player {
-  click_cell, color_at, drag, middle, mend_kitchen, one_chance, open_game, point_at, pour_to_end,
-  spare_cups,
+  click_cell, color_at, drag, mend_kitchen, mended_kitchen, one_chance, open_game, point_at,
+  pour_to_end, press_all, spare_cups, start_over, tap_cell, touch_cell,
 }
 
 with test_tabs
@@ -35,8 +35,7 @@ test "erasing and starting over can be undone" {
   tab.click("Erase")
   drag(tab, (0, 3), (3, 4))
   expect spare_cups(tab) == "5 left"
-  tab.click("Start over")
-  tab.click("Put it back")
+  start_over(tab)
   expect spare_cups(tab) == "3 left"
   tab.click("Undo")
   expect spare_cups(tab) == "5 left"
@@ -47,8 +46,7 @@ test "erasing and starting over can be undone" {
 }
 
 test "Start over asks first, unless it would change nothing, and leaves the chance alone" {
-  tab = open_game()
-  mend_kitchen(tab)
+  tab = mended_kitchen()
   tab.click("Start over")
   tab.click("Cancel")
   expect spare_cups(tab) == "0 left"
@@ -64,12 +62,10 @@ test "Start over asks first, unless it would change nothing, and leaves the chan
 
 test "a touch that's interrupted fits nothing" {
   tab = open_game()
-  (x, y) = middle(tab, 5, 5)
-  tab.finger_down(css("#wall"), x, y)
+  touch_cell(tab, 5, 5)
   tab.cancel_touch()
   expect spare_cups(tab) == "3 left" and not has_cup(tab, 5, 5)
-  tab.finger_down(css("#wall"), x, y)
-  tab.finger_up()
+  tap_cell(tab, 5, 5)
   expect spare_cups(tab) == "2 left"
 }
 
@@ -168,7 +164,7 @@ test "a slide is one step to undo, and never joins an earlier change" {
       click_cell(other, 2, 1)
       other.press("]")
     }
-    else => for key in earlier.words() { tab.press(key) }
+    else => press_all(tab, earlier)
   }
 
   before = tab.value("Bend")
@@ -193,9 +189,7 @@ test "a phone shows the whole staircase, and taps land true when it's enlarged" 
     and tab.bounding_box(css("#wall")).width < 390.0
   tab.click("Enlarge the stairs")
   expect not tab.overflows_horizontally(css("html"))
-  (x, y) = middle(tab, 5, 5)
-  tab.finger_down(css("#wall"), x, y)
-  tab.finger_up()
+  tap_cell(tab, 5, 5)
   expect has_cup(tab, 5, 5)
 }
 

@@ -1,6 +1,9 @@
 // Double clicks and double taps, whose first half uncovers something else.
-import test_tabs { BrowserTab, css, open_tab, wait }
-import ./player { awards, click_cell, mended_kitchen, open_game, point_at, pour_to_end, spare_cups }
+import test_tabs { BrowserTab, css, wait }
+import ./player {
+  ask_for_plan, awards, chalk_plan, click_cell, mended_kitchen, one_chance, open_game, point_at,
+  pour_to_end, saved, spare_cups, start_over, under_cursor,
+}
 
 with test_tabs
 
@@ -8,14 +11,12 @@ test "a double click on Build it builds the answer, and no more" {
   set_time_limit(120s)
   tab = open_game()
   tab.resize(1920, 1000)
-  for button in ["9. Grand Stairs", "Ask the cook", "Chalk a plan on the wall", "Chalk it"] {
-    tab.click(button)
-  }
-
+  tab.click("9. Grand Stairs")
+  chalk_plan(tab)
   tab.click("Have it built for me")
   tab.double_click("Build it")
   point_at(tab, 16, 8)
-  expect tab.texts(css("#cursor")) == ["Column 17, row 9: open wall"]
+  expect under_cursor(tab) == "Column 17, row 9: open wall"
   pour_to_end(tab)
   expect tab.is_visible("Supper is served!") and awards(tab) == ["✓"]
 }
@@ -26,21 +27,20 @@ test "a double click on Put it back hangs no cup, and is one step to undo" {
   tab.double_click("Put it back")
   point_at(tab, 18, 8)
   expect spare_cups(tab) == "3 left"
-  expect tab.texts(css("#cursor")) == ["Column 19, row 9: open wall"]
+  expect under_cursor(tab) == "Column 19, row 9: open wall"
   tab.click("Undo")
   expect spare_cups(tab) == "0 left"
 }
 
 test "a double click on Cancel erases nothing" {
   tab = open_game()
-  for button in ["3. Library Stairs", "Erase", "Ask the cook", "Chalk a plan on the wall"] {
-    tab.click(button)
-  }
-
+  tab.click("3. Library Stairs")
+  tab.click("Erase")
+  ask_for_plan(tab)
   tab.double_click("Cancel")
   point_at(tab, 16, 8)
-  expect tab.texts(css("#cursor")) == ["Column 17, row 9: Cup I"]
-  expect tab.is_disabled("Undo") and tab.is_visible(player.one_chance)
+  expect under_cursor(tab) == "Column 17, row 9: Cup I"
+  expect tab.is_disabled("Undo") and tab.is_visible(one_chance)
 }
 
 // What a press takes away. How to play is also closed by a press outside it, over anything at all.
@@ -66,10 +66,8 @@ fn put_up(tab: BrowserTab, cover: Cover) -> (F64, F64) {
       middle_of(tab, button)
     }
     :plan(button) => {
-      for step in ["7. Gallery Stairs", "Ask the cook", "Chalk a plan on the wall"] {
-        tab.click(step)
-      }
-
+      tab.click("7. Gallery Stairs")
+      ask_for_plan(tab)
       middle_of(tab, button)
     }
     :answer(button) => {
@@ -115,8 +113,7 @@ fn tap_at(tab: BrowserTab, x: F64, y: F64) {
 
 // All that's shown and saved after one press or two. A finger never lands quite where it did.
 fn after_presses(cover: Cover, is_finger: Bool, is_double: Bool) -> (Text, Text?) {
-  tab = open_tab("/", browser: "{is_double}")
-  tab.set_frame_rate(4)
+  tab = open_game(browser: "{is_double}")
   tab.resize(1700, 900)
   click_cell(tab, 5, 5)
   (x, y) = put_up(tab, cover)
@@ -139,7 +136,7 @@ fn after_presses(cover: Cover, is_finger: Bool, is_double: Bool) -> (Text, Text?
 
   // The screen says which cell the pointer is over, so that's moved off the wall.
   tab.hover(css("h1"))
-  seen = (tab.screen(), tab.stored(:local, "logbook"))
+  seen = (tab.screen(), saved(tab))
   tab.close()
   seen
 }
@@ -165,8 +162,7 @@ test "a double press does just what a single one does, whatever the first half u
 
 test "quick clicks on the wall all count, even straight after a dialog" {
   tab = mended_kitchen()
-  tab.click("Start over")
-  tab.click("Put it back")
+  start_over(tab)
   for column in [17, 18, 19] { click_cell(tab, column, 7) }
   expect spare_cups(tab) == "0 left"
   tab.click("Start over")

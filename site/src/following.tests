@@ -1,8 +1,9 @@
 // Following a guest's soup back up the wall.
-import test_tabs { BrowserTab, css, open_blank_tab, wait }
+import test_tabs { BrowserTab, css, wait }
 import ./player {
-  awards, click_cell, color_at, drag, mended_kitchen, middle, nothing, open_game, order,
-  pour_to_end, set_bend,
+  awards, click_cell, click_point, color_at, drag, mended_kitchen, nothing, open_game,
+  open_on_touch_screen, order, pixel_at, pour_to_end, press_all, saved, scale_of, set_bend,
+  tap_cell,
 }
 
 with test_tabs
@@ -84,7 +85,7 @@ test "the keyboard follows a guest in a paused pour, which stays paused, locked 
   tab = mended_kitchen()
   tab.press("p")
   tab.press("p")
-  (time, saved) = (tab.value("Time"), tab.stored(:local, "logbook"))
+  (time, before) = (tab.value("Time"), saved(tab))
   tab.focus("Cup charts")
   tab.press("right")
   expect tab.is_visible("Nobody has any soup.")
@@ -93,7 +94,7 @@ test "the keyboard follows a guest in a paused pour, which stays paused, locked 
   expect tab.is_visible("Go on") and tab.value("Time") == time and awards(tab) == []
   tab.press("x")
   expect tab.is_visible("The soup's on its way! Mop up before you change the plumbing.")
-  expect tab.stored(:local, "logbook") == saved
+  expect saved(tab) == before
   tab.press_in("Skip to end", "enter")
   expect listed(tab) == "Cup A 6, Ladle K 6, Cup B 6" and awards(tab) == ["★"]
 }
@@ -170,13 +171,10 @@ test "clicking a guest's hat changes nothing that's saved or poured, whatever to
   tab = open_game()
   tab.click(each("Siphon cup", "Gutter", "Erase"))
   pour_to_end(tab)
-  saved = tab.stored(:local, "logbook")
-  (x, y) = middle(tab, 6, 7)
-  tab.point_at(css("#wall"), x, y * 370.0 / 405.0)
-  tab.pointer_down()
-  tab.pointer_up()
+  before = saved(tab)
+  click_point(tab, 325, 370)
   expect followed(tab) == ["Following the Bishop"]
-  expect tab.is_visible("Pour again") and tab.stored(:local, "logbook") == saved
+  expect tab.is_visible("Pour again") and saved(tab) == before
 }
 
 test "Enter on the wall follows a guest while the pour plays on" {
@@ -184,7 +182,7 @@ test "Enter on the wall follows a guest while the pour plays on" {
   tab = open_game()
   tab.click("Pour")
   tab.focus(css("#wall"))
-  for key in "down down down down enter".words() { tab.press(key) }
+  press_all(tab, "down down down down enter")
   expect followed(tab) == ["Following the Queen"] and listed(tab) == "Cup A 0, Ladle H 0, Cup B 0"
 
   // This is on the cursor's frame.
@@ -196,15 +194,9 @@ test "Enter on the wall follows a guest while the pour plays on" {
 
 test "on a phone, a tap on a guest follows them, and a tap on Let go stops that" {
   set_time_limit(120s)
-  tab = open_blank_tab()
-  tab.add_touch_screen()
-  tab.resize(390, 800)
-  tab.visit("/")
-  tab.set_frame_rate(4)
+  tab = open_on_touch_screen(390, 800)
   pour_to_end(tab)
-  (x, y) = middle(tab, 4, 6)
-  tab.finger_down(css("#wall"), x, y)
-  tab.finger_up()
+  tap_cell(tab, 4, 6)
   expect followed(tab) == ["Following the King"]
   expect listed(tab) == "Cup A 6, Ladle H 6, Ladle I 6, Cup C 6"
   expect not tab.overflows_horizontally(css("html"))
@@ -212,15 +204,12 @@ test "on a phone, a tap on a guest follows them, and a tap on Let go stops that"
   expect followed(tab) == [] and tab.count(css(".chart")) == 16
 }
 
-fn opacity_at(tab: BrowserTab, x: F64, y: F64) -> Int {
-  scale = tab.bounding_box(css("#wall")).width / 1050.0
-  tab.color_at(css("#wall"), x * scale, y * scale).a
-}
+fn opacity_at(tab: BrowserTab, x: F64, y: F64) -> Int { pixel_at(tab, x, y).a }
 
 // Looks for the light alone, near the edges of each cell in the Kitchen's upper left.
 fn lit_cells(tab: BrowserTab) -> Text {
   wait(300ms)
-  scale = tab.bounding_box(css("#wall")).width / 1050.0
+  scale = scale_of(tab)
   var cells = List<Text>()
   for row in 1..=8 {
     for column in 0..=8 {

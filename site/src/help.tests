@@ -1,6 +1,6 @@
 // How to play.
 import test_tabs { css, role }
-import ./player { open_game }
+import ./player { open_game, press_all }
 
 with test_tabs
 
@@ -8,8 +8,7 @@ test "How to play opens and closes, and keys don't reach the stairs behind it" {
   tab = open_game()
   tab.click("How to play")
   expect tab.is_visible(role(:dialog))
-  tab.press("p")
-  tab.press("escape")
+  press_all(tab, "p escape")
   expect not tab.is_visible(role(:dialog)) and tab.is_disabled("Mop up")
 }
 

@@ -2,8 +2,8 @@
 import test_tabs { BrowserTab }
 import ./paint/layout
 import ./player {
-  chalk_plan, click_cell, color_at, look_at, mend_kitchen, nothing, open_game, open_large, point_at,
-  pour_to_end,
+  build_answer, chalk_plan, click_cell, color_at, look_at, mended_kitchen, nothing, open_game,
+  open_large, point_at, pour_to_end,
 }
 import ./rules/grid { Cell }
 import ./state/playback { Phase }
@@ -31,8 +31,7 @@ test "help comes a step at a time, and the whole answer earns no star" {
   tab.click("Have it built for me")
   tab.click("Cancel")
   expect tab.is_disabled("Undo")
-  tab.click("Have it built for me")
-  tab.click("Build it")
+  build_answer(tab)
   pour_to_end(tab)
   expect tab.is_visible("7. Gallery Stairs, served")
   tab.click("8. Attic Stairs")
@@ -41,8 +40,7 @@ test "help comes a step at a time, and the whole answer earns no star" {
 
 test "a part that's in the plan's way is crossed out, and the plumber can still be sent for" {
   set_time_limit(120s)
-  tab = open_game()
-  mend_kitchen(tab)
+  tab = mended_kitchen()
   expect tab.is_disabled("Have it built for me")
 
   // This gutter takes the Queen's soup. The cross reaches below it.
@@ -50,8 +48,7 @@ test "a part that's in the plan's way is crossed out, and the plumber can still 
   click_cell(tab, 1, 4)
   expect not tab.is_disabled("Have it built for me")
   expect color_at(tab, 65, 260) != nothing
-  tab.click("Have it built for me")
-  tab.click("Build it")
+  build_answer(tab)
   pour_to_end(tab)
   expect tab.is_visible("Supper is served!")
 }

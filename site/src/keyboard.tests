@@ -1,14 +1,8 @@
 // Plumbing by the keyboard.
-import test_tabs { BrowserTab, css }
-import ./player { click_cell, open_game, pour_to_end, spare_cups }
+import test_tabs { css }
+import ./player { click_cell, open_game, pour_to_end, press_all, spare_cups, under_cursor }
 
 with test_tabs
-
-fn press_all(tab: BrowserTab, keys: Str) {
-  for key in keys.words() { tab.press(key) }
-}
-
-fn under_cursor(tab: BrowserTab) -> Text { tab.texts(css("#cursor")).join("") }
 
 test "a part can be hung, adjusted and removed without a pointer" {
   tab = open_game()

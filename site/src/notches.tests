@@ -1,7 +1,9 @@
 // Where the time slider's notches are, their colors and their tooltips.
-import test_tabs { css, open_blank_tab }
-import ./player { mended_kitchen, open_game, pour_to_end, set_bend, tied_tower }
-import ./time_slider { after, next, previous, red_ticks, ticks, tip }
+import test_tabs { css }
+import ./player {
+  mended_kitchen, open_game, open_on_touch_screen, pour_to_end, set_bend, tied_tower,
+}
+import ./time_slider { after, along, next, previous, red_ticks, ticks, tip }
 
 with test_tabs
 
@@ -59,7 +61,7 @@ test "the slider can be pressed just above a notch, and dragged along the rest" 
   pour_to_end(tab)
   (slider, notches) = (tab.bounding_box("Time"), tab.bounding_boxes(css(".notch")))
   expect not notches.any(notch => notch.overlaps(slider))
-  across = notches.map(notch => notch.x + notch.width - 6.0 - slider.x)
+  across = notches.map(notch => along(slider, notch))
   tab.point_at("Time", across[0], slider.height - 1.0)
   tab.pointer_down()
   expect tab.value("Time") == "93"
@@ -70,11 +72,7 @@ test "the slider can be pressed just above a notch, and dragged along the rest" 
 
 test "the notches and both step buttons fit on a phone" {
   set_time_limit(120s)
-  tab = open_blank_tab()
-  tab.add_touch_screen()
-  tab.resize(each(320, 390), 800)
-  tab.visit("/")
-  tab.set_frame_rate(4)
+  tab = open_on_touch_screen(each(320, 390), 800)
   pour_to_end(tab)
   expect not tab.overflows_horizontally(css("html")) and red_ticks(tab) == [93, 126, 148]
   controls = tab.bounding_boxes(css(".controls :is(button, input), .ledger"))

@@ -1,7 +1,9 @@
-// What a player does with the picture. Positions are in its own units, where it's 1050 across, a
-// cell is 50 square, and row 0 starts 30 down.
-import test_tabs { BrowserTab, css, open_blank_tab, open_tab, wait }
+// What a player does with the page. Positions in the picture are in its own units, where it's 1050
+// across, a cell is 50 square, and row 0 starts 30 down.
+import json
+import test_tabs { BrowserTab, TestColor, css, open_blank_tab, open_tab, wait }
 import ./paint/layout { Point }
+import ./rules/logbook { Logbook }
 
 pub const one_chance = "One chance for a ★: get the first pour right."
 
@@ -9,9 +11,11 @@ pub const one_chance = "One chance for a ★: get the first pour right."
 pub const nothing = "#000000"
 
 // Few frames keep the tests quick.
-pub fn open_game() -> BrowserTab {
-  tab = open_tab("/")
-  tab.set_frame_rate(4)
+const frames_per_second = 4
+
+pub fn open_game(browser: Str = "tab") -> BrowserTab {
+  tab = open_tab("/", browser: browser)
+  tab.set_frame_rate(frames_per_second)
   tab
 }
 
@@ -20,7 +24,7 @@ pub fn open_on_touch_screen(width: Int, height: Int) -> BrowserTab {
   tab.add_touch_screen()
   tab.resize(width, height)
   tab.visit("/")
-  tab.set_frame_rate(4)
+  tab.set_frame_rate(frames_per_second)
   tab
 }
 
@@ -29,16 +33,23 @@ pub fn pour_to_end(tab: BrowserTab) {
   tab.click("Skip to end")
 }
 
+// How many of the screen's pixels there are to one of the picture's units.
+pub fn scale_of(tab: BrowserTab) -> F64 { tab.bounding_box(css("#wall")).width / 1050.0 }
+
+pub fn pixel_at(tab: BrowserTab, x: F64, y: F64, layer: Str = "#wall") -> TestColor {
+  scale = scale_of(tab)
+  tab.color_at(css(layer), x * scale, y * scale)
+}
+
 pub fn color_at(tab: BrowserTab, x: F64, y: F64, layer: Str = "#wall") -> Text {
   wait(300ms)
-  scale = tab.bounding_box(css(layer)).width / 1050.0
-  color = tab.color_at(css(layer), x * scale, y * scale)
+  color = pixel_at(tab, x, y, layer: layer)
   "#{color.r.hex(2)}{color.g.hex(2)}{color.b.hex(2)}"
 }
 
 // The middle of a cell, in the screen's pixels.
 pub fn middle(tab: BrowserTab, column: Int, row: Int) -> (F64, F64) {
-  scale = tab.bounding_box(css("#wall")).width / 1050.0
+  scale = scale_of(tab)
   (F64(50 * column + 25) * scale, F64(50 * row + 55) * scale)
 }
 
@@ -58,11 +69,29 @@ pub fn click_cell(tab: BrowserTab, column: Int, row: Int) {
   drag(tab, (column, row), (column, row))
 }
 
-pub fn tap_cell(tab: BrowserTab, column: Int, row: Int) {
+pub fn click_point(tab: BrowserTab, x: F64, y: F64) {
+  scale = scale_of(tab)
+  tab.point_at(css("#wall"), x * scale, y * scale)
+  tab.pointer_down()
+  tab.pointer_up()
+}
+
+// The finger stays down.
+pub fn touch_cell(tab: BrowserTab, column: Int, row: Int, finger: Int = 1) {
   (x, y) = middle(tab, column, row)
-  tab.finger_down(css("#wall"), x, y)
+  tab.finger_down(css("#wall"), x, y, finger: finger)
+}
+
+pub fn tap_cell(tab: BrowserTab, column: Int, row: Int) {
+  touch_cell(tab, column, row)
   tab.finger_up()
 }
+
+pub fn press_all(tab: BrowserTab, keys: Str) {
+  for key in keys.words() { tab.press(key) }
+}
+
+pub fn under_cursor(tab: BrowserTab) -> Text { tab.texts(css("#cursor")).join("") }
 
 pub fn spare_cups(tab: BrowserTab) -> Text { tab.texts(css("#spare-cup")).join("") }
 
@@ -76,15 +105,33 @@ pub fn mended_kitchen() -> BrowserTab {
   tab
 }
 
+// This leaves the cook's question up.
+pub fn ask_for_plan(tab: BrowserTab) {
+  tab.click("Ask the cook")
+  tab.click("Chalk a plan on the wall")
+}
+
+pub fn chalk_plan(tab: BrowserTab) {
+  ask_for_plan(tab)
+  tab.click("Chalk it")
+}
+
+pub fn build_answer(tab: BrowserTab) {
+  tab.click("Have it built for me")
+  tab.click("Build it")
+}
+
+pub fn start_over(tab: BrowserTab) {
+  tab.click("Start over")
+  tab.click("Put it back")
+}
+
 // The Tower as it's drawn, but with the Knight's cup set so that he ties with the Duchess.
 pub fn tied_tower() -> BrowserTab {
   tab = open_game()
   tab.click("5. Tower Stairs")
-  tab.click("Ask the cook")
-  tab.click("Chalk a plan on the wall")
-  tab.click("Chalk it")
-  tab.click("Have it built for me")
-  tab.click("Build it")
+  chalk_plan(tab)
+  build_answer(tab)
   set_bend(tab, 1, 3, 5)
   tab
 }
@@ -97,7 +144,14 @@ pub fn set_bend(tab: BrowserTab, column: Int, row: Int, bend: Int) {
 // The bowl charts have to be open.
 pub fn order(tab: BrowserTab) -> Text { tab.texts(css(".turn")).join("; ") }
 
-// The stars and ticks on the staircases' buttons.
+pub fn saved(tab: BrowserTab) -> Text? { tab.stored(:local, "logbook") }
+
+// The page takes this as another tab's write.
+pub fn store_logbook(tab: BrowserTab, logbook: Logbook, is_heard: Bool = true) {
+  tab.store(:local, "logbook", json.encode(logbook), is_heard: is_heard)
+}
+
+// Each ★ and ✓ on the staircases' buttons.
 pub fn awards(tab: BrowserTab) -> List<Text> { tab.texts(css("nav span")) }
 
 // In this window, each of the picture's units is one pixel.
@@ -107,12 +161,6 @@ pub fn open_large(staircase: Str) -> BrowserTab {
   tab.click(staircase)
   expect tab.bounding_box(css("#wall")).width == layout.width
   tab
-}
-
-pub fn chalk_plan(tab: BrowserTab) {
-  tab.click("Ask the cook")
-  tab.click("Chalk a plan on the wall")
-  tab.click("Chalk it")
 }
 
 // The pixels along a line through the middle of a label, and down another.

@@ -1,6 +1,8 @@
 // The outcome of a pour, and its charts.
 import test_tabs { BrowserTab, css, wait }
-import ./player { click_cell, mend_kitchen, open_game, order, pour_to_end, tied_tower }
+import ./player {
+  click_cell, mend_kitchen, mended_kitchen, open_game, order, pour_to_end, set_bend, tied_tower,
+}
 
 with test_tabs
 
@@ -11,8 +13,7 @@ test "there are no charts before the first pour" {
 }
 
 test "three cups serve the first supper" {
-  tab = open_game()
-  mend_kitchen(tab)
+  tab = mended_kitchen()
   tab.click("Pour")
   expect not tab.is_visible("Supper is served!")
   tab.click("Skip to end")
@@ -48,10 +49,8 @@ test "the bowls' charts show whose slippers were flooded" {
 
 test "the cup that emptied early is named, and its chart leads to its bend" {
   set_time_limit(120s)
-  tab = open_game()
-  mend_kitchen(tab)
-  click_cell(tab, 5, 5)
-  tab.type("Bend", "4")
+  tab = mended_kitchen()
+  set_bend(tab, 5, 5, 4)
   pour_to_end(tab)
   expect tab.texts(css(".bad-tone b")) == ["Cup D"]
   expect tab.texts(css(".bad-tone small")) == ["Emptied early for the Bishop. Sent 2 × 4"]

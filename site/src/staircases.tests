@@ -1,7 +1,6 @@
 // Going from one staircase to another.
-import json
 import test_tabs { css }
-import ./player { click_cell, drag, open_game, pour_to_end, spare_cups }
+import ./player { click_cell, drag, open_game, pour_to_end, spare_cups, store_logbook }
 import ./rules/castle { suppers }
 import ./rules/logbook { Logbook }
 
@@ -51,7 +50,7 @@ test "the whole castle can be fed" {
   var logbook = Logbook()
   for supper in suppers { logbook.keep(supper, supper.solution) }
   tab = open_game()
-  tab.store(:local, "logbook", json.encode(logbook))
+  store_logbook(tab, logbook)
   for next in suppers[1..] {
     pour_to_end(tab)
     tab.click("On to the {next.name} Stairs")

@@ -1,9 +1,9 @@
 // What earns a ★ or a ✓, what uses up the chance of a ★, and when an award is shown.
-import json
 import test_tabs { BrowserTab, css, role, wait }
 import ./player {
-  awards, click_cell, color_at, mend_kitchen, nothing, one_chance, open_game, pour_to_end,
-  spare_cups,
+  ask_for_plan, awards, build_answer, chalk_plan, click_cell, color_at, mend_kitchen,
+  mended_kitchen, nothing, one_chance, open_game, pour_to_end, set_bend, spare_cups, start_over,
+  store_logbook,
 }
 import ./rules/bench { late_flood }
 import ./rules/castle { suppers }
@@ -12,16 +12,14 @@ import ./rules/logbook { Logbook }
 with test_tabs
 
 test "a perfect first pour that's mopped up keeps its star through a later mess" {
-  tab = open_game()
-  mend_kitchen(tab)
+  tab = mended_kitchen()
   tab.click("Pour")
   tab.click("Pause")
   tab.click("Plumb")
   expect awards(tab) == [] and not tab.is_visible(one_chance)
   tab.click("Mop up")
   expect tab.is_visible("1. Kitchen Stairs, served on the first pour")
-  tab.click("Start over")
-  tab.click("Put it back")
+  start_over(tab)
   pour_to_end(tab)
   expect awards(tab) == ["★"]
 }
@@ -71,8 +69,7 @@ test "a pour earns the same however it ends, and shows nothing until then" {
 }
 
 test "a star stays in sight while its pour is wound back, and during the next" {
-  tab = open_game()
-  mend_kitchen(tab)
+  tab = mended_kitchen()
   pour_to_end(tab)
   tab.type("Time", "30")
   expect awards(tab) == ["★"]
@@ -96,26 +93,21 @@ test "a second tab's pour doesn't spoil the first one's suspense, or its star" {
 }
 
 test "a pour counts in a tab that missed another's change, and no stale pour is left playing" {
-  tab = open_game()
-  mend_kitchen(tab)
+  tab = mended_kitchen()
   var logbook = Logbook()
   logbook.keep(suppers[0], suppers[0].as_found())
-  tab.store(:local, "logbook", json.encode(logbook), is_heard: false)
+  store_logbook(tab, logbook, is_heard: false)
   tab.click("Pour")
   expect tab.is_disabled("Mop up") and awards(tab) == ["★"]
 }
 
 test "each staircase has its own award, and the last staircase leads on to the first that's unserved" {
   set_time_limit(120s)
-  tab = open_game()
-  mend_kitchen(tab)
+  tab = mended_kitchen()
   pour_to_end(tab)
-  for button in ["9. Grand Stairs", "Ask the cook", "Chalk a plan on the wall", "Chalk it"] {
-    tab.click(button)
-  }
-
-  tab.click("Have it built for me")
-  tab.click("Build it")
+  tab.click("9. Grand Stairs")
+  chalk_plan(tab)
+  build_answer(tab)
   pour_to_end(tab)
   expect awards(tab) == ["★", "✓"] and tab.is_visible("On to the Scullery Stairs")
   expect tab.is_visible("1. Kitchen Stairs, served on the first pour")
@@ -123,13 +115,11 @@ test "each staircase has its own award, and the last staircase leads on to the f
 }
 
 test "a perfect first pour earns a star, which outlasts a reload and a later mess" {
-  tab = open_game()
-  mend_kitchen(tab)
+  tab = mended_kitchen()
   pour_to_end(tab)
   tab.reload()
   expect spare_cups(tab) == "0 left"
-  tab.click("Start over")
-  tab.click("Put it back")
+  start_over(tab)
   pour_to_end(tab)
   expect tab.is_visible("1. Kitchen Stairs, served on the first pour")
 }
@@ -154,14 +144,14 @@ test "a reload, a second tab or full storage doesn't give the first chance back"
   if dodge == "full storage" { first.click("Mop up") }
   mend_kitchen(second)
   pour_to_end(second)
-  expect second.is_visible("1. Kitchen Stairs, served") and first.texts(css("nav span")) == ["✓"]
+  expect second.is_visible("1. Kitchen Stairs, served") and awards(first) == ["✓"]
 }
 
 test "stopping a pour while it looks perfect wins nothing" {
   var logbook = Logbook()
   logbook.keep(suppers[7], late_flood())
   tab = open_game()
-  tab.store(:local, "logbook", json.encode(logbook))
+  store_logbook(tab, logbook)
   tab.click("8. Attic Stairs")
   tab.click("Pour")
   tab.type("Time", "158")
@@ -178,24 +168,22 @@ test "the Kitchen's chalk is free, but having it built costs the star once that'
   tab.click("Have it built for me")
   tab.click("Cancel")
   expect tab.is_disabled("Undo") and tab.is_visible(one_chance)
-  tab.click("Have it built for me")
-  tab.click("Build it")
+  build_answer(tab)
   expect not tab.is_visible(one_chance)
   pour_to_end(tab)
   expect awards(tab) == ["✓"]
 }
 
-fn open_library() -> BrowserTab {
+fn asking_in_library() -> BrowserTab {
   tab = open_game()
   tab.click("3. Library Stairs")
-  tab.click("Ask the cook")
+  ask_for_plan(tab)
   tab
 }
 
 fn mend_library(tab: BrowserTab) {
   for (column, row, bend) in [(7, 1, 14), (3, 5, 8), (14, 7, 8)] {
-    click_cell(tab, column, row)
-    tab.type("Bend", "{bend}")
+    set_bend(tab, column, row, bend)
   }
 
   click_cell(tab, 13, 5)
@@ -204,8 +192,7 @@ fn mend_library(tab: BrowserTab) {
 
 test "the plan costs the star, even after a reload" {
   set_time_limit(120s)
-  tab = open_library()
-  tab.click("Chalk a plan on the wall")
+  tab = asking_in_library()
   expect tab.has_text(role(:dialog), "costs the star")
   tab.click("Chalk it")
   expect color_at(tab, 165, 288) != nothing and not tab.is_visible(one_chance)
@@ -217,8 +204,7 @@ test "the plan costs the star, even after a reload" {
 
 test "the cook's tip and a plan that's declined are free, and so is a plan after the star" {
   set_time_limit(120s)
-  tab = open_library()
-  tab.click("Chalk a plan on the wall")
+  tab = asking_in_library()
   tab.click("Cancel")
 
   // This is just above the cup in column 3, row 5.
@@ -234,8 +220,7 @@ test "the cook's tip and a plan that's declined are free, and so is a plan after
 
 test "a star that another tab earns while the cook asks about the chalk isn't taken away" {
   set_time_limit(120s)
-  asking = open_library()
-  asking.click("Chalk a plan on the wall")
+  asking = asking_in_library()
   other = open_game()
   mend_library(other)
   other.click("Pour")

@@ -1,6 +1,8 @@
 // Previous serving and Next serving, by their buttons and by their keys.
 import test_tabs { BrowserTab, css, wait }
-import ./player { awards, click_cell, mended_kitchen, open_game, point_at, pour_to_end, spare_cups }
+import ./player {
+  awards, click_cell, mended_kitchen, open_game, point_at, pour_to_end, saved, spare_cups,
+}
 import ./time_slider { after, next, previous, ticks }
 
 with test_tabs
@@ -30,7 +32,7 @@ test "stepping between notches keeps the followed guest, the star and all that's
   tab = mended_kitchen()
   pour_to_end(tab)
   click_cell(tab, 6, 7)
-  saved = tab.stored(:local, "logbook")
+  before = saved(tab)
   expect after(tab, previous) == "305" and tab.texts(css(".clock")) == ["20.3 s"]
   expect after(tab, previous) == "294" and tab.texts(css(".clock")) == ["19.6 s"]
   tab.type("Time", "240")
@@ -38,7 +40,7 @@ test "stepping between notches keeps the followed guest, the star and all that's
   tab.type("Time", "217")
   expect after(tab, previous) == "0" and tab.is_disabled(previous) and tab.is_enabled(next)
   expect tab.is_visible("Following the Bishop") and awards(tab) == ["★"]
-  expect tab.stored(:local, "logbook") == saved
+  expect saved(tab) == before
 }
 
 test "the . key pauses a pour at each serving in turn, and the star waits for the end" {

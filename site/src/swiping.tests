@@ -1,6 +1,6 @@
 // Scrolling by touch, on screens of all shapes.
 import test_tabs { BrowserTab, css, wait }
-import ./player { awards, middle, open_on_touch_screen, spare_cups, tap_cell }
+import ./player { awards, middle, open_on_touch_screen, saved, spare_cups, tap_cell, touch_cell }
 
 with test_tabs
 
@@ -33,8 +33,6 @@ test "on a phone that's sideways, swipes up the wall reach Pour, and taps earn t
   tab.tap("Skip to end")
   expect awards(tab) == ["★"]
 }
-
-fn saved(tab: BrowserTab) -> Text? { tab.stored(:local, "logbook") }
 
 fn page_top(tab: BrowserTab) -> F64 { tab.bounding_box(css("html")).y }
 
@@ -125,11 +123,8 @@ test "a swipe on stairs that are enlarged scrolls them, and changes nothing" {
 
 test "a second finger on the wall calls off what the first had begun" {
   tab = open_on_touch_screen(1280, 800)
-  for (finger, column) in [(1, 12), (2, 16)] {
-    (x, y) = middle(tab, column, 2)
-    tab.finger_down(css("#wall"), x, y, finger: finger)
-  }
-
+  touch_cell(tab, 12, 2)
+  touch_cell(tab, 16, 2, finger: 2)
   for finger in [1, 2] { tab.finger_up(finger: finger) }
   expect spare_cups(tab) == "3 left" and tab.is_disabled("Undo")
 }

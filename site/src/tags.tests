@@ -1,9 +1,9 @@
 // The tags that give each cup's and ladle's letter and setting.
-import json
-import test_tabs { css }
+import test_tabs
 import ./paint/layout
 import ./player {
-  chalk_plan, click_cell, look_at, open_game, open_large, point_at, pour_to_end, spare_cups,
+  chalk_plan, click_cell, click_point, look_at, open_game, open_large, point_at, pour_to_end,
+  spare_cups, store_logbook,
 }
 import ./rules/bench { altered }
 import ./rules/castle { suppers }
@@ -45,7 +45,7 @@ test "no kind of overlay is drawn over a tag, however it hangs" {
   var logbook = Logbook()
   logbook.keep(suppers[6], plumbing)
   tab = open_large("7. Gallery Stairs")
-  tab.store(:local, "logbook", json.encode(logbook))
+  store_logbook(tab, logbook)
   cells = plumbing.parts.keys()
   tags = cells.map(cell => layout.tag_center(plumbing, cell))
   before = tags.map(tag => look_at(tab, tag, 13))
@@ -67,10 +67,7 @@ test "no kind of overlay is drawn over a tag, however it hangs" {
 
 test "clicking a tag picks its part, and looking at a cup doesn't change the next one" {
   tab = open_game()
-  scale = tab.bounding_box(css("#wall")).width / 1050.0
-  tab.point_at(css("#wall"), 162.0 * scale, 122.0 * scale)
-  tab.pointer_down()
-  tab.pointer_up()
+  click_point(tab, 162, 122)
   expect tab.value("Bend") == "14" and spare_cups(tab) == "3 left"
   click_cell(tab, 5, 5)
   expect tab.value("Bend") == "6"

@@ -1,13 +1,14 @@
 // A finger's taps on the notches.
 import test_tabs { BrowserTab, css, role, wait }
 import ./player { open_on_touch_screen }
+import ./time_slider { along, drawn_at, nth_notch }
 
 with test_tabs
 
-// Taps where the notch is drawn, counting from 1, this far below its top.
+// Taps where the notch is drawn, this far below its top.
 fn tap_notch(tab: BrowserTab, number: Int, down: F64) -> List<Text> {
-  notch = css(":nth-child({number} of .notch)")
-  tab.finger_down(notch, tab.bounding_box(notch).width - 6.0, down)
+  notch = nth_notch(number)
+  tab.finger_down(notch, drawn_at(tab.bounding_box(notch)), down)
   tab.finger_up()
   wait(600ms)
   tab.texts(role(:tooltip))
@@ -40,7 +41,7 @@ test "on any touch screen, every notch takes a tap from top to bottom, and the c
   tab.tap("Pour")
   tab.type("Time", "310")
   for number in 1..=9 {
-    label = tab.name_of(css(":nth-child({number} of .notch)"))
+    label = tab.name_of(nth_notch(number))
     for down in [1.0, 6.0, 11.0] {
       expect tap_notch(tab, number, down) == [label] and tab.value("Time") == "310"
     }
@@ -51,7 +52,7 @@ test "on any touch screen, every notch takes a tap from top to bottom, and the c
   expect tab.value("Time") == "305"
   _ = tap_notch(tab, 4, 6)
   (slider, notch) = (tab.bounding_box("Time"), tab.bounding_boxes(css(".notch"))[3])
-  tab.finger_down("Time", notch.x + notch.width - 6.0 - slider.x, slider.height - 4.0)
+  tab.finger_down("Time", along(slider, notch), slider.height - 4.0)
   tab.finger_up()
   expect (tab.value("Time").to_int() else 0) is 216..=218
   _ = tap_notch(tab, 3, 6)
