@@ -24,7 +24,7 @@ test "a perfect first pour that's mopped up keeps its star through a later mess"
   expect awards(tab) == ["★"]
 }
 
-test "a perfect second pour that's cut short by a reload earns a tick" {
+test "a perfect second pour that's cut short by a reload earns a ✓" {
   tab = open_game()
   tab.click("Pour")
   tab.click("Mop up")

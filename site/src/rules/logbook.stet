@@ -32,7 +32,7 @@ data Entry { parts: List<Fitted>? = none, standing: Standing = :untried }
 Entry is Json
 
 pub type Logbook { pub readonly last_opened: SupperIndex = 0, entries: Map<Text, Entry> = Map() }
-  // A first chance never comes back, and a star or a tick is never taken away.
+  // A first chance never comes back, and a ★ or a ✓ is never taken away.
   claim every pub method {
     every supper: Supper { kept_record(old @standing(supper), @standing(supper)) }
   }

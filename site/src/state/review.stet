@@ -35,7 +35,13 @@ pub live trail: Trail? = if playback.replay is some(replay) and playback.followe
 pub live bowl_charts = @report.map(report => bowl_charts.in_line(report)) else []
 pub live order = @report.map(report => turns.so_far(report.pour())) else []
 pub live happy_guests = @report.map(report => complaints.happy_guests(report)) else 0
-pub live first_unhappy = if @report is some(report) { complaints.first_unhappy(report) } else { none }
+
+pub live first_unhappy = if @report is some(report) {
+  complaints.first_unhappy(report)
+} else {
+  none
+}
+
 pub live complaint = if @report is some(report) { complaints.first_complaint(report) } else { none }
 
 pub live part_charts: List<PartChart> = match (@report, @trail) {
@@ -58,7 +64,7 @@ pub fn inspect(cell: Cell?) {
 }
 
 pub fn follow(guest: Int) {
-  // Following edits no plumbing, leaves the pour alone, and saves no star, tick or chance.
+  // Following edits no plumbing, leaves the pour alone, and saves no ★, ✓ or chance.
   claim never uses workshop.change_to
   claim never uses pouring.pour_or_pause
   claim never uses playback.mop_up

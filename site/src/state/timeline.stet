@@ -22,7 +22,7 @@ fn goal(step: Step) -> Int? {
 pub fn can_take(step: Step) -> Bool { goal(step) is not none }
 
 pub fn take_step(step: Step) {
-  // A step changes neither the plumbing nor who's followed, and saves no star, tick or chance.
+  // A step changes neither the plumbing nor who's followed, and saves no ★, ✓ or chance.
   claim workshop.wall == old workshop.wall and playback.followed == old playback.followed
   claim never uses Storage
 

@@ -87,7 +87,7 @@ pub fn redo_change() {
 }
 
 pub fn start_over() {
-  // It never changes a star, a tick or a chance.
+  // It never changes a ★, a ✓ or a chance.
   claim never uses Logbook.note_pour
   claim never uses Logbook.forfeit
 

@@ -13,7 +13,11 @@ pub view Controls() {
   live clock = in_seconds(playback.shown_tick)
 
   <div class="controls">
-    <button class="primary" on.mount={gestures.keep_in_reach(element)} on.click={pouring.pour_or_pause()}>
+    <button
+      class="primary"
+      on.mount={gestures.keep_in_reach(element)}
+      on.click={pouring.pour_or_pause()}
+    >
       match playback.phase {
         :dry => { <Icon name={icons.flame}/> "Pour" }
         :pouring => { <Icon name={icons.pause}/> "Pause" }

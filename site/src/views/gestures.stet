@@ -35,9 +35,9 @@ pub fn press_wall(event: PointerEvent) {
   if hand.drag is none { strokes.begin(event) } else { hand.cancel_drag() }
 }
 
-// A drag on the wall, or a swipe that scrolls. It scrolls if the stairs are enlarged, or if the page
-// is *cramped*: a control that the player needs is below the window when the page is at its top.
-// gestures.css tells the browser which, and the browser cancels the pointer when it scrolls.
+// A drag on the wall, or a swipe that scrolls. It scrolls if the stairs are enlarged, or if the
+// page is *cramped*: a control that the player needs is below the window when the page is at its
+// top. gestures.css tells the browser which, and the browser cancels the pointer when it scrolls.
 var needed_control: HTMLElement? = none
 var is_cramped = false
 
