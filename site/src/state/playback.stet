@@ -16,9 +16,9 @@ pub type Phase = dry | pouring | paused | over
 pub var phase = Phase.dry
 pub var speed = Speed.normal
 
-// This is kept after the stairs are mopped, for its charts.
+// This is kept after the stairs are mopped, for its charts. It's large, so don't put its replay in
+// a live value, which would compare each new one with the last.
 pub var last_pour: LastPour? = none
-pub live replay = @last_pour?.replay
 
 // The guest whose soup is being followed. They're kept from one pour to the next.
 pub var followed: Int? = none
@@ -33,11 +33,11 @@ pub var time = 0.0
 pub var standings_in_suspense: List<Standing>? = none
 
 pub live tick = motion.tick_at(@time)
-pub live last_tick = @replay?.last_tick() else 0
+pub live last_tick = @last_pour?.replay.last_tick() else 0
 pub live shown_tick = if @phase == :dry { 0 } else { @tick }
-pub live ledger = if @replay is some(replay) { replay.at(@shown_tick).ledger() } else { Ledger {} }
-pub live has_finished = @replay is not none and @tick == @last_tick
-pub live ends_well = @replay?.is_served() == true
+pub live ledger = @last_pour?.replay.at(@shown_tick).ledger() else Ledger {}
+pub live has_finished = @last_pour is not none and @tick == @last_tick
+pub live ends_well = @last_pour?.replay.is_served() == true
 pub live is_served = @phase == :over and @ends_well
 
 pub fn start(take pour: LastPour, standings_before: [Standing]) {

@@ -19,41 +19,32 @@ pub table Sheet | title: Str {
 
 pub var sheet = Sheet.plumb
 
-live report: Report? = if playback.last_pour is some(last_pour) {
-  Report { last_pour, tick: playback.tick, current: workshop.wall }
+pub live trail: Trail? = if playback.followed is some(guest) {
+  playback.last_pour.map(last_pour => Trail(last_pour.replay, playback.tick, guest))
 } else {
   none
 }
 
-pub live trail: Trail? = if playback.replay is some(replay) and playback.followed is some(guest) {
-  Trail(replay, playback.tick, guest)
-} else {
-  none
+// There's no answer until there has been a pour.
+fn ask<T: Owned>(question: fn(Report) -> T?) -> T? {
+  last_pour = try playback.last_pour
+  question(Report { last_pour, tick: playback.tick, current: workshop.wall })
 }
 
-// Each of these is worked out only while a view shows it.
-pub live bowl_charts = @report.map(report => bowl_charts.in_line(report)) else []
-pub live order = @report.map(report => turns.so_far(report.pour())) else []
-pub live happy_guests = @report.map(report => complaints.happy_guests(report)) else 0
+// Each of these is worked out only while it's shown.
+pub live bowl_charts = ask(report => bowl_charts.in_line(report)) else []
+pub live part_charts = ask(report => listed_parts(report)) else []
+pub live picked_chart = ask(report => part_charts.chart_at(report, try hand.selected))
+pub live order = ask(report => turns.so_far(report.pour())) else []
+pub live happy_guests = ask(report => complaints.happy_guests(report)) else 0
+pub live first_unhappy = ask(report => complaints.first_unhappy(report))
+pub live complaint = ask(report => complaints.first_complaint(report))
 
-pub live first_unhappy = if @report is some(report) {
-  complaints.first_unhappy(report)
-} else {
-  none
-}
-
-pub live complaint = if @report is some(report) { complaints.first_complaint(report) } else { none }
-
-pub live part_charts: List<PartChart> = match (@report, @trail) {
-  (some(report), some(trail)) => part_charts.along(report, trail)
-  (some(report), none) => part_charts.by_letter(report)
-  (none, _) => []
-}
-
-pub live picked_chart = if @report is some(report) and hand.selected is some(cell) {
-  part_charts.chart_at(report, cell)
-} else {
-  none
+fn listed_parts(report: Report) -> List<PartChart> {
+  match @trail {
+    some(trail) => part_charts.along(report, trail)
+    none => part_charts.by_letter(report)
+  }
 }
 
 pub fn open(chosen: Sheet) { @sheet = chosen }

@@ -8,15 +8,16 @@ import ./playback
 import ./workshop
 
 pub live shown_notches: List<Notch> = if playback.phase != :dry
-    and playback.replay is some(replay) {
-  notches.so_far(replay, playback.tick)
+    and playback.last_pour is some(last_pour) {
+  notches.so_far(last_pour.replay, playback.tick)
 } else {
   []
 }
 
 fn goal(step: Step) -> Int? {
   if playback.phase == :dry { return none }
-  notches.goal(try playback.replay, playback.tick, step)
+  last_pour = try playback.last_pour
+  notches.goal(last_pour.replay, playback.tick, step)
 }
 
 pub fn can_take(step: Step) -> Bool { goal(step) is not none }

@@ -26,7 +26,7 @@ var is_sliding = false
 pub live is_locked = playback.phase == :pouring or playback.phase == :paused
 
 // Any soup on the stairs was poured through the plumbing that's there now.
-tested claim playback.phase == :dry or playback.replay?.plumbing == @plumbing
+tested claim playback.phase == :dry or playback.last_pour?.replay.plumbing == @plumbing
 
 pub fn open(index: SupperIndex) {
   @supper_index = index

@@ -10,7 +10,7 @@ const chart_width = 240.0
 const chart_height = 24.0
 
 pub view BowlCharts() {
-  if playback.replay is not none { <Order/> }
+  if playback.last_pour is not none { <Order/> }
   <ChartList>
     for chart in review.bowl_charts {
       <li>
@@ -79,7 +79,7 @@ pub view PartCharts() {
 }
 
 view ChartList(children: view()) {
-  if playback.replay is none {
+  if playback.last_pour is none {
     <p class="muted">"Pour the soup, and the levels will be charted here."</p>
   } else {
     <p class="key">

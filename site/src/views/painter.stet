@@ -56,7 +56,8 @@ pub fn paint_scene(canvas: HTMLCanvasElement) {
 // Tags and chalked numbers are drawn last, so that no overlay runs through them.
 fn paint_frame(pen: brush.Pen, seconds: F64) {
   pen.clear_rect(0, 0, layout.width, layout.height)
-  if @shows_pour and playback.replay is some(replay) {
+  if @shows_pour and playback.last_pour is some(last_pour) {
+    replay = last_pour.replay
     if review.trail is some(trail) { overlays.draw_trail(pen, replay.plumbing, trail) }
     scene.draw(pen, replay, playback.time, seconds, trail: review.trail)
     paint_hand(pen)

@@ -26,7 +26,8 @@ task listen {
 }
 
 fn play_tick(tick: Int) {
-  for cue in playback.replay.map(replay => cues.at(replay, tick)) else [] {
+  last_pour = playback.last_pour else return
+  for cue in cues.at(last_pour.replay, tick) {
     match cue {
       :siphon_starts => ring(140, 420, 0.16, 0.12)
       :ladle_tips => ring(1500, 1400, 0.05, 0.025)
