@@ -12,12 +12,19 @@ test "there are no charts before the first pour" {
   expect tab.is_visible("Pour the soup, and the levels will be charted here.")
 }
 
+// README.md gives this as its example.
 test "three cups serve the first supper" {
   tab = mended_kitchen()
   tab.click("Pour")
   expect not tab.is_visible("Supper is served!")
   tab.click("Skip to end")
-  expect tab.is_visible("Supper is served!")
+  expect tab.texts(css(".clock")) == ["25.0 s"]
+  expect tab.texts(css(".outcome > *")) == [
+    "Supper is served!",
+    "Nine equal servings, in order, and not a damp slipper.",
+    "★ Your first pour here was perfect.",
+    "On to the Scullery Stairs",
+  ]
   expect tab.texts(css(".chart small"))[..2] == ["Sent 4 × 18, holds 4", "Sent 6, holds 2"]
   expect tab.texts(css(".account"))[0] == "Reached 76 = sent 72 + let past 0 + holds 4"
   expect tab.texts(css(".account"))[10] == "Reached 72 = sent 8 + let past 64 + holds 0"
