@@ -123,7 +123,7 @@ These are **proved** for any plumbing, of every call that doesn't panic:
 - A supper is served exactly when, at its end, every guest has taken the set serving, in turn, with dry slippers.
 - A blamed part last held soup that landed first. Given the accounts and the routes, a part has just the marks whose rules fit, each for the first such guest. A served supper has none.
 - Each account adds up. The order, and each trail and its counts, are exact for the tick that's asked about.
-- Given what each edit did, a part keeps its identity when it's moved, a newly hung one is new, and a picked part gets its own chart and never another's.
+- Given what each edit did, a part keeps its identity when it's moved, one that's hung in an empty cell is new, and a picked part gets its own chart and never another's.
 - The notches are just the first spoonfuls so far, with the right guests. Given who is unhappy, the right ones are red. A step goes to the nearest first spoonful, or else to that end, where it's off.
 - Stepping and following a guest save nothing and edit no plumbing, and stepping keeps the followed guest.
 - The logbook gives a ★ exactly for a perfect first pour whose chance hadn't been given up. It never takes an award away or gives a chance back, and it keeps a staircase's plumbing until it's given newer plumbing.
