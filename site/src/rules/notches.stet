@@ -58,6 +58,9 @@ pub fn so_far(replay: Replay, shown: Int) -> List<Notch> {
 
   (moment, staircase) = (replay.at(shown), replay.plumbing.staircase)
   served = turns.so_far(moment)
+
+  // These spare the prover a long search.
+  prove every turn in served { is_first_spoonful(replay, turn.guests[0], turn.tick) }
   prove every turn in served { is_arrival(replay, turn.tick) }
   served.map(turn => Notch {
     tick: turn.tick,
@@ -93,6 +96,10 @@ pub fn goal(replay: Replay, tick: Int, step: Step) -> Int? {
 
   last_tick = replay.last_tick()
   served = turns.so_far(replay.at(last_tick))
+
+  // These spare the prover a long search.
+  prove every turn in served { is_first_spoonful(replay, turn.guests[0], turn.tick) }
+  prove every turn in served { is_arrival(replay, turn.tick) }
   match step {
     :previous if tick > 0 => served.last_where(turn => turn.tick < tick)?.tick else 0
     :next if tick < last_tick => served.first_where(turn => turn.tick > tick)?.tick else last_tick
